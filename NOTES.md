@@ -1,0 +1,29 @@
+# Notes
+
+## Open questions
+The spec leaves these open. Each says what the service does today.
+
+- **Does all of a reduction below the minimum wait, or only the part below it?** All of it. With 20 users and a minimum of 10, a change to 5 leaves 20 until renewal. To drop to 10 at once, draft that too, before the change to 5.
+- **What is the minimum after a renewal?** The old minimum, or the number of users asked for on the renewal day if that's lower. It never rises.
+- **Is "an earlier start" that of a change, or of the contract?** Either. A change may be dated in the past, or before the contract's start. The renewal date never moves.
+- **Does the minimum cover the days before the contract's start?** No. That way an earlier start that was a mistake can be undone, by a change to 0 users on the same day.
+- **How far back may a change be dated?** Any distance, even into an earlier term, if billing staff approve it. A reduction below the minimum then takes effect at the renewal after its date, which may have passed.
+- **Which of two changes for the same day stands?** The one drafted later, as a correction. Swapping those two gives another history, and so another total.
+
+## What must always hold
+1. The same final history of plans and users costs the same total, whatever order the changes were entered, approved and billed in.
+2. No invoice line is credited for more than it charged, and a credit cites the line that charged for those days.
+3. A reduction below the contracted minimum waits until renewal.
+4. Nobody is charged twice: an invoice has only the difference from what's been invoiced, and never changes once it's issued.
+5. Only a change that an account manager drafted and billing staff approved is billed. A preview changes nothing.
+6. An approved change stays on finance's list until it's been billed.
+7. A customer never sees another customer's contracts, changes or invoices.
+
+## Other rules
+- A change's plan holds until the next-dated change of plan, and its users until the next-dated change of users. So a backdated change doesn't undo a later one.
+- If a change has both a plan and a reduction that waits, the plan still switches on the change's date.
+- A reduction that's waiting is dropped if a later-dated change in that term asks for another number of users.
+- An earlier start's plan and users hold until the contract's start, when the signed ones take over. Its days are priced as part of the year before that start.
+- If several lines charged for a day's users, a reduction is credited to the oldest first.
+- A contract that starts on February 29 renews on February 28 in a year that has none.
+- "Today" is the date in UTC.
