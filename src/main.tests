@@ -1,0 +1,38 @@
+// These tests run the real server beside an empty database, on a simulated network and clock.
+import json
+import keys { FakeKeys }
+import server/db { Schema }
+import server/scenarios { TestClient, anonymous, as_user }
+import server/test_db
+
+with scenarios
+
+const admin_token: Str = "the admin's token for tests"
+
+// The test database accepts any client, so its password is empty.
+with Keys, KeyChecks =
+  FakeKeys.with_keys([("DATABASE_URL", "".bytes), ("ADMIN_TOKEN", admin_token.bytes)])
+
+fn with_server(scene: fn()) { test_db.run(main, database.Migrations.steps, scene) }
+
+fn with_token(name: Str, token: Str) -> TestClient {
+  as_user(name).with_header("authorization", "Bearer {token}")
+}
+
+fn admin() -> TestClient { with_token("admin", admin_token) }
+
+fn add_staff(role: Str) -> TestClient {
+  body = json.object().text("name", role).text("role", role).finish()
+  id = admin().post("/accounts", body).int_at("id")
+  with_token(role, admin().post("/accounts/{id}/token", "").text_at("token"))
+}
+
+test "only an admin hands out tokens, and a new token ends the last one" {
+  with_server(() => {
+    billing = add_staff("billing")
+    expect anonymous().post("/accounts/2/token", "").status() == 401
+    expect billing.post("/accounts/2/token", "").status() == 403
+    expect admin().post("/accounts/2/token", "").status() == 201
+    expect billing.post("/accounts/2/token", "").status() == 401
+  })
+}
