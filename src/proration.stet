@@ -95,7 +95,7 @@ pub spec fn cost(daily: [Seats], length: TermLength) -> Int {
   cost_until(daily, daily.size, length)
 }
 
-proof fn run_costs_its_days(
+pub proof fn run_costs_its_days(
   daily: [Seats],
   seats: Seats,
   from: Int,

@@ -1,0 +1,275 @@
+// Compares one term's invoice lines with the seats that it should have been charged for.
+import ./proration { Seats, Span, TermLength, cost, cost_until, day_cost, span_cost, spans_of }
+
+// An invoice line that charged, and what later lines have credited against it.
+pub data Charge { line_id: Int, span: Span, credited: List<Span> = [] }
+
+// A line for a new invoice. It's a credit if it cites an earlier line, and otherwise a charge.
+pub data Line { span: Span, cites: Int? }
+
+pub fn Line.cents(self, length: TermLength) -> Int {
+  claim result == amount(self, length)
+
+  if @cites is none { @span.cents(length) } else { -@span.cents(length) }
+}
+
+// Returns the lines that bring a term from `charges`, which are oldest first, to `wanted`, which
+// has the seats for each of its days.
+pub fn difference(charges: [Charge], wanted: [Seats], length: TermLength) -> List<Line> {
+  require wanted.size == length
+
+  // The total is then the cost of the history, whatever was invoiced on the way there.
+  claim charges.sum(charge => balance(charge, length)) + result.sum(line => amount(line, length))
+    == cost(wanted, length)
+
+  // No line is credited for more than is left of what it charged.
+  claim every id: Int {
+    credited_to(id, result, length) <= balance_of(id, charges, length)
+  }
+
+  // A credit cites a line that charged for its plan on all of its days.
+  claim every line in result {
+    line.cites is none or any charge in charges { is_against(line, charge) }
+  }
+
+  // It's only the difference: a plan is never both credited and charged for a day.
+  claim every credit in result {
+    every charge in result {
+      if credit.cites is not none and charge.cites is none { not overlap(credit.span, charge.span) }
+    }
+  }
+
+  var uncovered = copy wanted, lines = List<Line>()
+
+  // The newest charges cover what they can first, so a surplus is left on those that came first.
+  for at, charge in reverse charges {
+    invariant uncovered.size == length
+    invariant charges[at..].sum(each => balance(each, length))
+        + lines.sum(line => amount(line, length))
+        + cost(uncovered, length)
+      == cost(wanted, length)
+    invariant every id: Int {
+      credited_to(id, lines, length) <= balance_of(id, charges[at..], length)
+    }
+
+    invariant every line in lines {
+      any each in charges { is_against(line, each) }
+    }
+
+    invariant every line in lines { is_covered(line.span, uncovered) }
+
+    lines.append(charge.cover(edit uncovered, length))
+  }
+
+  missing = spans_of(uncovered, length)
+  prove every credit in lines {
+    every span in missing { not overlap(credit.span, span) }
+  } by {
+    covered_days_are_not_charged(credit.span, span, uncovered)
+  }
+
+  lines + missing.map(span => Line { span, cites: none })
+}
+
+// Takes the users that this charge still pays for out of `uncovered`, and returns credits for any
+// that it pays for beyond those.
+fn Charge.cover(self, edit uncovered: List<Seats>, length: TermLength) -> List<Line> {
+  require uncovered.size == length
+  claim uncovered.size == length
+  claim balance(self, length) + result.sum(line => amount(line, length)) + cost(uncovered, length)
+    == cost(old uncovered, length)
+  claim every id: Int {
+    credited_to(id, result, length) <= if id == @line_id { balance(self, length) } else { 0 }
+  }
+
+  claim every line in result { is_against(line, self) and is_covered(line.span, uncovered) }
+  claim is_within(uncovered, old uncovered)
+
+  var surplus = @standing(length)
+  spec standing = surplus
+  cancel(edit surplus, edit uncovered, length)
+  proof fewer_users_cost_less(surplus, standing, length, length)
+  spans_of(surplus, length).map(span => Line { span, cites: @line_id })
+}
+
+// Takes out of both lists the users that they have in common.
+fn cancel(edit paid: List<Seats>, edit wanted: List<Seats>, length: TermLength) {
+  require paid.size == length and wanted.size == length
+  claim is_within(paid, old paid) and is_within(wanted, old wanted)
+  claim cost(old paid, length) - cost(paid, length)
+    == cost(old wanted, length) - cost(wanted, length)
+  claim every day in 0..length { are_apart(paid[day], wanted[day]) }
+
+  for day in 0..length {
+    invariant is_within(paid, old paid) and is_within(wanted, old wanted)
+    invariant every later in day..length {
+      paid[later] == (old paid)[later] and wanted[later] == (old wanted)[later]
+    }
+
+    invariant every done in 0..day { are_apart(paid[done], wanted[done]) }
+    invariant every done in 0..day {
+      fell_alike((old paid)[done], paid[done], (old wanted)[done], wanted[done])
+    }
+
+    if paid[day].plan != wanted[day].plan { continue }
+    common = min(paid[day].users, wanted[day].users)
+    paid[day].users -= common
+    wanted[day].users -= common
+  }
+
+  proof costs_fall_alike(old paid, paid, old wanted, wanted, length, length)
+}
+
+// The seats that this charge still pays for on each day of its term. It panics if the stored
+// credits don't fit inside it.
+fn Charge.standing(self, length: TermLength) -> List<Seats> {
+  claim result.size == length and cost(result, length) == balance(self, length)
+  claim every day, seats in result {
+    seats.plan == @span.seats.plan and (seats.users == 0 or @span.from <= day < @span.until)
+  }
+
+  var daily = List.filled(length, Seats { plan: @span.seats.plan, users: 0 })
+  proof proration.run_costs_its_days(daily, daily[0], 0, length, length)
+  add_users(edit daily, @span, 1, length)
+  spec charged = daily
+  for at, credit in @credited {
+    invariant is_within(daily, charged)
+    invariant cost(daily, length)
+      == span_cost(@span, length) - @credited[..at].sum(span => span_cost(span, length))
+
+    add_users(edit daily, credit, -1, length)
+  }
+
+  daily
+}
+
+fn add_users(edit daily: List<Seats>, span: Span, sign: Int, length: TermLength) {
+  require daily.size == length and span.until <= length and (sign == 1 or sign == -1)
+  require every seats in daily { seats.plan == span.seats.plan }
+  claim daily.size == length and is_shifted(old daily, daily, span, sign, span.until)
+  claim cost(daily, length) == cost(old daily, length) + sign * span_cost(span, length)
+
+  for day in span.from..span.until {
+    invariant daily.size == length and is_shifted(old daily, daily, span, sign, day)
+
+    daily[day].users += sign * span.seats.users
+  }
+
+  proof shift_costs_its_days(old daily, daily, span, sign, length, length)
+}
+
+// ## What the claims mean
+
+spec fn amount(line: Line, length: TermLength) -> Int {
+  if line.cites is none { span_cost(line.span, length) } else { -span_cost(line.span, length) }
+}
+
+// What a line charged, less its credits.
+spec fn balance(charge: Charge, length: TermLength) -> Int {
+  span_cost(charge.span, length) - charge.credited.sum(span => span_cost(span, length))
+}
+
+spec fn balance_of(id: Int, charges: [Charge], length: TermLength) -> Int {
+  charges.sum(charge => if charge.line_id == id { balance(charge, length) } else { 0 })
+}
+
+spec fn credited_to(id: Int, lines: [Line], length: TermLength) -> Int {
+  lines.sum(line => if line.cites == some(id) { span_cost(line.span, length) } else { 0 })
+}
+
+spec fn is_against(credit: Line, charge: Charge) -> Bool {
+  credit.cites == some(charge.line_id)
+    and credit.span.seats.plan == charge.span.seats.plan
+    and charge.span.from <= credit.span.from
+    and credit.span.until <= charge.span.until
+}
+
+spec fn overlap(a: Span, b: Span) -> Bool {
+  a.seats.plan == b.seats.plan and max(a.from, b.from) < min(a.until, b.until)
+}
+
+// ## Steps of the proofs
+
+spec fn are_apart(a: Seats, b: Seats) -> Bool { a.plan != b.plan or a.users == 0 or b.users == 0 }
+
+spec fn is_covered(span: Span, uncovered: [Seats]) -> Bool {
+  span.until <= uncovered.size and every day in span.from..span.until {
+    uncovered[day].plan != span.seats.plan or uncovered[day].users == 0
+  }
+}
+
+spec fn is_within(fewer: [Seats], more: [Seats]) -> Bool {
+  fewer.size == more.size and every day, seats in fewer {
+    seats.plan == more[day].plan and seats.users <= more[day].users
+  }
+}
+
+spec fn fell_alike(a: Seats, a_after: Seats, b: Seats, b_after: Seats) -> Bool {
+  a.users - a_after.users == b.users - b_after.users
+    and (a.plan == b.plan or a.users == a_after.users)
+}
+
+spec fn is_shifted(before: [Seats], after: [Seats], span: Span, sign: Int, until: Int) -> Bool {
+  before.size == after.size and every day, seats in after {
+    seats.plan == span.seats.plan
+      and before[day].plan == seats.plan
+      and seats.users
+        == before[day].users + if span.from <= day < until { sign * span.seats.users } else { 0 }
+  }
+}
+
+proof fn fewer_users_cost_less(fewer: [Seats], more: [Seats], until: Int, length: TermLength) {
+  require is_within(fewer, more), 0 <= until <= fewer.size
+  claim 0 <= cost_until(fewer, until, length) <= cost_until(more, until, length)
+
+  if until > 0 { fewer_users_cost_less(fewer, more, until - 1, length) }
+}
+
+proof fn costs_fall_alike(
+  a: [Seats],
+  a_after: [Seats],
+  b: [Seats],
+  b_after: [Seats],
+  until: Int,
+  length: TermLength,
+) {
+  require is_within(a_after, a), is_within(b_after, b), 0 <= until <= a.size, a.size == b.size
+  require every day in 0..until { fell_alike(a[day], a_after[day], b[day], b_after[day]) }
+  claim cost_until(a, until, length) - cost_until(a_after, until, length)
+    == cost_until(b, until, length) - cost_until(b_after, until, length)
+
+  if until > 0 { costs_fall_alike(a, a_after, b, b_after, until - 1, length) }
+}
+
+proof fn shift_costs_its_days(
+  before: [Seats],
+  after: [Seats],
+  span: Span,
+  sign: Int,
+  until: Int,
+  length: TermLength,
+) {
+  require is_shifted(before, after, span, sign, span.until),
+    0 <= until <= before.size,
+    sign == 1 or sign == -1
+
+  spec price = span.seats.plan.price
+  claim cost_until(after, until, length) - cost_until(before, until, length)
+    == sign * span.seats.users * (
+      proration.share(price, min(max(until, span.from), span.until), length)
+        - proration.share(price, span.from, length)
+    )
+
+  if until > 0 {
+    shift_costs_its_days(before, after, span, sign, until - 1, length)
+  }
+}
+
+proof fn covered_days_are_not_charged(credit: Span, charge: Span, uncovered: [Seats]) {
+  require is_covered(credit, uncovered), charge.seats.users > 0, charge.until <= uncovered.size
+  require every day in charge.from..charge.until { uncovered[day] == charge.seats }
+  claim not overlap(credit, charge)
+
+  spec first = max(credit.from, charge.from)
+  prove if first < charge.until { uncovered[first] == charge.seats }
+}
