@@ -1,0 +1,86 @@
+fn date(text: Str) -> Date { Date.read(text) else panic("that's a date") }
+
+const basic = Plan { id: 1, price: 10_000 }
+const pro = Plan { id: 2, price: 25_000 }
+
+// 20 users of the basic plan from the start of 2027, with a minimum of 10.
+fn history(changes: List<Change>) -> History {
+  History {
+    starts_on: date("2027-01-01"),
+    signed: Seats { plan: basic, users: 20 },
+    minimum: 10,
+    changes,
+  }
+}
+
+fn users_from(day: Str, users: Users) -> Change { Change { on: date(day), users } }
+
+fn History.on(self, day: Str) -> Seats {
+  term = @term_on(date(day))
+  @daily(term)[term.offset_of(date(day))]
+}
+
+fn History.users_at(self, days: [Str]) -> List<Int> { days.map(day => Int(@on(day).users)) }
+
+test "a backdated change holds until the next one, whichever was entered first" {
+  (june, march) = (users_from("2027-06-01", 30), users_from("2027-03-01", 25))
+  for contract in [history([june, march]), history([march, june])] {
+    expect contract.users_at(["2027-02-28", "2027-03-01", "2027-05-31", "2027-06-01", "2029-01-01"])
+      == [20, 25, 25, 30, 30]
+  }
+}
+
+test "the plan and the users change apart from each other" {
+  contract = history([users_from("2027-06-01", 30), Change { on: date("2027-03-01"), plan: pro }])
+  expect contract.on("2027-03-01") == Seats { plan: pro, users: 20 }
+  expect contract.on("2027-06-01") == Seats { plan: pro, users: 30 }
+}
+
+test "the later of two changes for one day corrects the other" {
+  contract = history([users_from("2027-06-01", 300), users_from("2027-06-01", 30)])
+  expect contract.on("2027-06-01").users == 30
+}
+
+test "a reduction to the minimum doesn't wait, and one below it does" {
+  (to_minimum, below) = (users_from("2027-06-01", 10), users_from("2027-06-01", 9))
+  days = ["2027-06-01", "2027-12-31", "2028-01-01"]
+  expect history([to_minimum]).users_at(days) == [10, 10, 10]
+  expect history([to_minimum]).waits_until(to_minimum) is none
+  expect history([below]).users_at(days) == [20, 20, 9]
+  expect history([below]).waits_until(below) == date("2028-01-01")
+  expect history([to_minimum, below]).users_at(days) == [10, 10, 9]
+}
+
+test "a plan switches even though the reduction beside it waits" {
+  contract = history([Change { on: date("2027-06-01"), plan: pro, users: 5 }])
+  expect contract.on("2027-06-01") == Seats { plan: pro, users: 20 }
+}
+
+test "a later change drops a reduction that's waiting" {
+  contract = history([users_from("2027-06-01", 5), users_from("2027-09-01", 15)])
+  expect contract.users_at(["2027-08-31", "2027-09-01", "2028-01-01"]) == [20, 15, 15]
+}
+
+test "a reduction on the renewal day doesn't wait, and sets the new term's minimum" {
+  (renewal, more, fewer) =
+    (users_from("2028-01-01", 5), users_from("2028-03-01", 7), users_from("2028-06-01", 4))
+  contract = history([renewal, more, fewer])
+  expect contract.users_at(["2028-01-01", "2028-03-01", "2028-12-31", "2029-01-01"]) == [5, 7, 7, 4]
+  expect contract.waits_until(renewal) is none and contract.waits_until(more) is none
+  expect contract.waits_until(fewer) == date("2029-01-01")
+}
+
+test "an earlier start adds a term, and holds until the signed contract begins" {
+  contract = history([Change { on: date("2026-12-01"), plan: pro, users: 3 }])
+  expect contract.terms_through(contract.term_on(date("2027-01-01"))).map(term => term.index)
+    == [-1, 0]
+  expect contract.on("2026-11-30").users == 0
+  expect contract.on("2026-12-31") == Seats { plan: pro, users: 3 }
+  expect contract.on("2027-01-01") == Seats { plan: basic, users: 20 }
+}
+
+test "a change in the far future leaves the terms before it alone" {
+  far = users_from("2199-06-01", 0)
+  expect history([far]).on("2198-06-01").users == 20
+  expect history([far]).waits_until(far) == date("2200-01-01")
+}
