@@ -1,17 +1,21 @@
 // Who is calling, and which rows they may reach. A statement takes each table from one of these
 // functions, so a handler can't forget whose rows they are.
 
+import error
 import json { Json }
 import keys
 import sql { Row }
 import server/auth
-import server/http { Staff }
+import server/db { Tx }
+import server/http { SignedIn, Staff }
+import server/row_ids { Id }
 import server/tables
+import server/verbs
 
 // ## Callers
 
 // The library knows a role by its number, and takes the last one for its `Staff`.
-pub type Role = account_manager | billing | finance | admin
+pub type Role = customer | account_manager | billing | finance | admin
 pub Role is Json
 pub Role is Row
 
@@ -36,6 +40,39 @@ pub fn sign_in(request: http.SignInRequest, admin_token: keys.Key) -> auth.SignI
   })
 }
 
+data Account is Row { id: Int, role: Role, customer_id: Int? }
+
+fn account_of(edit tx: Tx, caller: SignedIn<Text>, allowed: [Role]) -> Account {
+  account =
+    tx.one<Account>("select * from {Accounts.readable(caller.owner())}") else fail error.forbidden()
+  if not allowed.has(account.role) { fail error.forbidden() }
+  account
+}
+
+// The names of the other roles, so that a review notices when a route lets one more in.
+fn refused(allowed: [Role]) -> List<Str> {
+  Role.all.filter(role => not allowed.has(role)).map(role => role.name)
+}
+
+// Anyone who's signed in. Staff see every customer's records, and a customer only its own.
+pub check Viewer { customer_id: Int? }
+
+pub Viewer is verbs.Caller<Text> {
+  checks = []
+  fn admit(take by: SignedIn<Text>, _given: (), edit tx: Tx) -> Viewer {
+    Viewer { customer_id: account_of(edit tx, by, Role.all).customer_id }
+  }
+}
+
+pub check AccountManager { pub id: Int }
+
+pub AccountManager is verbs.Caller<Text> {
+  checks = refused([:account_manager])
+  fn admit(take by: SignedIn<Text>, _given: (), edit tx: Tx) -> AccountManager {
+    AccountManager { id: account_of(edit tx, by, [:account_manager]).id }
+  }
+}
+
 // ## Tables
 
 pub type Accounts {}
@@ -48,3 +85,32 @@ Accounts is tables.OfMember {
 pub fn accounts_for_admin(admin: Staff<Text>) -> sql.Writable<Accounts, sql.Everyone> {
   Accounts.whole().for_staff(admin)
 }
+
+pub type Plans {}
+Plans is tables.Shared { name = "plan" }
+
+// This allows an `Id<Plans>`, which a change needs if it replies with a row's text.
+pub Plans is row_ids.Table {
+  Key = Int
+  fn column() -> row_ids.Column { Plans.whole().ids_in("id") }
+}
+
+pub fn plans() -> sql.Rows<Plans> { Plans.rows().read_only() }
+pub fn plans_for_admin(_: Staff<Text>) -> sql.Writable<Plans, sql.Everyone> { Plans.rows() }
+
+pub type Customers {}
+Customers is tables.Shared { name = "customer" }
+
+pub Customers is row_ids.Table {
+  Key = Int
+  fn column() -> row_ids.Column { Customers.whole().ids_in("id") }
+}
+
+pub fn Viewer.customers(self) -> sql.Rows<Customers> {
+  all = Customers.rows().read_only()
+  if @customer_id is some(id) { all.where("id = {id}") } else { all }
+}
+
+pub fn AccountManager.customers(self) -> sql.Writable<Customers, sql.Everyone> { Customers.rows() }
+
+pub fn customers_for_admin(_: Staff<Text>) -> sql.Rows<Customers> { Customers.rows().read_only() }

@@ -1,4 +1,5 @@
 // Admins add accounts, and hand out their tokens.
+import error
 import json { Json }
 import sql { Row }
 import server/auth
@@ -15,14 +16,27 @@ pub fn add_routes(edit router: http.Router<Text>) {
   router.change("POST /accounts/:id/token", replace_token, key: :ignored)
 }
 
-type Name = Text where 1 <= it.char_count() <= 100
+pub type Name = Text where 1 <= it.char_count() <= 100
 
-data NewAccount is Json { name: Name, role: Role }
+data NewAccount is Json { name: Name, role: Role, customer_id: Int? = none }
 data Added is Json, Row { id: Int }
 
 fn add_account(admin: Staff<Text>, edit tx: Tx, new: NewAccount) -> Created<Added> {
+  if (new.role == :customer) != (new.customer_id is not none) {
+    fail error.bad_request("only a customer's account has a customer_id, and it needs one")
+  }
+
+  if new.customer_id is some(id) {
+    _ = error.check_field(
+      "customer_id",
+      tx.one<Int>("select id from {access.customers_for_admin(admin)} where id = {id}"),
+      "isn't a customer",
+    )
+  }
+
   Created(row.required(tx.execute_one<Added>("""
-    insert into {access.accounts_for_admin(admin)} (name, role) values ({new.name}, {new.role})
+    insert into {access.accounts_for_admin(admin)} (name, role, customer_id)
+    values ({new.name}, {new.role}, {new.customer_id})
     returning *
     """)))
 }

@@ -1,5 +1,6 @@
 // The tables, and the rules that the database keeps whichever route or program writes to them.
 import server/db
+import server/db_rules
 import server/idempotency_sql
 
 pub type Migrations {}
@@ -20,6 +21,26 @@ pub Migrations is db.Schema {
           role text not null,
           token_hash bytea unique);
         insert into account (name, role) values ('admin', 'admin')
+        """,
+    ),
+    db.step(
+      "create_plan",
+      """
+        create table plan (
+          id bigserial primary key,
+          name text not null unique,
+          price_cents bigint not null check (price_cents >= 0))
+        """,
+    ),
+    // A new price would rewrite every history that has the plan, so it needs a new plan.
+    db_rules.on_update("price_is_final", "plan", "new.price_cents = old.price_cents"),
+    db.step(
+      "create_customer",
+      """
+        create table customer (id bigserial primary key, name text not null);
+        alter table account
+          add customer_id bigint references customer,
+          add constraint customer_has_company check ((role = 'customer') = (customer_id is not null))
         """,
     ),
   ]

@@ -10,10 +10,14 @@ import server/db { Db, Tx }
 import server/http
 import ./access { Role }
 import ./accounts
+import ./customers
 import ./database
+import ./plans
 
 fn add_routes(edit router: http.Router<Text>) {
   accounts.add_routes(edit router)
+  plans.add_routes(edit router)
+  customers.add_routes(edit router)
   router.health("/healthz", () => true)
 }
 

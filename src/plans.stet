@@ -1,0 +1,33 @@
+// The price list. A plan's price is for one user for a year, and never changes.
+import error
+import json { Json }
+import sql { Row }
+import server/db { Page, Tx }
+import server/http { Created, SignedIn, Staff }
+import server/owned
+import server/row_ids { Id }
+import server/verbs { Verbs }
+import ./access { Plans }
+import ./accounts { Name }
+import ./proration { Price }
+
+pub fn add_routes(edit router: http.Router<Text>) {
+  router.change("POST /plans", add_plan)
+  router.read("GET /plans", list_plans)
+}
+
+data NewPlan is Json { name: Name, price_cents: Price }
+data Listing is Json, Row { id: Id<Plans>, name: Text, price_cents: Price }
+
+fn add_plan(admin: Staff<Text>, edit tx: Tx, new: NewPlan) -> Created<Listing> {
+  added = tx.execute_one<Listing>("""
+    insert into {access.plans_for_admin(admin)} (name, price_cents)
+    values ({new.name}, {new.price_cents})
+    on conflict (name) do nothing returning *
+    """)
+  Created(added else fail error.conflict("a plan has that name", code: "name_taken"))
+}
+
+fn list_plans(_: SignedIn<Text>, paging: owned.Wanted<100>) -> Page<Listing> {
+  db.page<Listing>(access.plans(), "id", paging.page())
+}
