@@ -114,3 +114,13 @@ pub fn Viewer.customers(self) -> sql.Rows<Customers> {
 pub fn AccountManager.customers(self) -> sql.Writable<Customers, sql.Everyone> { Customers.rows() }
 
 pub fn customers_for_admin(_: Staff<Text>) -> sql.Rows<Customers> { Customers.rows().read_only() }
+
+pub type Contracts {}
+Contracts is tables.Shared { name = "contract" }
+
+pub fn Viewer.contracts(self) -> sql.Rows<Contracts> {
+  all = Contracts.rows().read_only()
+  if @customer_id is some(id) { all.where("customer_id = {id}") } else { all }
+}
+
+pub fn AccountManager.contracts(self) -> sql.Writable<Contracts, sql.Everyone> { Contracts.rows() }

@@ -43,5 +43,27 @@ pub Migrations is db.Schema {
           add constraint customer_has_company check ((role = 'customer') = (customer_id is not null))
         """,
     ),
+    db.step(
+      "create_contract",
+      """
+        create table contract (
+          id bigserial primary key,
+          customer_id bigint not null references customer,
+          starts_on date not null,
+          plan_id bigint not null references plan,
+          users bigint not null,
+          minimum_users bigint not null check (minimum_users between 0 and users),
+          billed_until date);
+        create index contract_by_customer on contract (customer_id, id)
+        """,
+    ),
+    db_rules.on_update(
+      "signed_terms_are_final",
+      "contract",
+      """
+        (new.customer_id, new.starts_on, new.plan_id, new.users, new.minimum_users)
+          = (old.customer_id, old.starts_on, old.plan_id, old.users, old.minimum_users)
+        """,
+    ),
   ]
 }

@@ -76,3 +76,65 @@ test "a customer's account belongs to one customer, and sees only that" {
     }
   })
 }
+
+// ## Contracts
+// A scene begins on 2027-03-01, and a term that starts then has 366 days. So Basic costs a dollar a
+// day for each user, and Pro costs two.
+
+const basic = 1
+const pro = 2
+
+data Office { manager: TestClient, billing: TestClient, finance: TestClient, acme: TestClient }
+
+fn open_office() -> Office {
+  _ = add_plan("Basic", 36_600)
+  _ = add_plan("Pro", 73_200)
+  manager = add_staff("account_manager")
+  acme = add_account("acme", "customer", add_customer(manager, "Acme"))
+  Office { manager, billing: add_staff("billing"), finance: add_staff("finance"), acme }
+}
+
+fn contract_body(customer_id: Int = 1, starts_on: Str = "2027-03-01") -> Text {
+  json.object()
+    .int("customer_id", customer_id)
+    .text("starts_on", starts_on)
+    .int("plan_id", basic)
+    .int("users", 20)
+    .int("minimum_users", 10)
+    .finish()
+}
+
+// Signs a contract for 20 users of Basic, with a minimum of 10.
+fn Office.sign(self, customer_id: Int = 1, starts_on: Str = "2027-03-01") -> Int {
+  @manager.post("/contracts", contract_body(customer_id, starts_on)).int_at("id")
+}
+
+test "a customer sees its own contracts, and staff see them all" {
+  with_server(() => {
+    office = open_office()
+    (own, other) = (office.sign(), office.sign(add_customer(office.manager, "Bolt")))
+    expect office.acme.get("/contracts/{own}").int_at("minimum_users") == 10
+    expect office.acme.get("/contracts/{other}").status() == 404
+    expect office.acme.get("/contracts").int_at("items.size") == 1
+    expect office.acme.get("/contracts?customer_id=2").int_at("items.size") == 0
+    expect office.finance.get("/contracts").int_at("items.size") == 2
+    expect office.finance.get("/contracts?customer_id=2").int_at("items.0.id") == other
+  })
+}
+
+test "a contract that makes no sense is refused" {
+  with_server(() => {
+    office = open_office()
+    for (good, bad) in [
+      (`"customer_id":1`, `"customer_id":9`),
+      (`"plan_id":1`, `"plan_id":9`),
+      (`"users":20`, `"users":9`),
+      (`"users":20`, `"users":1000001`),
+      (`"minimum_users":10`, `"minimum_users":-1`),
+      ("2027-03-01", "2027-02-29"),
+      ("2027-03-01", "9999-03-01"),
+    ] {
+      expect office.manager.post("/contracts", contract_body().replace(good, bad)).status() == 400
+    }
+  })
+}

@@ -9,7 +9,7 @@ import server/row_ids { Id }
 import server/verbs { Verbs }
 import ./access { Plans }
 import ./accounts { Name }
-import ./proration { Price }
+import ./proration { Plan, Price }
 
 pub fn add_routes(edit router: http.Router<Text>) {
   router.change("POST /plans", add_plan)
@@ -30,4 +30,10 @@ fn add_plan(admin: Staff<Text>, edit tx: Tx, new: NewPlan) -> Created<Listing> {
 
 fn list_plans(_: SignedIn<Text>, paging: owned.Wanted<100>) -> Page<Listing> {
   db.page<Listing>(access.plans(), "id", paging.page())
+}
+
+// Finds the plan that a request's `plan_id` names, or fails with 400.
+pub fn requested(edit tx: Tx, id: Int) -> Plan {
+  plan = tx.one<Plan>("select id, price_cents as price from {access.plans()} where id = {id}")
+  error.check_field("plan_id", plan, "isn't a plan")
 }

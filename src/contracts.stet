@@ -1,0 +1,72 @@
+// A customer's subscription, as it was signed. It renews each year, and only changes alter it.
+import error
+import json { Json }
+import sql { Row }
+import time { Date }
+import server/db { Page, Tx }
+import server/http { Created }
+import server/owned
+import server/row
+import server/verbs { Verbs }
+import ./access { AccountManager, Viewer }
+import ./plans
+import ./proration { Users }
+import ./terms { Day }
+
+pub fn add_routes(edit router: http.Router<Text>) {
+  router.change("POST /contracts", add_contract)
+  router.query("GET /contracts", list_contracts)
+  router.query("GET /contracts/:id", find)
+}
+
+pub data Contract {
+  id: Int,
+  customer_id: Int,
+  starts_on: Date,
+  plan_id: Int,
+  users: Users,
+  minimum_users: Users,
+  billed_until: Date?,  // The first renewal that hasn't been billed, or none if nothing has.
+}
+
+pub Contract is Json { writes_null = true }
+pub Contract is Row
+
+data NewContract is Json {
+  customer_id: Int,
+  starts_on: Day,
+  plan_id: Int,
+  users: Users,
+  minimum_users: Users,
+}
+
+fn add_contract(manager: AccountManager, edit tx: Tx, new: NewContract) -> Created<Contract> {
+  if new.users < new.minimum_users { fail error.bad_request("users is below minimum_users") }
+  plan = plans.requested(edit tx, new.plan_id)
+  customer = tx.one<Int>("select id from {manager.customers()} where id = {new.customer_id}")
+  customer_id = error.check_field("customer_id", customer, "isn't a customer")
+
+  Created(row.required(tx.execute_one<Contract>("""
+    insert into {manager.contracts()} (customer_id, starts_on, plan_id, users, minimum_users)
+    values ({customer_id}, {new.starts_on}, {plan.id}, {new.users}, {new.minimum_users})
+    returning *
+    """)))
+}
+
+data Filter is http.Query { customer_id: Int? = none }
+
+fn list_contracts(
+  viewer: Viewer,
+  edit tx: Tx,
+  filter: Filter,
+  paging: owned.Wanted<100>,
+) -> Page<Contract> {
+  var rows = viewer.contracts()
+  if filter.customer_id is some(id) { rows = rows.where("customer_id = {id}") }
+  tx.page<Contract>(rows, "id", paging.page())
+}
+
+// Another customer's contract gets 404, as if it didn't exist.
+pub fn find(viewer: Viewer, edit tx: Tx, id: Int) -> Contract {
+  error.found(tx.find<Contract>(viewer.contracts(), id))
+}
