@@ -73,6 +73,17 @@ pub AccountManager is verbs.Caller<Text> {
   }
 }
 
+pub check Biller { pub id: Int }
+
+pub Biller is verbs.Caller<Text> {
+  checks = refused([:billing])
+  fn admit(take by: SignedIn<Text>, _given: (), edit tx: Tx) -> Biller {
+    Biller { id: account_of(edit tx, by, [:billing]).id }
+  }
+}
+
+pub fn Biller.viewer(self) -> Viewer { Viewer { customer_id: none } }
+
 // ## Tables
 
 pub type Accounts {}
@@ -124,3 +135,22 @@ pub fn Viewer.contracts(self) -> sql.Rows<Contracts> {
 }
 
 pub fn AccountManager.contracts(self) -> sql.Writable<Contracts, sql.Everyone> { Contracts.rows() }
+pub fn Biller.contracts(self) -> sql.Writable<Contracts, sql.Everyone> { Contracts.rows() }
+
+pub type Invoices {}
+Invoices is tables.Shared { name = "invoice" }
+
+pub fn Viewer.invoices(self) -> sql.Rows<Invoices> {
+  Invoices.rows().read_only().where("contract_id in (select contract.id from {@contracts()})")
+}
+
+pub fn Biller.invoices(self) -> sql.Writable<Invoices, sql.Everyone> { Invoices.rows() }
+
+pub type Lines {}
+Lines is tables.Shared { name = "invoice_line" }
+
+pub fn Viewer.lines(self) -> sql.Rows<Lines> {
+  Lines.rows().read_only().where("contract_id in (select contract.id from {@contracts()})")
+}
+
+pub fn Biller.lines(self) -> sql.Writable<Lines, sql.Everyone> { Lines.rows() }

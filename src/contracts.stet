@@ -9,9 +9,10 @@ import server/owned
 import server/row
 import server/verbs { Verbs }
 import ./access { AccountManager, Viewer }
+import ./history { History }
 import ./plans
-import ./proration { Users }
-import ./terms { Day }
+import ./proration { Seats, Users }
+import ./terms { Day, Term }
 
 pub fn add_routes(edit router: http.Router<Text>) {
   router.change("POST /contracts", add_contract)
@@ -70,3 +71,20 @@ fn list_contracts(
 pub fn find(viewer: Viewer, edit tx: Tx, id: Int) -> Contract {
   error.found(tx.find<Contract>(viewer.contracts(), id))
 }
+
+pub fn Contract.history(self, edit tx: Tx) -> History {
+  History {
+    starts_on: @starts_on,
+    signed: Seats { plan: plans.requested(edit tx, @plan_id), users: @users },
+    minimum: @minimum_users,
+  }
+}
+
+// An invoice covers each term that has begun, and the first even if it hasn't. It also covers any
+// that's been billed already, in case this server's clock is behind another's.
+pub fn Contract.last_billable_term(self, today: Date) -> Term {
+  last_billed = if @billed_until is some(renewal) { terms.day_before(renewal) } else { @starts_on }
+  Term.containing(@starts_on, max(today, last_billed))
+}
+
+pub fn today() -> Date { time.date(Clock.now()) }

@@ -65,5 +65,66 @@ pub Migrations is db.Schema {
           = (old.customer_id, old.starts_on, old.plan_id, old.users, old.minimum_users)
         """,
     ),
+    db.step(
+      "create_invoice",
+      """
+        create table invoice (
+          id bigserial primary key,
+          contract_id bigint not null references contract,
+          issued_at timestamptz not null default now(),
+          issued_by bigint not null references account,
+          total_cents bigint not null,
+          unique (contract_id, id));
+        create table invoice_line (
+          id bigserial primary key,
+          contract_id bigint not null,
+          invoice_id bigint not null,
+          cites_line_id bigint references invoice_line,
+          plan_id bigint not null references plan,
+          price_cents bigint not null,
+          users bigint not null check (users > 0),
+          first_day date not null,
+          last_day date not null check (last_day >= first_day),
+          amount_cents bigint not null,
+          foreign key (contract_id, invoice_id) references invoice (contract_id, id),
+          constraint only_credits_are_negative check (
+            case when cites_line_id is null then amount_cents >= 0 else amount_cents <= 0 end));
+        create index line_by_contract on invoice_line (contract_id, id);
+        create index line_by_invoice on invoice_line (invoice_id);
+        create index line_by_cited on invoice_line (cites_line_id)
+        """,
+    ),
+    db_rules.always(
+      "credits_within_charge",
+      "invoice_line",
+      """
+        cites_line_id is not null or amount_cents >= (
+          select coalesce(-sum(credit.amount_cents), 0) from invoice_line credit
+          where credit.cites_line_id = invoice_line.id)
+        """,
+    ),
+    db_rules.on_insert(
+      "credit_cites_its_charge",
+      "invoice_line",
+      """
+        new.cites_line_id is null or exists (
+          select 1 from invoice_line charge
+          where charge.id = new.cites_line_id and charge.cites_line_id is null
+            and charge.contract_id = new.contract_id and charge.plan_id = new.plan_id
+            and charge.first_day <= new.first_day and new.last_day <= charge.last_day)
+        """,
+    ),
+    db_rules.always(
+      "invoice_adds_up",
+      "invoice",
+      """
+        total_cents = (
+          select coalesce(sum(amount_cents), 0) from invoice_line where invoice_id = invoice.id)
+        """,
+    ),
+    db_rules.on_update("invoice_is_final", "invoice", "false"),
+    db_rules.on_delete("invoice_is_kept", "invoice", "false"),
+    db_rules.on_update("line_is_final", "invoice_line", "false"),
+    db_rules.on_delete("line_is_kept", "invoice_line", "false"),
   ]
 }

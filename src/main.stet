@@ -13,6 +13,7 @@ import ./accounts
 import ./contracts
 import ./customers
 import ./database
+import ./invoices
 import ./plans
 
 fn add_routes(edit router: http.Router<Text>) {
@@ -20,6 +21,7 @@ fn add_routes(edit router: http.Router<Text>) {
   plans.add_routes(edit router)
   customers.add_routes(edit router)
   contracts.add_routes(edit router)
+  invoices.add_routes(edit router)
   router.health("/healthz", () => true)
 }
 

@@ -1,9 +1,12 @@
 // These tests run the real server beside an empty database, on a simulated network and clock.
 import json
 import keys { FakeKeys }
+import sql
+import tasks
 import server/db { Schema }
-import server/scenarios { Reply, TestClient, anonymous, as_user }
+import server/scenarios { Reply, TestClient, anonymous, as_user, day, kill, start, wait }
 import server/test_db
+import ./billing
 
 with scenarios
 
@@ -136,5 +139,109 @@ test "a contract that makes no sense is refused" {
     ] {
       expect office.manager.post("/contracts", contract_body().replace(good, bad)).status() == 400
     }
+  })
+}
+
+// ## Invoices
+
+fn Office.bill(self, contract: Int) -> Reply { @billing.post("/contracts/{contract}/bill", "") }
+
+// Each line of a reply, in words.
+fn lines_at(reply: Reply, path: Str) -> List<Text> {
+  json.decode<List<billing.Line>>(reply.json_at(path)).map(line => {
+    kind = if line.cites_line_id is some(id) { "credit {id}" } else { "charge" }
+    "{kind}: {line.users} of {line.plan_id}, {line.first_day} to {line.last_day}, {line.amount_cents}"
+  })
+}
+
+fn invoiced(reply: Reply) -> List<Text> { lines_at(reply, "invoice.lines") }
+
+fn Office.total(self, contract: Int) -> Int {
+  invoices = @finance.get("/contracts/{contract}/invoices")
+  var total = 0
+  for at in 0..invoices.int_at("items.size") { total += invoices.int_at("items.{at}.total_cents") }
+  total
+}
+
+// Time passes quickest while the server is off.
+fn skip_days(days: Int) {
+  kill()
+  wait(day * days)
+  start([])
+}
+
+test "the first term is billed once, even before it begins" {
+  with_server(() => {
+    office = open_office()
+    contract = office.sign(starts_on: "2027-06-01")
+    first = office.bill(contract)
+    expect invoiced(first) == ["charge: 20 of 1, 2027-06-01 to 2028-05-31, 732000"]
+    expect office.acme.get("/invoices/1").json_at("lines") == first.json_at("invoice.lines")
+    expect office.bill(contract).json_at("invoice") == "null"
+    expect office.total(contract) == 732_000
+    expect office.bill(99).status() == 404
+  })
+}
+
+test "a renewal is billed from its first day" {
+  with_server(() => {
+    office = open_office()
+    contract = office.sign()
+    _ = office.bill(contract)
+    skip_days(365)
+    expect office.bill(contract).json_at("invoice") == "null"
+    skip_days(1)
+    expect invoiced(office.bill(contract)) == ["charge: 20 of 1, 2028-03-01 to 2029-02-28, 732000"]
+    expect office.acme.get("/contracts/{contract}").text_at("billed_until") == "2029-03-01"
+  })
+}
+
+test "when several bill a contract at once, it's charged once" {
+  with_server(() => {
+    office = open_office()
+    contract = office.sign()
+    expect tasks.map_index(4, _ => office.bill(contract).status()).all(status => status == 200)
+    expect office.finance.get("/contracts/{contract}/invoices").int_at("items.size") == 1
+    expect office.total(contract) == 732_000
+  })
+}
+
+// Sends a statement as another program might, and returns why the database refused it, if it did.
+fn refusal(statement: sql.Statement) -> Text {
+  with db.Pool = db.new_pool(), Db = test_db.of_scene() {
+    db.transaction(tx => tx.execute(statement)) catch e { return "{e.detail()}" }
+  }
+
+  ""
+}
+
+fn credit(cites: Int, first_day: Str, cents: Int, total: Int) -> sql.Statement {
+  """
+    with added as (
+      insert into invoice (contract_id, issued_by, total_cents) values (1, 1, {-total}) returning id)
+    insert into invoice_line (
+      contract_id, invoice_id, cites_line_id, plan_id, price_cents, users, first_day, last_day,
+      amount_cents)
+    select 1, id, {cites}, 1, 36600, 1, {first_day}::text::date, '2028-02-29', {-cents} from added
+    """
+}
+
+test "the database itself refuses a credit beyond its line, and any edit of an invoice" {
+  with_server(() => {
+    office = open_office()
+    _ = office.bill(office.sign())
+    expect refusal(credit(1, "2027-03-01", 700_000, 700_000)) == ""
+    expect refusal(credit(1, "2027-03-01", 32_001, 32_001)).contains("credits_within_charge")
+    expect refusal(credit(1, "2027-02-28", 1, 1)).contains("credit_cites_its_charge")
+    expect refusal(credit(2, "2027-03-01", 1, 1)).contains("credit_cites_its_charge")
+    expect refusal(credit(1, "2027-03-01", 1, 2)).contains("invoice_adds_up")
+    expect refusal(credit(1, "2027-03-01", 32_000, 32_000)) == ""
+
+    expect refusal("update invoice_line set users = 21 where id = 1").contains("line_is_final")
+    expect refusal("update invoice set issued_by = 2").contains("invoice_is_final")
+    expect refusal("with gone as (delete from invoice_line) delete from invoice")
+      .contains("_is_kept")
+    expect refusal("update plan set price_cents = 1").contains("price_is_final")
+    expect refusal("update contract set minimum_users = 1").contains("signed_terms_are_final")
   })
 }

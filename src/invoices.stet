@@ -1,0 +1,68 @@
+// Billing a contract, and reading its invoices. One whose total is negative is a credit note.
+import error
+import format { Flat }
+import json { Json }
+import sql { Row }
+import server/db { Page, Tx }
+import server/http
+import server/owned
+import server/row
+import server/verbs { Verbs }
+import ./access { Biller, Viewer }
+import ./billing { Issued, Line }
+import ./contracts { Contract }
+
+pub fn add_routes(edit router: http.Router<Text>) {
+  router.change("POST /contracts/:id/bill", bill)
+  router.query("GET /contracts/:id/invoices", list_invoices)
+  router.query("GET /invoices/:id", show_invoice)
+}
+
+data Summary is Json, Row { id: Int, contract_id: Int, issued_at: Moment, total_cents: Int }
+data NumberedLine is Json { id: Int, line: Flat<Line> }
+data Invoice is Json { summary: Flat<Summary>, lines: List<NumberedLine> }
+
+// There's no invoice if nothing was due.
+data Billed { invoice: Invoice? }
+Billed is Json { writes_null = true }
+
+fn bill(biller: Biller, edit tx: Tx, id: Int) -> Billed {
+  contract = error.found(tx.find_for_update<Contract>(biller.contracts(), id))
+  last = contract.last_billable_term(contracts.today())
+  history = contract.history(edit tx)
+  lines = billing.lines_due(history, issued_lines(biller.viewer(), edit tx, contract), last)
+
+  tx.must_change("update {biller.contracts()} set billed_until = {last.renews_on} where id = {id}")
+  Billed { invoice: if lines.is_empty() { none } else { issue(biller, edit tx, contract, lines) } }
+}
+
+data NewLine is Row { contract_id: Int, invoice_id: Int, line: Line }
+
+fn issue(biller: Biller, edit tx: Tx, contract: Contract, lines: [Line]) -> Invoice {
+  invoice_id = row.required(tx.execute_one<Int>("""
+    insert into {biller.invoices()} (contract_id, issued_by, total_cents)
+    values ({contract.id}, {biller.id}, {billing.total(lines)}) returning id
+    """))
+  rows = lines.map(line => NewLine { contract_id: contract.id, invoice_id, line })
+  _ = tx.insert_all(biller.lines(), rows)
+  show_invoice(biller.viewer(), edit tx, invoice_id)
+}
+
+// Every line of a contract's invoices, oldest first.
+pub fn issued_lines(viewer: Viewer, edit tx: Tx, contract: Contract) -> List<Issued> {
+  tx.all<Issued>("select * from {viewer.lines()} where contract_id = {contract.id} order by id")
+}
+
+fn list_invoices(viewer: Viewer, edit tx: Tx, id: Int, paging: owned.Wanted<100>) -> Page<Summary> {
+  contract = contracts.find(viewer, edit tx, id)
+  tx.page<Summary>(viewer.invoices().where("contract_id = {contract.id}"), "id", paging.page())
+}
+
+fn show_invoice(viewer: Viewer, edit tx: Tx, id: Int) -> Invoice {
+  summary = error.found(tx.find<Summary>(viewer.invoices(), id))
+  lines = tx.all<Issued>("select * from {viewer.lines()} where invoice_id = {id} order by id")
+  Invoice {
+    summary: Flat(summary),
+    lines: lines.map(issued => NumberedLine { id: issued.id, line: Flat(issued.line) }),
+  }
+}
