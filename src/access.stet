@@ -73,6 +73,8 @@ pub AccountManager is verbs.Caller<Text> {
   }
 }
 
+pub fn AccountManager.viewer(self) -> Viewer { Viewer { customer_id: none } }
+
 pub check Biller { pub id: Int }
 
 pub Biller is verbs.Caller<Text> {
@@ -154,3 +156,16 @@ pub fn Viewer.lines(self) -> sql.Rows<Lines> {
 }
 
 pub fn Biller.lines(self) -> sql.Writable<Lines, sql.Everyone> { Lines.rows() }
+
+pub type Changes {}
+Changes is tables.Shared { name = "contract_change" }
+
+pub fn Viewer.changes(self) -> sql.Rows<Changes> {
+  Changes.rows().read_only().where("contract_id in (select contract.id from {@contracts()})")
+}
+
+pub fn AccountManager.drafts(self) -> sql.Writable<Changes, sql.Everyone> {
+  Changes.rows().restrict_to("status = 'draft'")
+}
+
+pub fn Biller.changes(self) -> sql.Writable<Changes, sql.Everyone> { Changes.rows() }

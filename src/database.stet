@@ -126,5 +126,39 @@ pub Migrations is db.Schema {
     db_rules.on_delete("invoice_is_kept", "invoice", "false"),
     db_rules.on_update("line_is_final", "invoice_line", "false"),
     db_rules.on_delete("line_is_kept", "invoice_line", "false"),
+    db.step(
+      "create_change",
+      """
+        create table contract_change (
+          id bigserial primary key,
+          contract_id bigint not null references contract,
+          effective_on date not null,
+          plan_id bigint references plan,
+          users bigint check (users >= 0),
+          status text not null check (status in ('draft', 'rejected', 'approved', 'billed')),
+          drafted_by bigint not null references account,
+          decided_by bigint references account,
+          decided_at timestamptz,
+          invoice_id bigint check (invoice_id is null or status = 'billed'),
+          foreign key (contract_id, invoice_id) references invoice (contract_id, id),
+          constraint changes_something check (plan_id is not null or users is not null),
+          constraint has_a_decider check ((status = 'draft') = (decided_by is null)),
+          constraint decided_by_another check (decided_by <> drafted_by));
+        create index change_by_contract on contract_change (contract_id, id);
+        create index change_by_status on contract_change (status, contract_id)
+        """,
+    ),
+    db_rules.on_update(
+      "change_only_moves_on",
+      "contract_change",
+      """
+        (new.contract_id, new.effective_on, new.plan_id, new.users, new.drafted_by)
+          is not distinct from
+          (old.contract_id, old.effective_on, old.plan_id, old.users, old.drafted_by)
+        and (old.status, new.status)
+          in (('draft', 'approved'), ('draft', 'rejected'), ('approved', 'billed'))
+        """,
+    ),
+    db_rules.on_delete("change_is_kept", "contract_change", "false"),
   ]
 }

@@ -10,6 +10,7 @@ import server/db { Db, Tx }
 import server/http
 import ./access { Role }
 import ./accounts
+import ./changes
 import ./contracts
 import ./customers
 import ./database
@@ -21,6 +22,7 @@ fn add_routes(edit router: http.Router<Text>) {
   plans.add_routes(edit router)
   customers.add_routes(edit router)
   contracts.add_routes(edit router)
+  changes.add_routes(edit router)
   invoices.add_routes(edit router)
   router.health("/healthz", () => true)
 }

@@ -245,3 +245,83 @@ test "the database itself refuses a credit beyond its line, and any edit of an i
     expect refusal("update contract set minimum_users = 1").contains("signed_terms_are_final")
   })
 }
+
+// ## Changes
+
+fn users_from(on: Str, users: Int) -> Text {
+  json.object().text("effective_on", on).int("users", users).finish()
+}
+
+fn plan_from(on: Str, plan_id: Int) -> Text {
+  json.object().text("effective_on", on).int("plan_id", plan_id).finish()
+}
+
+fn Office.draft(self, contract: Int, body: Str) -> Int {
+  @manager.post("/contracts/{contract}/changes", body).int_at("id")
+}
+
+fn Office.decide(self, change: Int, verb: Str) -> Reply {
+  @billing.post("/changes/{change}/{verb}", "")
+}
+
+test "an account manager drafts a change, and billing staff decide it once" {
+  with_server(() => {
+    office = open_office()
+    (contract, body) = (office.sign(), users_from("2027-06-01", 25))
+    for other in [office.acme, office.billing, office.finance, admin()] {
+      expect other.post("/contracts/{contract}/changes", body).status() == 403
+    }
+
+    (first, second) = (office.draft(contract, body), office.draft(contract, body))
+    for other in [office.acme, office.manager, office.finance, admin()] {
+      expect other.post("/changes/{first}/approve", "").status() == 403
+      expect other.post("/changes/{first}/reject", "").status() == 403
+      expect other.post("/contracts/{contract}/bill", "").status() == 403
+    }
+
+    expect office.decide(first, "approve").text_at("status") == "approved"
+    expect office.billing.get("/changes?status=draft").int_at("items.0.id") == second
+    expect office.decide(second, "reject").text_at("status") == "rejected"
+    expect office.decide(first, "reject").status() == 409
+    expect office.decide(second, "approve").status() == 409
+    expect office.decide(99, "approve").status() == 404
+    expect office.acme.get("/changes/{first}").text_at("status") == "approved"
+
+    for edit_of_change in [
+      refusal("update contract_change set status = 'approved' where id = {second}"),
+      refusal("update contract_change set status = 'billed', users = 1 where id = {first}"),
+    ] {
+      expect edit_of_change.contains("change_only_moves_on")
+    }
+  })
+}
+
+test "when a draft is approved and rejected at once, only one of those stands" {
+  with_server(() => {
+    office = open_office()
+    change = office.draft(office.sign(), users_from("2027-06-01", 25))
+    replies = tasks.map_index(2, at => office.decide(change, ["approve", "reject"][at]))
+    expect replies.map(reply => Int(reply.status())).sorted() == [200, 409]
+    expect replies.any(reply => reply.body == office.acme.get("/changes/{change}").body)
+  })
+}
+
+test "a change that makes no sense is refused" {
+  with_server(() => {
+    office = open_office()
+    contract = office.sign()
+    for body in [
+      `{"effective_on":"2027-06-01"}`,
+      `{"effective_on":"2027-06-01","plan_id":9}`,
+      `{"effective_on":"2027-06-01","users":-1}`,
+      `{"effective_on":"2200-01-01","users":25}`,
+      `{"effective_on":"2027-02-28","users":25}`,
+      `{"effective_on":"2027-03-01","users":25,"earlier_start":true}`,
+      `{"effective_on":"2027-02-28","plan_id":2,"earlier_start":true}`,
+    ] {
+      expect office.manager.post("/contracts/{contract}/changes", body).status() == 400
+    }
+
+    expect office.manager.post("/contracts/9/changes", users_from("2027-06-01", 25)).status() == 404
+  })
+}

@@ -1,0 +1,117 @@
+// Account managers draft changes to a contract, and billing staff approve or reject them.
+import error
+import json { Json }
+import sql { Row }
+import time { Date }
+import server/db { Page, Tx }
+import server/http { Created }
+import server/owned
+import server/row
+import server/verbs { Verbs }
+import ./access { AccountManager, Biller, Viewer }
+import ./contracts { Contract }
+import ./history { Change }
+import ./plans
+import ./proration { Users }
+import ./terms { Day }
+
+pub fn add_routes(edit router: http.Router<Text>) {
+  router.change("POST /contracts/:id/changes", draft)
+  router.change("POST /changes/:id/approve", approve)
+  router.change("POST /changes/:id/reject", reject)
+  router.query("GET /changes", list_changes)
+  router.query("GET /changes/:id", find)
+}
+
+pub type Status = draft | rejected | approved | billed
+pub Status is Json
+pub Status is Row
+
+pub data SavedChange {
+  id: Int,
+  contract_id: Int,
+  effective_on: Date,
+  plan_id: Int?,
+  users: Users?,
+  status: Status,
+  drafted_by: Int,
+  decided_by: Int?,
+  decided_at: Moment?,
+  invoice_id: Int?,  // Even a billed change has none if there was no difference to invoice.
+}
+
+pub SavedChange is Json { writes_null = true }
+pub SavedChange is Row
+
+// A date before the contract's start needs `earlier_start`, so that a mistyped year isn't billed.
+pub data Proposal is Json {
+  effective_on: Day,
+  plan_id: Int? = none,
+  users: Users? = none,
+  earlier_start: Bool = false,
+}
+
+// Returns the change that's proposed, or fails with 400.
+pub fn Proposal.checked(self, edit tx: Tx, contract: Contract) -> Change {
+  if @earlier_start != (@effective_on < contract.starts_on) {
+    fail error.bad_request(
+      "set earlier_start if and only if the date is before the contract starts"
+    )
+  }
+
+  if @users is none and @earlier_start { fail error.bad_request("an earlier start needs users") }
+  if @users is none and @plan_id is none { fail error.bad_request("give a plan_id, users or both") }
+  Change {
+    on: @effective_on,
+    plan: if @plan_id is some(id) { plans.requested(edit tx, id) } else { none },
+    users: @users,
+  }
+}
+
+fn draft(manager: AccountManager, edit tx: Tx, id: Int, new: Proposal) -> Created<SavedChange> {
+  change = new.checked(edit tx, contracts.find(manager.viewer(), edit tx, id))
+  Created(row.required(tx.execute_one<SavedChange>("""
+    insert into {manager.drafts()} (contract_id, effective_on, plan_id, users, status, drafted_by)
+    values ({id}, {change.on}, {change.plan?.id}, {change.users}, {Status.draft}, {manager.id})
+    returning *
+    """)))
+}
+
+fn approve(biller: Biller, edit tx: Tx, id: Int) -> SavedChange {
+  decide(biller, edit tx, id, :approved)
+}
+
+fn reject(biller: Biller, edit tx: Tx, id: Int) -> SavedChange {
+  decide(biller, edit tx, id, :rejected)
+}
+
+fn decide(biller: Biller, edit tx: Tx, id: Int, decision: Status) -> SavedChange {
+  change = error.found(tx.find_for_update<SavedChange>(biller.changes(), id))
+  if change.status != :draft { fail already_decided() }
+  row.required(tx.execute_one<SavedChange>("""
+    update {biller.changes()} set status = {decision}, decided_by = {biller.id}, decided_at = now()
+    where id = {id} returning *
+    """))
+}
+
+pub fn already_decided() -> error.Error {
+  error.conflict("the change has already been decided", code: "already_decided")
+}
+
+data Filter is http.Query { contract_id: Int? = none, status: Status? = none }
+
+fn list_changes(
+  viewer: Viewer,
+  edit tx: Tx,
+  filter: Filter,
+  paging: owned.Wanted<100>,
+) -> Page<SavedChange> {
+  var rows = viewer.changes()
+  if filter.contract_id is some(id) { rows = rows.where("contract_id = {id}") }
+  if filter.status is some(status) { rows = rows.where("status = {status}") }
+  tx.page<SavedChange>(rows, "id", paging.page())
+}
+
+pub fn find(viewer: Viewer, edit tx: Tx, id: Int) -> SavedChange {
+  error.found(tx.find<SavedChange>(viewer.changes(), id))
+}
