@@ -27,3 +27,5 @@ The spec leaves these open. Each says what the service does today.
 - If several lines charged for a day's users, a reduction is credited to the oldest first.
 - A contract that starts on February 29 renews on February 28 in a year that has none.
 - "Today" is the date in UTC.
+- A change that takes effect in a later term, even in part, counts as unbilled until that term is billed. Its `invoice_id` is the invoice that finished billing it, or null if there was no difference.
+- Invoice ids rise, but may have gaps.

@@ -10,10 +10,10 @@ import server/row
 import server/verbs { Verbs }
 import ./access { AccountManager, Biller, Viewer }
 import ./contracts { Contract }
-import ./history { Change }
+import ./history { Change, History }
 import ./plans
-import ./proration { Users }
-import ./terms { Day }
+import ./proration { Plan, Price, Users }
+import ./terms { Day, Term }
 
 pub fn add_routes(edit router: http.Router<Text>) {
   router.change("POST /contracts/:id/changes", draft)
@@ -114,4 +114,48 @@ fn list_changes(
 
 pub fn find(viewer: Viewer, edit tx: Tx, id: Int) -> SavedChange {
   error.found(tx.find<SavedChange>(viewer.changes(), id))
+}
+
+// ## The changes that count
+
+pub data Unbilled { id: Int, effective_on: Date, waits_until: Date? }
+pub Unbilled is Json { writes_null = true }
+
+// A change that takes effect in a later term, even in part, stays unbilled until that has begun.
+pub fn Unbilled.is_billed_through(self, last: Term) -> Bool {
+  (@waits_until else @effective_on) < last.renews_on
+}
+
+pub data Approved { history: History, unbilled: List<Unbilled> }
+
+data PricedChange is Row {
+  id: Int,
+  status: Status,
+  effective_on: Date,
+  plan_id: Int?,
+  price_cents: Price?,
+  users: Users?,
+}
+
+fn PricedChange.change(self) -> Change {
+  plan = @plan_id.map(id => Plan { id, price: @price_cents else panic("a change's plan exists") })
+  Change { on: @effective_on, plan, users: @users }
+}
+
+// A contract's history with every change that's been approved.
+pub fn approved(viewer: Viewer, edit tx: Tx, contract: Contract) -> Approved {
+  rows = tx.all<PricedChange>("""
+    select change.id, status, effective_on, plan_id, price_cents, users
+    from {viewer.changes()} change left join {access.plans()} on plan.id = change.plan_id
+    where contract_id = {contract.id} and status in ('approved', 'billed')
+    order by change.id
+    """)
+  history = contract.history(edit tx, rows.map(each => each.change()))
+  unbilled = rows.filter(each => each.status == :approved).map(each => Unbilled {
+    id: each.id,
+    effective_on: each.effective_on,
+    waits_until: history.waits_until(each.change()),
+  })
+
+  Approved { history, unbilled }
 }

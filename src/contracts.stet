@@ -9,7 +9,7 @@ import server/owned
 import server/row
 import server/verbs { Verbs }
 import ./access { AccountManager, Viewer }
-import ./history { History }
+import ./history { Change, History }
 import ./plans
 import ./proration { Seats, Users }
 import ./terms { Day, Term }
@@ -72,11 +72,12 @@ pub fn find(viewer: Viewer, edit tx: Tx, id: Int) -> Contract {
   error.found(tx.find<Contract>(viewer.contracts(), id))
 }
 
-pub fn Contract.history(self, edit tx: Tx) -> History {
+pub fn Contract.history(self, edit tx: Tx, take changes: List<Change>) -> History {
   History {
     starts_on: @starts_on,
     signed: Seats { plan: plans.requested(edit tx, @plan_id), users: @users },
     minimum: @minimum_users,
+    changes,
   }
 }
 

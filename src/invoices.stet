@@ -10,6 +10,7 @@ import server/row
 import server/verbs { Verbs }
 import ./access { Biller, Viewer }
 import ./billing { Issued, Line }
+import ./changes
 import ./contracts { Contract }
 
 pub fn add_routes(edit router: http.Router<Text>) {
@@ -23,17 +24,25 @@ data NumberedLine is Json { id: Int, line: Flat<Line> }
 data Invoice is Json { summary: Flat<Summary>, lines: List<NumberedLine> }
 
 // There's no invoice if nothing was due.
-data Billed { invoice: Invoice? }
+data Billed { invoice: Invoice?, billed_change_ids: List<Int> }
 Billed is Json { writes_null = true }
 
 fn bill(biller: Biller, edit tx: Tx, id: Int) -> Billed {
   contract = error.found(tx.find_for_update<Contract>(biller.contracts(), id))
   last = contract.last_billable_term(contracts.today())
-  history = contract.history(edit tx)
-  lines = billing.lines_due(history, issued_lines(biller.viewer(), edit tx, contract), last)
+  approved = changes.approved(biller.viewer(), edit tx, contract)
+  issued = issued_lines(biller.viewer(), edit tx, contract)
+  lines = billing.lines_due(approved.history, issued, last)
+  invoice: Invoice? = if lines.is_empty() { none } else { issue(biller, edit tx, contract, lines) }
 
+  billed_change_ids =
+    approved.unbilled.filter(each => each.is_billed_through(last)).map(each => each.id)
+  tx.execute("""
+    update {biller.changes()} set status = 'billed', invoice_id = {invoice?.summary.value.id}
+    where id = any({billed_change_ids})
+    """)
   tx.must_change("update {biller.contracts()} set billed_until = {last.renews_on} where id = {id}")
-  Billed { invoice: if lines.is_empty() { none } else { issue(biller, edit tx, contract, lines) } }
+  Billed { invoice, billed_change_ids }
 }
 
 data NewLine is Row { contract_id: Int, invoice_id: Int, line: Line }

@@ -325,3 +325,150 @@ test "a change that makes no sense is refused" {
     expect office.manager.post("/contracts/9/changes", users_from("2027-06-01", 25)).status() == 404
   })
 }
+
+// ## Billing changes
+
+fn Office.approve(self, contract: Int, body: Str) -> Int {
+  @decide(@draft(contract, body), "approve").int_at("id")
+}
+
+fn Office.apply(self, contract: Int, body: Str) -> Reply {
+  _ = @approve(contract, body)
+  @bill(contract)
+}
+
+fn Office.sign_and_bill(self) -> Int {
+  contract = @sign()
+  _ = @bill(contract)
+  contract
+}
+
+const earlier_start: Str = `{"effective_on":"2027-02-01","users":20,"earlier_start":true}`
+
+test "each invoice has only the difference, and credits cite the lines that charged" {
+  with_server(() => {
+    office = open_office()
+    contract = office.sign_and_bill()
+    expect invoiced(office.apply(contract, users_from("2028-01-01", 25)))
+      == ["charge: 5 of 1, 2028-01-01 to 2028-02-29, 30000"]
+    expect invoiced(office.apply(contract, plan_from("2028-02-01", pro))) == [
+      "credit 1: 20 of 1, 2028-02-01 to 2028-02-29, -58000",
+      "credit 2: 5 of 1, 2028-02-01 to 2028-02-29, -14500",
+      "charge: 25 of 2, 2028-02-01 to 2028-02-29, 145000",
+    ]
+
+    skip_days(300)
+    backdated = office.apply(contract, users_from("2027-12-01", 12))
+    expect invoiced(backdated) == ["credit 1: 8 of 1, 2027-12-01 to 2027-12-31, -24800"]
+    expect backdated.int_at("invoice.total_cents") == -24_800
+    expect office.acme.get("/changes/3").int_at("invoice_id") == backdated.int_at("invoice.id")
+  })
+}
+
+test "drafts and rejected changes aren't billed" {
+  with_server(() => {
+    office = open_office()
+    contract = office.sign_and_bill()
+    _ = office.draft(contract, users_from("2027-06-01", 30))
+    _ = office.decide(office.draft(contract, plan_from("2027-06-01", pro)), "reject")
+    expect office.bill(contract).body == `{"invoice":null,"billed_change_ids":[]}`
+  })
+}
+
+test "a reduction below the minimum is billed with the renewal" {
+  with_server(() => {
+    office = open_office()
+    contract = office.sign_and_bill()
+    expect office.apply(contract, users_from("2027-06-01", 9)).body
+      == `{"invoice":null,"billed_change_ids":[]}`
+    skip_days(366)
+    renewal = office.bill(contract)
+    expect invoiced(renewal) == ["charge: 9 of 1, 2028-03-01 to 2029-02-28, 329400"]
+    expect renewal.json_at("billed_change_ids") == "[1]"
+  })
+}
+
+test "an earlier start is charged for its days, and can be undone" {
+  with_server(() => {
+    office = open_office()
+    contract = office.sign_and_bill()
+
+    // 28 of the year before's 365 days are $28.08 of $366.
+    expect invoiced(office.apply(contract, earlier_start))
+      == ["charge: 20 of 1, 2027-02-01 to 2027-02-28, 56160"]
+    expect invoiced(office.apply(contract, earlier_start.replace(":20,", ":0,")))
+      == ["credit 2: 20 of 1, 2027-02-01 to 2027-02-28, -56160"]
+  })
+}
+
+test "of two changes for one day the later draft stands, whichever is approved last" {
+  with_server(() => {
+    office = open_office()
+    contract = office.sign_and_bill()
+    mistake = office.draft(contract, users_from("2027-06-01", 300))
+    _ = office.apply(contract, users_from("2027-06-01", 30))
+    _ = office.decide(mistake, "approve")
+    expect office.bill(contract).body == `{"invoice":null,"billed_change_ids":[1]}`
+  })
+}
+
+fn four_changes() -> List<Text> {
+  [
+    users_from("2027-05-01", 30),
+    plan_from("2027-08-01", pro),
+    users_from("2027-11-01", 11),
+    earlier_start,
+  ]
+}
+
+// The earlier start, and then the user-days of each part of the term at its daily price.
+const cost_of_four_changes = 56_160 + (61 * 20 + 92 * 30) * 100 + (92 * 30 + 121 * 11) * 200
+
+test "the same changes cost the same in whatever order they're entered and billed" {
+  with_server(() => {
+    (office, bodies) = (open_office(), four_changes())
+    for order in [[0, 1, 2, 3], [3, 2, 1, 0], [2, 0, 3, 1], [1, 2, 0, 3]] {
+      contract = office.sign_and_bill()
+      for at in order { _ = office.apply(contract, bodies[at]) }
+      expect office.total(contract) == cost_of_four_changes
+    }
+  })
+}
+
+test "changes that are approved and billed at the same time cost the same too" {
+  with_server(() => {
+    (office, bodies) = (open_office(), four_changes())
+    contract = office.sign()
+    expect tasks.map(bodies, body => office.apply(contract, body).status()).all(each => each == 200)
+    expect office.total(contract) == cost_of_four_changes
+    expect office.finance.get("/changes?status=billed").int_at("items.size") == 4
+  })
+}
+
+test "a change is billed once, even if replies are lost" {
+  set_time_limit(120s)
+  with_server(() => {
+    office = open_office()
+    contract = office.sign_and_bill()
+    _ = office.approve(contract, plan_from("2028-02-01", pro))
+    _ = simulate(only: [:lost_reply], () => office.bill(contract))
+    expect office.bill(contract).status() == 200
+    expect office.total(contract) == 732_000 + 58_000
+
+    // A try that's rolled back uses up an id, so the second invoice's needn't be 2.
+    invoices = office.finance.get("/contracts/{contract}/invoices")
+    expect invoices.int_at("items.size") == 2
+    expect office.finance.get("/changes/1").int_at("invoice_id") == invoices.int_at("items.1.id")
+  })
+}
+
+test "a request that's repeated with its idempotency key gets the first reply" {
+  with_server(() => {
+    office = open_office()
+    contract = office.sign()
+    biller = office.billing.with_header("idempotency-key", "k")
+    first = biller.post("/contracts/{contract}/bill", "")
+    expect invoiced(first).size == 1
+    expect biller.post("/contracts/{contract}/bill", "").body == first.body
+  })
+}
