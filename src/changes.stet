@@ -61,11 +61,7 @@ pub fn Proposal.checked(self, edit tx: Tx, contract: Contract) -> Change {
 
   if @users is none and @earlier_start { fail error.bad_request("an earlier start needs users") }
   if @users is none and @plan_id is none { fail error.bad_request("give a plan_id, users or both") }
-  Change {
-    on: @effective_on,
-    plan: if @plan_id is some(id) { plans.requested(edit tx, id) } else { none },
-    users: @users,
-  }
+  Change { on: @effective_on, plan: plans.requested_if_any(edit tx, @plan_id), users: @users }
 }
 
 fn draft(manager: AccountManager, edit tx: Tx, id: Int, new: Proposal) -> Created<SavedChange> {
@@ -126,7 +122,8 @@ pub fn Unbilled.is_billed_through(self, last: Term) -> Bool {
   (@waits_until else @effective_on) < last.renews_on
 }
 
-pub data Approved { history: History, unbilled: List<Unbilled> }
+// The ids are those of the history's changes, in the same order.
+pub data Approved { history: History, ids: List<Int>, unbilled: List<Unbilled> }
 
 data PricedChange is Row {
   id: Int,
@@ -157,5 +154,5 @@ pub fn approved(viewer: Viewer, edit tx: Tx, contract: Contract) -> Approved {
     waits_until: history.waits_until(each.change()),
   })
 
-  Approved { history, unbilled }
+  Approved { history, ids: rows.map(each => each.id), unbilled }
 }

@@ -16,6 +16,7 @@ import ./customers
 import ./database
 import ./invoices
 import ./plans
+import ./previews
 
 fn add_routes(edit router: http.Router<Text>) {
   accounts.add_routes(edit router)
@@ -24,6 +25,7 @@ fn add_routes(edit router: http.Router<Text>) {
   contracts.add_routes(edit router)
   changes.add_routes(edit router)
   invoices.add_routes(edit router)
+  previews.add_routes(edit router)
   router.health("/healthz", () => true)
 }
 

@@ -472,3 +472,63 @@ test "a request that's repeated with its idempotency key gets the first reply" {
     expect biller.post("/contracts/{contract}/bill", "").body == first.body
   })
 }
+
+// ## Previews
+
+fn Office.preview(self, contract: Int, body: Str) -> Reply {
+  @acme.post("/contracts/{contract}/preview", body)
+}
+
+test "a preview saves nothing, and has the lines that are then invoiced" {
+  with_server(() => {
+    office = open_office()
+    contract = office.sign_and_bill()
+    for body in four_changes() {
+      before = test_db.read_rows()
+      preview = office.preview(contract, body)
+      expect test_db.read_rows() == before
+
+      draft = office.draft(contract, body)
+      expect office.acme.get("/changes/{draft}/preview").body == preview.body
+      _ = office.decide(draft, "approve")
+      bill = office.bill(contract)
+      expect lines_at(preview, "lines") == invoiced(bill)
+      expect preview.int_at("change_cents") == bill.int_at("invoice.total_cents")
+      expect preview.json_at("terms")
+        == office.acme.get("/contracts/{contract}/history").json_at("terms")
+      expect office.acme.get("/changes/{draft}/preview").status() == 409
+    }
+  })
+}
+
+test "a preview tells its own cost apart from what else is due" {
+  with_server(() => {
+    office = open_office()
+    preview = office.preview(office.sign(), users_from("2028-02-01", 21))
+    expect preview.int_at("change_cents") == 2_900 and preview.int_at("total_cents") == 734_900
+    expect office.preview(1, `{"effective_on":"2027-06-01"}`).status() == 400
+  })
+}
+
+test "a preview shows a reduction waiting for the renewal" {
+  with_server(() => {
+    office = open_office()
+    preview = office.preview(office.sign_and_bill(), users_from("2027-06-01", 9))
+    expect preview.text_at("waits_until") == "2028-03-01" and preview.json_at("lines") == "[]"
+    expect preview.int_at("terms.0.cost_cents") == 732_000
+    expect preview.int_at("terms.1.cost_cents") == 329_400
+    expect preview.int_at("terms.1.minimum_users") == 9
+    expect preview.json_at("terms.1.periods")
+      == `[{"first_day":"2028-03-01","last_day":"2029-02-28","plan_id":1,"users":9}]`
+  })
+}
+
+test "the preview of a draft that a later one has corrected costs nothing" {
+  with_server(() => {
+    office = open_office()
+    contract = office.sign_and_bill()
+    mistake = office.draft(contract, users_from("2027-06-01", 300))
+    _ = office.apply(contract, users_from("2027-06-01", 30))
+    expect office.billing.get("/changes/{mistake}/preview").int_at("change_cents") == 0
+  })
+}

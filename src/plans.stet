@@ -37,3 +37,5 @@ pub fn requested(edit tx: Tx, id: Int) -> Plan {
   plan = tx.one<Plan>("select id, price_cents as price from {access.plans()} where id = {id}")
   error.check_field("plan_id", plan, "isn't a plan")
 }
+
+pub fn requested_if_any(edit tx: Tx, id: Int?) -> Plan? { requested(edit tx, try id) }

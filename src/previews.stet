@@ -1,0 +1,123 @@
+// What a contract costs, and what it would cost with one more change. Nothing here is saved.
+import json { Json }
+import time { Date }
+import server/db { Tx }
+import server/http
+import server/verbs { Verbs }
+import ./access { Viewer }
+import ./billing { Line }
+import ./changes { Proposal }
+import ./contracts { Contract }
+import ./history { Change, History }
+import ./invoices
+import ./plans
+import ./proration { Users }
+import ./terms { Term }
+
+pub fn add_routes(edit router: http.Router<Text>) {
+  router.query("GET /contracts/:id/history", show_history)
+  router.query("POST /contracts/:id/preview", preview_proposal)
+  router.query("GET /changes/:id/preview", preview_draft)
+}
+
+data Period is Json { first_day: Date, last_day: Date, plan_id: Int, users: Users }
+
+data TermView is Json {
+  starts_on: Date,
+  renews_on: Date,
+  minimum_users: Users,
+  cost_cents: Int,
+  periods: List<Period>,
+}
+
+data HistoryView is Json { terms: List<TermView> }
+
+fn show_history(viewer: Viewer, edit tx: Tx, id: Int) -> HistoryView {
+  contract = contracts.find(viewer, edit tx, id)
+  history = changes.approved(viewer, edit tx, contract).history
+  HistoryView { terms: terms_of(history, contract.last_billable_term(contracts.today())) }
+}
+
+// This goes one term past `last`, to show what happens at the next renewal.
+fn terms_of(history: History, last: Term) -> List<TermView> {
+  history.terms_through(history.term_on(last.renews_on)).map(term => {
+    spans = proration.spans_of(history.daily(term), term.length())
+    TermView {
+      starts_on: term.starts_on,
+      renews_on: term.renews_on,
+      minimum_users: history.minimum_in(term),
+      cost_cents: spans.sum(span => span.cents(term.length())),
+      periods: spans.map(span => Period {
+        first_day: term.date_at(span.from),
+        last_day: term.date_at(span.until - 1),
+        plan_id: span.seats.plan.id,
+        users: span.seats.users,
+      }),
+    }
+  })
+}
+
+// The lines are the invoice that billing would issue today, so they include anything else that's
+// due. `change_cents` is the part of their total that this change makes.
+data Preview {
+  change_cents: Int,
+  waits_until: Date?,
+  total_cents: Int,
+  lines: List<Line>,
+  terms: List<TermView>,
+}
+
+Preview is Json { writes_null = true }
+
+fn preview_proposal(viewer: Viewer, edit tx: Tx, id: Int, proposal: Proposal) -> Preview {
+  contract = contracts.find(viewer, edit tx, id)
+  change = proposal.checked(edit tx, contract)
+  approved = changes.approved(viewer, edit tx, contract)
+  preview(viewer, edit tx, contract, approved.history, change, approved.ids.size)
+}
+
+fn preview_draft(viewer: Viewer, edit tx: Tx, id: Int) -> Preview {
+  draft = changes.find(viewer, edit tx, id)
+  if draft.status != :draft { fail changes.already_decided() }
+  contract = contracts.find(viewer, edit tx, draft.contract_id)
+  change = Change {
+    on: draft.effective_on,
+    plan: plans.requested_if_any(edit tx, draft.plan_id),
+    users: draft.users,
+  }
+
+  approved = changes.approved(viewer, edit tx, contract)
+  preview(
+    viewer,
+    edit tx,
+    contract,
+    approved.history,
+    change,
+    approved.ids.count(other => other < id),
+  )
+}
+
+// `position` is how many of the history's changes were drafted before this one.
+fn preview(
+  viewer: Viewer,
+  edit tx: Tx,
+  contract: Contract,
+  before: History,
+  change: Change,
+  position: Int,
+) -> Preview {
+  var after = copy before
+  after.changes.insert(position, change)
+
+  last = contract.last_billable_term(contracts.today())
+  issued = invoices.issued_lines(viewer, edit tx, contract)
+  lines = billing.lines_due(after, issued, last)
+  total_cents = billing.total(lines)
+  Preview {
+    change_cents: total_cents - billing.total(billing.lines_due(before, issued, last)),
+    waits_until: after.waits_until(change),
+    total_cents,
+    lines,
+    terms: terms_of(after, last),
+  }
+}
