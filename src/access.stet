@@ -86,6 +86,18 @@ pub Biller is verbs.Caller<Text> {
 
 pub fn Biller.viewer(self) -> Viewer { Viewer { customer_id: none } }
 
+pub check ReportReader {}
+
+pub ReportReader is verbs.Caller<Text> {
+  checks = refused([:finance, :billing])
+  fn admit(take by: SignedIn<Text>, _given: (), edit tx: Tx) -> ReportReader {
+    _ = account_of(edit tx, by, [:finance, :billing])
+    ReportReader {}
+  }
+}
+
+pub fn ReportReader.viewer(self) -> Viewer { Viewer { customer_id: none } }
+
 // ## Tables
 
 pub type Accounts {}

@@ -17,6 +17,7 @@ import ./database
 import ./invoices
 import ./plans
 import ./previews
+import ./reports
 
 fn add_routes(edit router: http.Router<Text>) {
   accounts.add_routes(edit router)
@@ -26,6 +27,7 @@ fn add_routes(edit router: http.Router<Text>) {
   changes.add_routes(edit router)
   invoices.add_routes(edit router)
   previews.add_routes(edit router)
+  reports.add_routes(edit router)
   router.health("/healthz", () => true)
 }
 

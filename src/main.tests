@@ -532,3 +532,71 @@ test "the preview of a draft that a later one has corrected costs nothing" {
     expect office.billing.get("/changes/{mistake}/preview").int_at("change_cents") == 0
   })
 }
+
+// ## Reports
+
+// Each entry as its contract and what's due.
+fn Office.report(self, name: Str) -> List<(Int, Int)> {
+  reply = @finance.get("/reports/{name}")
+  List.filled_by(reply.int_at("items.size"), at => {
+    (reply.int_at("items.{at}.contract_id"), reply.int_at("items.{at}.due_cents"))
+  })
+}
+
+test "a contract is listed from a change's approval until it's billed" {
+  with_server(() => {
+    office = open_office()
+    (first, second) = (office.sign_and_bill(), office.sign_and_bill())
+    draft = office.draft(first, users_from("2028-02-01", 21))
+    expect office.report("unbilled-changes").is_empty()
+
+    _ = office.decide(draft, "approve")
+    _ = office.approve(second, users_from("2027-06-01", 20))  // This one costs nothing.
+    expect office.report("unbilled-changes") == [(first, 2_900), (second, 0)]
+    next = office.billing.get("/reports/unbilled-changes?limit=1").text_at("next")
+    expect office.billing.get("/reports/unbilled-changes?after={next}")
+        .int_at("items.0.contract_id")
+      == second
+
+    _ = office.bill(first)
+    expect office.report("unbilled-changes") == [(second, 0)]
+    _ = office.bill(second)
+    expect office.report("unbilled-changes").is_empty()
+
+    for other in [office.acme, office.manager] {
+      expect other.get("/reports/unbilled-changes").status() == 403
+      expect other.get("/reports/unbilled-terms").status() == 403
+    }
+  })
+}
+
+test "a change stays listed while any of it waits for the renewal" {
+  with_server(() => {
+    office = open_office()
+    contract = office.sign_and_bill()
+    _ = office.approve(contract, `{"effective_on":"2028-02-01","plan_id":2,"users":5}`)
+    expect office.report("unbilled-changes") == [(contract, 58_000)]
+    _ = office.bill(contract)
+    expect office.report("unbilled-changes") == [(contract, 0)]
+    expect office.finance.get("/reports/unbilled-changes").json_at("items.0.changes")
+      == `[{"id":1,"effective_on":"2028-02-01","waits_until":"2028-03-01"}]`
+
+    skip_days(366)
+    expect office.report("unbilled-changes") == [(contract, 366_000)]
+    _ = office.bill(contract)
+    expect office.report("unbilled-changes").is_empty()
+  })
+}
+
+test "a new contract and a renewal are listed until they're billed" {
+  with_server(() => {
+    office = open_office()
+    contract = office.sign()
+    expect office.report("unbilled-terms") == [(contract, 732_000)]
+    _ = office.bill(contract)
+    skip_days(365)
+    expect office.report("unbilled-terms").is_empty()
+    skip_days(1)
+    expect office.report("unbilled-terms") == [(contract, 732_000)]
+  })
+}

@@ -1,0 +1,64 @@
+// What's waiting to be billed.
+import json { Json }
+import sql
+import time { Date }
+import server/db { Page, Tx }
+import server/http
+import server/owned
+import server/verbs { Verbs }
+import ./access { Contracts, ReportReader, Viewer }
+import ./billing
+import ./changes { Unbilled }
+import ./contracts { Contract }
+import ./invoices
+
+pub fn add_routes(edit router: http.Router<Text>) {
+  router.query("GET /reports/unbilled-changes", list_unbilled_changes)
+  router.query("GET /reports/unbilled-terms", list_unbilled_terms)
+}
+
+// `due_cents` is the total of the invoice that billing would issue today.
+data Entry {
+  contract_id: Int,
+  customer_id: Int,
+  billed_until: Date?,
+  due_cents: Int,
+  changes: List<Unbilled>,
+}
+
+Entry is Json { writes_null = true }
+
+type Paging = owned.Wanted<100>
+
+fn list_unbilled_changes(reader: ReportReader, edit tx: Tx, paging: Paging) -> Page<Entry> {
+  viewer = reader.viewer()
+  rows = viewer.contracts().where("""
+    id in (select change.contract_id from {viewer.changes()} change where change.status = 'approved')
+    """)
+  report(viewer, edit tx, rows, paging)
+}
+
+// New contracts, and renewals, which are due even if nothing has changed.
+fn list_unbilled_terms(reader: ReportReader, edit tx: Tx, paging: Paging) -> Page<Entry> {
+  viewer = reader.viewer()
+  rows = viewer.contracts().where("billed_until is null or billed_until <= {contracts.today()}")
+  report(viewer, edit tx, rows, paging)
+}
+
+fn report(viewer: Viewer, edit tx: Tx, rows: sql.Rows<Contracts>, paging: Paging) -> Page<Entry> {
+  page = tx.page<Contract>(rows, "id", paging.page())
+  Page { items: page.items.map(contract => entry(viewer, edit tx, contract)), next: page.next }
+}
+
+fn entry(viewer: Viewer, edit tx: Tx, contract: Contract) -> Entry {
+  approved = changes.approved(viewer, edit tx, contract)
+  issued = invoices.issued_lines(viewer, edit tx, contract)
+  last = contract.last_billable_term(contracts.today())
+  Entry {
+    contract_id: contract.id,
+    customer_id: contract.customer_id,
+    billed_until: contract.billed_until,
+    due_cents: billing.total(billing.lines_due(approved.history, issued, last)),
+    changes: approved.unbilled,
+  }
+}
