@@ -3,7 +3,9 @@ import json
 import keys { FakeKeys }
 import sql
 import tasks
+import server/access_test { Customer }
 import server/db { Schema }
+import server/request_search
 import server/scenarios { Reply, TestClient, anonymous, as_user, day, kill, start, wait }
 import server/test_db
 import ./billing
@@ -89,9 +91,13 @@ const pro = 2
 
 data Office { manager: TestClient, billing: TestClient, finance: TestClient, acme: TestClient }
 
-fn open_office() -> Office {
+fn add_plans() {
   _ = add_plan("Basic", 36_600)
   _ = add_plan("Pro", 73_200)
+}
+
+fn open_office() -> Office {
+  add_plans()
   manager = add_staff("account_manager")
   acme = add_account("acme", "customer", add_customer(manager, "Acme"))
   Office { manager, billing: add_staff("billing"), finance: add_staff("finance"), acme }
@@ -599,4 +605,76 @@ test "a new contract and a renewal are listed until they're billed" {
     skip_days(1)
     expect office.report("unbilled-terms") == [(contract, 732_000)]
   })
+}
+
+// ## Every route
+
+test "another customer's records look as if they didn't exist" {
+  with_server(() => {
+    office = open_office()
+    _ = office.draft(office.sign_and_bill(), users_from("2027-06-01", 25))
+    bolt = add_account("bolt", "customer", add_customer(office.manager, "Bolt"))
+    for path in [
+      "/contracts/1", "/contracts/1/history", "/contracts/1/invoices", "/invoices/1", "/changes/1",
+      "/changes/1/preview",
+    ] {
+      expect office.acme.get(path).status() == 200 and bolt.get(path).status() == 404
+      expect bolt.get(path).body == bolt.get(path.replace("1", "9")).body
+    }
+
+    expect bolt.post("/contracts/1/preview", users_from("2027-06-01", 25)).status() == 404
+    expect bolt.get("/changes?contract_id=1").json_at("items") == "[]"
+  })
+}
+
+fn with_plans(scene: fn()) {
+  with_server(() => {
+    add_plans()
+    scene()
+  })
+}
+
+fn set_up_customer(name: Str) -> Customer {
+  manager = add_staff("account_manager")
+  customer_id = add_customer(manager, name)
+  acme = add_account(name, "customer", customer_id)
+  office = Office { manager, billing: add_staff("billing"), finance: add_staff("finance"), acme }
+
+  contract = office.sign(customer_id)
+  _ = office.bill(contract)
+  _ = office.apply(contract, plan_from("2027-08-01", pro))
+  _ = office.decide(office.draft(contract, users_from("2027-06-01", 5)), "reject")
+  _ = acme.get("/changes/{office.draft(contract, earlier_start)}/preview")
+  _ = office.preview(contract, users_from("2027-06-01", 25))
+  _ = office.preview(contract, earlier_start)
+  _ = office.draft(contract, `{"effective_on":"2027-09-01","users":25,"earlier_start":false}`)
+  Customer {
+    people: [acme],
+    staff: [office.manager, office.billing, office.finance, admin()],
+    staff_only: [
+      "/accounts/*",
+      "/reports/*",
+      "POST /plans",
+      "POST /customers",
+      "POST /contracts",
+      "POST /contracts/:id/changes",
+      "POST /contracts/:id/bill",
+      "POST /changes/:id/approve",
+      "POST /changes/:id/reject",
+    ],
+  }
+}
+
+// This finds each route by itself, including any that's added later.
+test "each route keeps customers apart" {
+  set_time_limit(5m)
+  access_test.run(with_plans, set_up_customer, [
+    :shared("GET /plans"),
+    :shared_input("POST /contracts/:id/preview", "plan_id"),
+  ])
+}
+
+test "no sequence of requests breaks a rule or gets a 500" (seed: request_search.Seed) {
+  set_time_limit(5m)
+  request_search.run(with_plans, seed, set_up_customer)
 }
