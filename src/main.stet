@@ -25,9 +25,14 @@ fn add_routes(edit router: http.Router<Text>) {
   customers.add_routes(edit router)
   contracts.add_routes(edit router)
   changes.add_routes(edit router)
-  invoices.add_routes(edit router)
-  previews.add_routes(edit router)
-  reports.add_routes(edit router)
+
+  // These go through all of a contract's invoice lines. The usual limit ran out at 100,000 of them.
+  router.with(http.Options { cpu: 5s }, group => {
+    invoices.add_routes(edit group)
+    previews.add_routes(edit group)
+    reports.add_routes(edit group)
+  })
+
   router.health("/healthz", () => true)
 }
 
