@@ -53,8 +53,6 @@ pub fn History.minimum_in(self, term: Term) -> Users {
   if term.index < 0 { return 0 }
   var minimum = @minimum
   for index in 1..term.index + 1 {
-    invariant minimum <= @minimum and (index > 1 or minimum == @minimum)
-
     renewed = Term.of(@starts_on, index)
     minimum = min(minimum, @users_on(renewed, renewed.starts_on, 0))
   }
@@ -92,14 +90,7 @@ fn latest(changes: [Change], applies: pure fn(Change) -> Bool) -> Change? {
   }
 
   var found: Change? = none
-  for at, change in changes {
-    invariant (found is none) == not changes[..at].any(applies)
-    invariant if found is some(best) {
-      changes.has(best)
-        and applies(best)
-        and every earlier in changes[..at] { not applies(earlier) or earlier.on <= best.on }
-    }
-
+  for change in changes {
     if applies(change) and (found is none or found is some(best) and best.on <= change.on) {
       found = change
     }

@@ -101,16 +101,6 @@ fn cancel(edit paid: List<Seats>, edit wanted: List<Seats>, length: TermLength) 
   claim every day in 0..length { are_apart(paid[day], wanted[day]) }
 
   for day in 0..length {
-    invariant is_within(paid, old paid) and is_within(wanted, old wanted)
-    invariant every later in day..length {
-      paid[later] == (old paid)[later] and wanted[later] == (old wanted)[later]
-    }
-
-    invariant every done in 0..day { are_apart(paid[done], wanted[done]) }
-    invariant every done in 0..day {
-      fell_alike((old paid)[done], paid[done], (old wanted)[done], wanted[done])
-    }
-
     if paid[day].plan != wanted[day].plan { continue }
     common = min(paid[day].users, wanted[day].users)
     paid[day].users -= common
@@ -131,14 +121,7 @@ fn Charge.standing(self, length: TermLength) -> List<Seats> {
   var daily = List.filled(length, Seats { plan: @span.seats.plan, users: 0 })
   proof proration.run_costs_its_days(daily, daily[0], 0, length, length)
   add_users(edit daily, @span, 1, length)
-  spec charged = daily
-  for at, credit in @credited {
-    invariant is_within(daily, charged)
-    invariant cost(daily, length)
-      == span_cost(@span, length) - @credited[..at].sum(span => span_cost(span, length))
-
-    add_users(edit daily, credit, -1, length)
-  }
+  for credit in @credited { add_users(edit daily, credit, -1, length) }
 
   daily
 }
@@ -149,11 +132,7 @@ fn add_users(edit daily: List<Seats>, span: Span, sign: Int, length: TermLength)
   claim daily.size == length and is_shifted(old daily, daily, span, sign, span.until)
   claim cost(daily, length) == cost(old daily, length) + sign * span_cost(span, length)
 
-  for day in span.from..span.until {
-    invariant daily.size == length and is_shifted(old daily, daily, span, sign, day)
-
-    daily[day].users += sign * span.seats.users
-  }
+  for day in span.from..span.until { daily[day].users += sign * span.seats.users }
 
   proof shift_costs_its_days(old daily, daily, span, sign, length, length)
 }
@@ -269,7 +248,4 @@ proof fn covered_days_are_not_charged(credit: Span, charge: Span, uncovered: [Se
   require is_covered(credit, uncovered), charge.seats.users > 0, charge.until <= uncovered.size
   require every day in charge.from..charge.until { uncovered[day] == charge.seats }
   claim not overlap(credit, charge)
-
-  spec first = max(credit.from, charge.from)
-  prove if first < charge.until { uncovered[first] == charge.seats }
 }

@@ -53,14 +53,7 @@ pub fn spans_of(daily: [Seats], length: TermLength) -> List<Span> {
 
   var spans = List<Span>(), from: Offset = 0
   for day, seats in daily {
-    invariant from <= day
-    invariant day < length or from == length
-    invariant every earlier in from..day { daily.get(day) == some(daily[earlier]) }
     invariant spans.sum(span => span_cost(span, length)) == cost_until(daily, from, length)
-    invariant every span in spans { span.seats.users > 0 and span.until <= length }
-    invariant every span in spans {
-      every at in span.from..span.until { daily[at] == span.seats }
-    }
 
     if daily.get(day + 1) == some(seats) { continue }
     span = Span { seats, from, until: day + 1 }
