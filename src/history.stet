@@ -21,6 +21,8 @@ pub fn History.terms_through(self, last: Term) -> List<Term> {
 
 // The seats on each day of a term.
 pub fn History.daily(self, term: Term) -> List<Seats> {
+  claim result.size == term.length()
+
   // Until its first renewal, a contract never has fewer users than its minimum.
   claim if term.index == 0 {
     every seats in result { seats.users >= @minimum }
