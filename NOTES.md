@@ -3,7 +3,7 @@
 ## Open questions
 The spec leaves these open. Each says what the service does today.
 
-- **Does all of a reduction below the minimum wait, or only the part below it?** All of it. With 20 users and a minimum of 10, a change to 5 leaves 20 until renewal. To drop to 10 at once, draft that too, before the change to 5.
+- **Does all of a reduction below the minimum wait, or only the part below it?** All of it. With 20 users and a minimum of 10, a change to 5 leaves 20 until renewal. To drop to 10 at once, also draft a change to 10 that comes before the one to 5.
 - **What is the minimum after a renewal?** The old minimum, or the number of users asked for on the renewal day if that's lower. It never rises.
 - **Is "an earlier start" that of a change, or of the contract?** Either. A change may be dated in the past, or before the contract's start. The renewal date never moves.
 - **Does the minimum cover the days before the contract's start?** No. That way an earlier start that was a mistake can be undone, by a change to 0 users on the same day.

@@ -1,3 +1,71 @@
 # midterm
 
-A subscription billing service, on Postgres, that turns midterm changes into exact charges and credits. SPEC.md describes it, and NOTES.md has its rules.
+A subscription billing service, on Postgres, for annual contracts that change midterm. An account manager drafts a change, and billing staff approve it. Billing then compares what the contract should have been charged with all that's been invoiced, and issues only the difference. Each credit cites the line that charged for those days. NOTES.md has the rules, and the choices made where SPEC.md is silent.
+
+Amounts are cents, in one currency and without tax. A plan's price is for one user for a year. It's prorated by the day and rounded for one user, and that's multiplied by the users.
+
+## Running it
+It needs Postgres 14 or later. `with-database` starts a development database, unless DATABASE_URL names one. The server listens on HOST and PORT, which default to 127.0.0.1 and 8080. Several copies can share a database.
+
+    stet build
+    export ADMIN_TOKEN=$(openssl rand -hex 16)
+    kit/bin/with-database tmp/main &
+
+Once it's ready, on an empty database:
+
+    post() { curl -s "127.0.0.1:8080$2" -H "Authorization: Bearer $1" --json "${3:-}"; echo; }
+    post $ADMIN_TOKEN /plans '{"name": "Basic", "price_cents": 36500}'
+    post $ADMIN_TOKEN /accounts '{"name": "Ann", "role": "account_manager"}'
+    post $ADMIN_TOKEN /accounts '{"name": "Bo", "role": "billing"}'
+    ANN=$(post $ADMIN_TOKEN /accounts/2/token | cut -d'"' -f4)
+    BO=$(post $ADMIN_TOKEN /accounts/3/token | cut -d'"' -f4)
+
+    post $ANN /customers '{"name": "Acme"}'
+    post $ANN /contracts '{"customer_id": 1, "starts_on": "2027-01-01", "plan_id": 1, "users": 20, "minimum_users": 10}'
+    post $BO /contracts/1/bill        # line 1 charges 730000 for the year
+
+    post $ANN /contracts/1/preview '{"effective_on": "2027-12-01", "users": 15}'
+    post $ANN /contracts/1/changes '{"effective_on": "2027-12-01", "users": 15}'
+    post $BO /changes/1/approve
+    post $BO /contracts/1/bill        # credits 15500 against line 1, for 5 users in December
+
+## Routes
+Each takes a bearer token. "Anyone" is any account: staff see every customer's records, and a customer only its own.
+
+| Route | Who | What |
+|-|-|-|
+| `POST /accounts` | admin | `name` and `role`, which is `customer` (with a `customer_id`), `account_manager`, `billing`, `finance` or `admin` |
+| `POST /accounts/:id/token` | admin | Makes a token, and ends the account's last one |
+| `POST /plans` | admin | `name` and `price_cents`, which never changes |
+| `POST /customers` | account manager | `name` |
+| `POST /contracts` | account manager | `customer_id`, `starts_on`, `plan_id`, `users` and `minimum_users`. It renews every year |
+| `POST /contracts/:id/changes` | account manager | Drafts a change |
+| `POST /changes/:id/approve`, `/reject` | billing | Decides a draft. A second decision gets 409 |
+| `POST /contracts/:id/bill` | billing | Invoices the difference, for the first term and every other that has begun. `invoice` is null if there's none. Nothing is billed until this is called |
+| `POST /contracts/:id/preview` | anyone | Takes a change, and shows the invoice that billing would issue today with it, the change's own part of that (`change_cents`), any renewal that it `waits_until`, and the history that results |
+| `GET /changes/:id/preview` | anyone | The same, for a draft |
+| `GET /contracts/:id/history` | anyone | Each term's plans, users, minimum and cost, including the term that the next renewal begins |
+| `GET /reports/unbilled-changes` | finance, billing | Contracts with approved changes that haven't been billed, and what's due today |
+| `GET /reports/unbilled-terms` | finance, billing | New contracts and renewals that haven't been billed |
+| `GET /plans`, `/customers`, `/contracts`, `/changes`, `/contracts/:id/invoices` | anyone | Lists. Filter contracts by `customer_id`, and changes by `contract_id` and `status` |
+| `GET /contracts/:id`, `/changes/:id`, `/invoices/:id` | anyone | One record. An invoice has its lines |
+
+A change has `effective_on`, and `plan_id`, `users` or both. `users` is the new total. A number below the minimum, even 0, waits until renewal. A date before the contract's start needs `users` and `"earlier_start": true`.
+
+Dates are in the years 2000 to 2199, a price is at most 100,000,000 cents, and users are at most 1,000,000. Lists and reports have pages of up to 100, with `limit`, and `after` set to the last page's `next`. A write that's repeated with the same `Idempotency-Key` header gets the first reply, except for a token. `GET /healthz` needs no token.
+
+## What's proved, and what isn't
+**Proved,** for one term of a contract, given its earlier lines and its plan and users on each day (src/ledger.stet and src/proration.stet):
+- The earlier lines and the new ones add up to the cost of those days, whatever was invoiced before. So the same history costs the same total.
+- No line is credited for more than is left of what it charged, and a credit cites a line that charged for that plan on all of its days.
+- An invoice never both credits and charges a plan for the same day.
+- A line's amount for one user is less than a cent from the exact share of the year, and a whole year costs the plan's price.
+
+It's also proved that no day of the first term has fewer users than the contracted minimum, and that no day of a later term has fewer than the minimum worked out for it (src/history.stet).
+
+**Checked at run time.** The database refuses a credit beyond its line's amount or days, an invoice whose lines don't add up, and any edit of an invoice, a plan's price or what a contract or a change says. Each stored line's amount is checked against its days whenever a difference is worked out.
+
+**Only tested:**
+- Turning dated changes into each day's plan and users, which includes the minimum after a renewal and a waiting reduction taking effect then. Also splitting lines into terms, and converting their dates. These are compared with a plain day-by-day model, on generated changes in any order.
+- That the oldest line is credited first, and that a preview matches the invoice.
+- Loading and saving, roles, keeping customers apart, the reports, lost replies, and several people billing at once, including on two real servers (test/busy_contract.py).
