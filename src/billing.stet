@@ -35,6 +35,8 @@ pub fn lines_due(history: History, issued: [Issued], last: Term) -> List<Line> {
 pub fn total(lines: [Line]) -> Int { lines.sum(line => line.amount_cents) }
 
 fn lines_due_in(term: Term, history: History, issued: [Issued]) -> List<Line> {
+  proved require term.is_of(history.starts_on)
+
   ledger.difference(charges_in(term, issued), history.daily(term), term.length())
     .map(line => Line.of(line, term))
 }

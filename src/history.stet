@@ -1,8 +1,8 @@
 // Which plan and how many users a contract has on each day. That follows from the dates of its
 // changes, and not from when they were approved or billed.
-import time { Date }
+import time { Date, epoch_day }
 import ./proration { Plan, Seats, Users }
-import ./terms { Term }
+import ./terms { Term, is_in_term, term_start }
 
 pub data Change { on: Date, plan: Plan? = none, users: Users? = none }
 
@@ -14,14 +14,26 @@ pub fn History.term_on(self, day: Date) -> Term { Term.containing(@starts_on, da
 
 // The terms from the earliest that has any users or changes, up to and including `last`.
 pub fn History.terms_through(self, last: Term) -> List<Term> {
+  claim every at, term in result {
+    term.is_of(@starts_on) and term.index == last.index + 1 - result.size + at
+  }
+
+  // Those that are left out have nothing to bill.
+  claim @is_empty_before(last.index + 1 - result.size)
+
   earliest = @changes.map(change => change.on).min() else @starts_on
   first = min(@term_on(earliest).index, 0)
+  proof terms.terms_are_in_order(@starts_on, first, @term_on(earliest).index)
   List.filled_by(last.index - first + 1, at => Term.of(@starts_on, first + at))
 }
 
 // The seats on each day of a term.
 pub fn History.daily(self, term: Term) -> List<Seats> {
+  proved require term.is_of(@starts_on)
   claim result.size == term.length()
+  claim every offset, seats in result {
+    seats == @seats_owed(term.index, epoch_day(term.starts_on) + offset)
+  }
 
   // Until its first renewal, a contract never has fewer users than its minimum.
   claim if term.index == 0 {
@@ -29,7 +41,7 @@ pub fn History.daily(self, term: Term) -> List<Seats> {
   }
 
   // After that, it never has fewer than the minimum that the term renewed with.
-  claim every seats in result { seats.users >= @minimum_in(term) }
+  claim every seats in result { seats.users >= @minimum_owed(term.index) }
 
   minimum = @minimum_in(term)
   List.filled_by(term.length(), offset => {
@@ -40,21 +52,41 @@ pub fn History.daily(self, term: Term) -> List<Seats> {
 
 // Returns the renewal that a change waits for, if it's a reduction below its term's minimum.
 pub fn History.waits_until(self, change: Change) -> Date? {
+  claim every index: Int {
+    if is_in_term(@starts_on, index, epoch_day(change.on)) {
+      match result {
+        some(renewal) => @is_below_minimum(change, index)
+          and epoch_day(renewal) == term_start(@starts_on, index + 1)
+        none => not @is_below_minimum(change, index)
+      }
+    }
+  }
+
   users = try change.users
   if users >= @minimum { return none }
   term = @term_on(change.on)
+  prove every index: Int {
+    if is_in_term(@starts_on, index, epoch_day(change.on)) { index == term.index }
+  } by {
+    terms.terms_are_in_order(@starts_on, index + 1, term.index)
+    terms.terms_are_in_order(@starts_on, term.index + 1, index)
+  }
+
   if users < @minimum_in(term) { term.renews_on } else { none }
 }
 
 // Each renewal lowers the minimum to the users that are asked for by then. That's what lets a
 // reduction that was waiting take effect.
 pub fn History.minimum_in(self, term: Term) -> Users {
+  claim result == @minimum_owed(term.index)
   claim result <= @minimum
   claim if term.index == 0 { result == @minimum }
 
   if term.index < 0 { return 0 }
   var minimum = @minimum
   for index in 1..term.index + 1 {
+    invariant minimum == @minimum_owed(index - 1)
+
     renewed = Term.of(@starts_on, index)
     minimum = min(minimum, @users_on(renewed, renewed.starts_on, 0))
   }
@@ -63,11 +95,14 @@ pub fn History.minimum_in(self, term: Term) -> Users {
 }
 
 fn History.plan_on(self, term: Term, day: Date) -> Plan {
+  claim result == @plan_owed(term.index, epoch_day(day))
+
   change = latest(@changes, each => each.plan is not none and @reaches(each, term, day))
   change?.plan else @signed.plan
 }
 
 fn History.users_on(self, term: Term, day: Date, minimum: Users) -> Users {
+  claim result == @users_asked(term.index, epoch_day(day), minimum)
   claim if term.index >= 0 and minimum <= @minimum { result >= minimum }
 
   change = latest(@changes, each => {
@@ -91,6 +126,13 @@ fn latest(changes: [Change], applies: pure fn(Change) -> Bool) -> Change? {
       and every change in changes { not applies(change) or change.on <= found.on }
   }
 
+  claim if result is some(found) {
+    any at, each in changes {
+      each == found
+        and every later in changes[at + 1..] { not applies(later) or later.on < found.on }
+    }
+  }
+
   var found: Change? = none
   for change in changes {
     if applies(change) and (found is none or found is some(best) and best.on <= change.on) {
@@ -99,4 +141,84 @@ fn latest(changes: [Change], applies: pure fn(Change) -> Bool) -> Change? {
   }
 
   found
+}
+
+// ## What the claims mean by a history
+// These are the rules in NOTES.md. Each takes a term's index, and a day as `epoch_day` counts it.
+
+pub spec fn History.seats_owed(self, index: Int, day: Int) -> Seats {
+  Seats { plan: @plan_owed(index, day), users: @users_asked(index, day, @minimum_owed(index)) }
+}
+
+spec fn History.plan_owed(self, index: Int, day: Int) -> Plan {
+  last_word(@changes, @question(:plan, index, day))?.plan else @signed.plan
+}
+
+// The last number of users that's been asked for by this day, of those that are at least `least`.
+spec fn History.users_asked(self, index: Int, day: Int, least: Int) -> Users {
+  last_word(@changes, @question(:users(least), index, day))?.users
+    else if index < 0 { 0 } else { @signed.users }
+}
+
+pub spec fn History.minimum_owed(self, index: Int) -> Users {
+  claim result <= @minimum
+
+  if index < 0 { return 0 }
+  if index == 0 { return @minimum }
+  min(@minimum_owed(index - 1), @users_asked(index, term_start(@starts_on, index), 0))
+}
+
+pub spec fn History.is_below_minimum(self, change: Change, index: Int) -> Bool {
+  change.users is some(users) and users < @minimum_owed(index)
+}
+
+// Whether the contract's start and all of its changes are in this term or a later one.
+pub spec fn History.is_empty_before(self, index: Int) -> Bool {
+  index <= 0 and every change in @changes { term_start(@starts_on, index) <= epoch_day(change.on) }
+}
+
+spec type Topic = plan | users(least: Int)
+spec data Question { topic: Topic, since: Date?, day: Int }
+
+spec fn History.question(self, topic: Topic, index: Int, day: Int) -> Question {
+  Question { topic, since: if index < 0 { none } else { @starts_on }, day }
+}
+
+spec fn answers(change: Change, question: Question) -> Bool {
+  is_on_topic = match question.topic {
+    :plan => change.plan is not none
+    :users(least) => change.users is some(users) and users >= least
+  }
+
+  is_too_early = question.since is some(since) and change.on < since
+  is_on_topic and not is_too_early and epoch_day(change.on) <= question.day
+}
+
+// Whether no other change that answers the question has a later date, or corrects this one.
+spec fn is_last_word(changes: [Change], at: Int, question: Question) -> Bool {
+  0 <= at < changes.size and answers(changes[at], question) and every other, change in changes {
+    if answers(change, question) {
+      change.on < changes[at].on or change.on == changes[at].on and other <= at
+    }
+  }
+}
+
+spec fn last_word(changes: [Change], question: Question) -> Change? {
+  changes.get(last_word_at(changes, question))
+}
+
+spec fn last_word_at(changes: [Change], question: Question) -> Int {
+  claim if changes.any(change => answers(change, question)) {
+    is_last_word(changes, result, question)
+  } else {
+    result == -1
+  }
+
+  last = changes.last() else return -1
+  best = last_word_at(changes[..changes.size - 1], question)
+  if answers(last, question) and (best < 0 or changes[best].on <= last.on) {
+    changes.size - 1
+  } else {
+    best
+  }
 }
