@@ -143,6 +143,57 @@ fn latest(changes: [Change], applies: pure fn(Change) -> Bool) -> Change? {
   found
 }
 
+// ## The order of the changes
+
+// Changes can be entered in any order, as long as a correction still follows what it corrects.
+pub proof fn the_order_of_changes_is_ignored(a: History, b: History, index: Int, day: Int) {
+  require a.is_same_but_for_order(b)
+  claim a.seats_owed(index, day) == b.seats_owed(index, day)
+
+  same_minimum(a, b, index)
+  same_answer(a, b, a.question(:plan, index, day))
+  same_answer(a, b, a.question(:users(a.minimum_owed(index)), index, day))
+}
+
+// In particular, that's any order at all if no two changes set the same thing on the same day.
+pub proof fn any_shuffle_is_the_same_history(a: History, b: History) {
+  require a.is_signed_like(b), is_permutation(a.changes, b.changes)
+  require every day: Date {
+    plans_set_on(a.changes, day).size <= 1 and users_set_on(a.changes, day).size <= 1
+  }
+
+  claim a.is_same_but_for_order(b)
+
+  prove every day: Date {
+    plans_set_on(a.changes, day) == plans_set_on(b.changes, day)
+      and users_set_on(a.changes, day) == users_set_on(b.changes, day)
+  } by {
+    prove is_permutation(plans_set_on(a.changes, day), plans_set_on(b.changes, day))
+    prove is_permutation(users_set_on(a.changes, day), users_set_on(b.changes, day))
+    one_item_has_one_order(plans_set_on(a.changes, day), plans_set_on(b.changes, day))
+    one_item_has_one_order(users_set_on(a.changes, day), users_set_on(b.changes, day))
+  }
+}
+
+pub spec fn History.is_same_but_for_order(self, other: History) -> Bool {
+  @is_signed_like(other) and every day: Date {
+    plans_set_on(@changes, day) == plans_set_on(other.changes, day)
+      and users_set_on(@changes, day) == users_set_on(other.changes, day)
+  }
+}
+
+pub spec fn History.is_signed_like(self, other: History) -> Bool {
+  @starts_on == other.starts_on and @signed == other.signed and @minimum == other.minimum
+}
+
+spec fn plans_set_on(changes: [Change], day: Date) -> [Change] {
+  changes.filter(change => change.on == day and change.plan is not none)
+}
+
+spec fn users_set_on(changes: [Change], day: Date) -> [Change] {
+  changes.filter(change => change.on == day and change.users is not none)
+}
+
 // ## What the claims mean by a history
 // These are the rules in NOTES.md. Each takes a term's index, and a day as `epoch_day` counts it.
 
@@ -221,4 +272,58 @@ spec fn last_word_at(changes: [Change], question: Question) -> Int {
   } else {
     best
   }
+}
+
+// ## Steps of the proofs
+
+proof fn same_minimum(a: History, b: History, index: Int) {
+  require a.is_same_but_for_order(b)
+  claim a.minimum_owed(index) == b.minimum_owed(index)
+
+  if index > 0 {
+    same_minimum(a, b, index - 1)
+    same_answer(a, b, a.question(:users(0), index, term_start(a.starts_on, index)))
+  }
+}
+
+proof fn same_answer(a: History, b: History, question: Question) {
+  require a.is_same_but_for_order(b)
+  claim last_word(a.changes, question) == last_word(b.changes, question)
+
+  no_earlier_answer(a, b, question)
+  no_earlier_answer(b, a, question)
+}
+
+proof fn no_earlier_answer(a: History, b: History, question: Question) {
+  require a.is_same_but_for_order(b)
+  claim if last_word(a.changes, question) is some(ours) {
+    last_word(b.changes, question) is some(theirs) and (theirs.on > ours.on or theirs == ours)
+  }
+
+  if last_word(a.changes, question) is some(Change { on, .. }) {
+    prove plans_set_on(a.changes, on) == plans_set_on(b.changes, on)
+      and users_set_on(a.changes, on) == users_set_on(b.changes, on)
+    prove set_on(a.changes, question.topic, on) == set_on(b.changes, question.topic, on)
+    one_day_decides(a.changes, question, on)
+    one_day_decides(b.changes, question, on)
+  }
+}
+
+spec fn set_on(changes: [Change], topic: Topic, day: Date) -> [Change] {
+  if topic is :plan { plans_set_on(changes, day) } else { users_set_on(changes, day) }
+}
+
+proof fn one_day_decides(changes: [Change], question: Question, day: Date) {
+  spec of_day = last_word(set_on(changes, question.topic, day), question)
+  claim if last_word(changes, question) is some(found) and found.on == day { of_day == some(found) }
+  claim if of_day is not none {
+    last_word(changes, question) is some(found) and found.on >= day
+  }
+
+  if changes.size > 0 { one_day_decides(changes[..changes.size - 1], question, day) }
+}
+
+proof fn one_item_has_one_order(a: [Change], b: [Change]) {
+  require is_permutation(a, b), a.size <= 1
+  claim a == b
 }
