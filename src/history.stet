@@ -143,6 +143,57 @@ fn latest(changes: [Change], applies: pure fn(Change) -> Bool) -> Change? {
   found
 }
 
+// ## What a customer can count on
+
+// A change is in force from its date until another replaces it. Only a number of users that's below
+// the contracted minimum can be held up, and then only until the next renewal.
+pub proof fn a_change_takes_effect(history: History, at: Int, index: Int, day: Int) {
+  require 0 <= at < history.changes.size, is_in_term(history.starts_on, index, day)
+
+  spec change = history.changes[at]
+  spec seats = history.seats_owed(index, day)
+  spec has_renewed = index > 0 and epoch_day(change.on) <= term_start(history.starts_on, index)
+  claim if is_last_word(history.changes, at, history.question(:plan, index, day)) {
+    change.plan == some(seats.plan)
+  }
+
+  claim if is_last_word(history.changes, at, history.question(:users(0), index, day)) {
+    change.users is some(users)
+      and (seats.users == users or users < history.minimum and index >= 0 and not has_renewed)
+  }
+}
+
+// Until its term is over, a reduction below the minimum leaves the users as they'd be without it.
+pub proof fn a_reduction_below_the_minimum_waits(
+  history: History,
+  without: History,
+  at: Int,
+  index: Int,
+  day: Int,
+) {
+  require 0 <= at < history.changes.size
+  require without.is_signed_like(history) and without.changes == history.changes.without(at)
+  require is_in_term(history.starts_on, index, epoch_day(history.changes[at].on))
+  require history.is_below_minimum(history.changes[at], index)
+  claim history.seats_owed(index, day).users == without.seats_owed(index, day).users
+
+  minimum_without(history, without, at, index, index)
+  answer_without(
+    history.changes,
+    at,
+    history.question(:users(history.minimum_owed(index)), index, day),
+  )
+}
+
+// A renewal never raises the minimum, and only lowers it to the users that the new term begins
+// with.
+pub proof fn the_minimum_falls_only_with_the_users(history: History, index: Int) {
+  require index > 0
+
+  spec first_day = history.seats_owed(index, term_start(history.starts_on, index))
+  claim history.minimum_owed(index) == min(history.minimum_owed(index - 1), first_day.users)
+}
+
 // ## The order of the changes
 
 // Changes can be entered in any order, as long as a correction still follows what it corrects.
@@ -326,4 +377,32 @@ proof fn one_day_decides(changes: [Change], question: Question, day: Date) {
 proof fn one_item_has_one_order(a: [Change], b: [Change]) {
   require is_permutation(a, b), a.size <= 1
   claim a == b
+}
+
+proof fn minimum_without(history: History, without: History, at: Int, own: Int, index: Int) {
+  require 0 <= at < history.changes.size, index <= own
+  require without.is_signed_like(history) and without.changes == history.changes.without(at)
+  require is_in_term(history.starts_on, own, epoch_day(history.changes[at].on))
+  require history.is_below_minimum(history.changes[at], own)
+  claim history.minimum_owed(index) == without.minimum_owed(index)
+
+  if index > 0 {
+    minimum_without(history, without, at, own, index - 1)
+    terms.terms_are_in_order(history.starts_on, index, own)
+    answer_without(
+      history.changes,
+      at,
+      history.question(:users(0), index, term_start(history.starts_on, index)),
+    )
+  }
+}
+
+proof fn answer_without(changes: [Change], at: Int, question: Question) {
+  require 0 <= at < changes.size, last_word_at(changes, question) != at
+  claim last_word(changes.without(at), question) == last_word(changes, question)
+
+  spec best = last_word_at(changes, question)
+  prove if best >= 0 {
+    is_last_word(changes.without(at), if best < at { best } else { best - 1 }, question)
+  }
 }
