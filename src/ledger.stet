@@ -1,5 +1,8 @@
 // Compares one term's invoice lines with the seats that it should have been charged for.
-import ./proration { Seats, Span, TermLength, cost, cost_until, day_cost, span_cost, spans_of }
+import ./proration {
+  Plan, Seats, Span, TermLength, cost, cost_until, day_cost, span_cost, spans_of, users_in,
+  users_of,
+}
 
 // An invoice line that charged, and what later lines have credited against it.
 pub data Charge { line_id: Int, span: Span, credited: List<Span> = [] }
@@ -21,6 +24,17 @@ pub fn difference(charges: [Charge], wanted: [Seats], length: TermLength) -> Lis
   // The total is then the cost of the history, whatever was invoiced on the way there.
   claim charges.sum(charge => balance(charge, length)) + result.sum(line => amount(line, length))
     == cost(wanted, length)
+
+  // So are the users that have been charged for, on each day and plan.
+  claim every plan: Plan {
+    every day in 0..length {
+      charges.sum(charge => users_left(charge, plan, day))
+          + result.sum(line => users_added(line, plan, day))
+        == users_of(wanted[day], plan)
+    }
+  }
+
+  claim every line in result { line.span.seats.users > 0 and line.span.until <= length }
 
   // No line is credited for more than is left of what it charged.
   claim every id: Int {
@@ -48,6 +62,15 @@ pub fn difference(charges: [Charge], wanted: [Seats], length: TermLength) -> Lis
         + lines.sum(line => amount(line, length))
         + cost(uncovered, length)
       == cost(wanted, length)
+    invariant every plan: Plan {
+      every day in 0..length {
+        charges[at..].sum(each => users_left(each, plan, day))
+            + lines.sum(line => users_added(line, plan, day))
+            + users_of(uncovered[day], plan)
+          == users_of(wanted[day], plan)
+      }
+    }
+
     invariant every id: Int {
       credited_to(id, lines, length) <= balance_of(id, charges[at..], length)
     }
@@ -84,6 +107,15 @@ fn Charge.cover(self, edit uncovered: List<Seats>, length: TermLength) -> List<L
 
   claim every line in result { is_against(line, self) and is_covered(line.span, uncovered) }
   claim is_within(uncovered, old uncovered)
+  claim every line in result { line.span.seats.users > 0 }
+  claim every plan: Plan {
+    every day in 0..length {
+      users_left(self, plan, day)
+          + result.sum(line => users_added(line, plan, day))
+          + users_of(uncovered[day], plan)
+        == users_of((old uncovered)[day], plan)
+    }
+  }
 
   var surplus = @standing(length)
   spec standing = surplus
@@ -99,6 +131,9 @@ fn cancel(edit paid: List<Seats>, edit wanted: List<Seats>, length: TermLength) 
   claim cost(old paid, length) - cost(paid, length)
     == cost(old wanted, length) - cost(wanted, length)
   claim every day in 0..length { are_apart(paid[day], wanted[day]) }
+  claim every day in 0..length {
+    fell_alike((old paid)[day], paid[day], (old wanted)[day], wanted[day])
+  }
 
   for day in 0..length {
     if paid[day].plan != wanted[day].plan { continue }
@@ -118,10 +153,23 @@ fn Charge.standing(self, length: TermLength) -> List<Seats> {
     seats.plan == @span.seats.plan and (seats.users == 0 or @span.from <= day < @span.until)
   }
 
+  claim every plan: Plan {
+    every day in 0..length { users_of(result[day], plan) == users_left(self, plan, day) }
+  }
+
   var daily = List.filled(length, Seats { plan: @span.seats.plan, users: 0 })
   proof proration.run_costs_its_days(daily, daily[0], 0, length, length)
   add_users(edit daily, @span, 1, length)
-  for credit in @credited { add_users(edit daily, credit, -1, length) }
+  for at, credit in @credited {
+    invariant every plan: Plan {
+      every day in 0..length {
+        users_of(daily[day], plan)
+          == users_in(@span, plan, day) - @credited[..at].sum(span => users_in(span, plan, day))
+      }
+    }
+
+    add_users(edit daily, credit, -1, length)
+  }
 
   daily
 }
@@ -139,31 +187,40 @@ fn add_users(edit daily: List<Seats>, span: Span, sign: Int, length: TermLength)
 
 // ## What the claims mean
 
-spec fn amount(line: Line, length: TermLength) -> Int {
+pub spec fn amount(line: Line, length: TermLength) -> Int {
   if line.cites is none { span_cost(line.span, length) } else { -span_cost(line.span, length) }
 }
 
 // What a line charged, less its credits.
-spec fn balance(charge: Charge, length: TermLength) -> Int {
+pub spec fn balance(charge: Charge, length: TermLength) -> Int {
   span_cost(charge.span, length) - charge.credited.sum(span => span_cost(span, length))
 }
 
-spec fn balance_of(id: Int, charges: [Charge], length: TermLength) -> Int {
+// The users of a plan that a line charged for on a day, less those that have been credited.
+pub spec fn users_left(charge: Charge, plan: Plan, day: Int) -> Int {
+  users_in(charge.span, plan, day) - charge.credited.sum(span => users_in(span, plan, day))
+}
+
+pub spec fn users_added(line: Line, plan: Plan, day: Int) -> Int {
+  if line.cites is none { users_in(line.span, plan, day) } else { -users_in(line.span, plan, day) }
+}
+
+pub spec fn balance_of(id: Int, charges: [Charge], length: TermLength) -> Int {
   charges.sum(charge => if charge.line_id == id { balance(charge, length) } else { 0 })
 }
 
-spec fn credited_to(id: Int, lines: [Line], length: TermLength) -> Int {
+pub spec fn credited_to(id: Int, lines: [Line], length: TermLength) -> Int {
   lines.sum(line => if line.cites == some(id) { span_cost(line.span, length) } else { 0 })
 }
 
-spec fn is_against(credit: Line, charge: Charge) -> Bool {
+pub spec fn is_against(credit: Line, charge: Charge) -> Bool {
   credit.cites == some(charge.line_id)
     and credit.span.seats.plan == charge.span.seats.plan
     and charge.span.from <= credit.span.from
     and credit.span.until <= charge.span.until
 }
 
-spec fn overlap(a: Span, b: Span) -> Bool {
+pub spec fn overlap(a: Span, b: Span) -> Bool {
   a.seats.plan == b.seats.plan and max(a.from, b.from) < min(a.until, b.until)
 }
 

@@ -51,9 +51,21 @@ pub fn spans_of(daily: [Seats], length: TermLength) -> List<Span> {
     every day in span.from..span.until { daily[day] == span.seats }
   }
 
+  claim every plan: Plan {
+    every day in 0..length {
+      result.sum(span => users_in(span, plan, day)) == users_of(daily[day], plan)
+    }
+  }
+
   var spans = List<Span>(), from: Offset = 0
   for day, seats in daily {
     invariant spans.sum(span => span_cost(span, length)) == cost_until(daily, from, length)
+    invariant every plan: Plan {
+      every each in 0..length {
+        spans.sum(span => users_in(span, plan, each))
+          == if each < from { users_of(daily[each], plan) } else { 0 }
+      }
+    }
 
     if daily.get(day + 1) == some(seats) { continue }
     span = Span { seats, from, until: day + 1 }
@@ -88,6 +100,14 @@ pub spec fn cost_until(daily: [Seats], until: Int, length: TermLength) -> Int {
 // What a term costs if it has these seats on each of its days.
 pub spec fn cost(daily: [Seats], length: TermLength) -> Int {
   cost_until(daily, daily.size, length)
+}
+
+pub spec fn users_of(seats: Seats, plan: Plan) -> Int {
+  if seats.plan == plan { seats.users } else { 0 }
+}
+
+pub spec fn users_in(span: Span, plan: Plan, day: Int) -> Int {
+  if span.from <= day < span.until { users_of(span.seats, plan) } else { 0 }
 }
 
 pub proof fn run_costs_its_days(
