@@ -2,11 +2,11 @@
 // and converts between their days and the dates on invoice lines.
 import json { Json }
 import sql { Row }
-import time { Date }
+import time { Date, epoch_day }
 import ./history { History }
-import ./ledger { Charge }
-import ./proration { Plan, Price, Seats, Span, Users }
-import ./terms { Term }
+import ./ledger { Charge, balance, balance_of, users_left }
+import ./proration { Plan, Price, Seats, Span, Users, span_cost, users_in }
+import ./terms { Term, term_index, term_length, term_start }
 
 // A credit cites the line that charged for its days, and its amount is negative.
 pub data Line {
@@ -42,14 +42,59 @@ fn lines_due_in(term: Term, history: History, issued: [Issued]) -> List<Line> {
 }
 
 fn charges_in(term: Term, issued: [Issued]) -> List<Charge> {
+  spec length = length_of(term)
+  claim result.sum(charge => balance(charge, length)) == issued.sum(each => cents_in(term, each))
+  claim every id: Int {
+    balance_of(id, result, length) == issued.sum(each => cents_of_charge_in(term, id, each))
+  }
+
+  claim every plan: Plan {
+    every offset: Int {
+      result.sum(charge => users_left(charge, plan, offset))
+        == issued.sum(each => users_billed_in(term, each, plan, epoch_day(term.starts_on) + offset))
+    }
+  }
+
+  claim every charge in result {
+    any each in issued { is_charge(each, charge, term) }
+  }
+
+  claim every each in issued {
+    not begins_in(term, each.line) or each.line.last_day < term.renews_on
+  }
+
   var charges = Map<Int, Charge>()
-  for Issued { id, line } in issued {
+  for at, Issued { id, line } in issued {
+    invariant charges.values().sum(charge => balance(charge, length))
+      == issued[..at].sum(each => cents_in(term, each))
+    invariant every other: Int {
+      balance_of(other, charges.values(), length)
+        == issued[..at].sum(each => cents_of_charge_in(term, other, each))
+    }
+
+    invariant every plan: Plan {
+      every offset: Int {
+        charges.values().sum(charge => users_left(charge, plan, offset)) == issued[..at].sum(
+          each => users_billed_in(term, each, plan, epoch_day(term.starts_on) + offset)
+        )
+      }
+    }
+
+    invariant every key, charge in charges {
+      key == charge.line_id and any each in issued { is_charge(each, charge, term) }
+    }
+
+    invariant every each in issued[..at] {
+      not begins_in(term, each.line) or each.line.last_day < term.renews_on
+    }
+
     if not (term.starts_on <= line.first_day < term.renews_on) { continue }
     span = line.span_in(term)
     if line.cites_line_id is some(cited) {
       edit charge = charges.get(cited) else panic("a credit cites an earlier charge of its term")
       charge.credited.push(span)
     } else {
+      if charges.has(id) { panic("each line has its own id") }
       charges[id] = Charge { line_id: id, span }
     }
   }
@@ -58,6 +103,9 @@ fn charges_in(term: Term, issued: [Issued]) -> List<Charge> {
 }
 
 fn Line.of(due: ledger.Line, term: Term) -> Line {
+  claim result.cites_line_id == due.cites and result.has_span(due.span, term)
+  claim result.amount_cents == ledger.amount(due, length_of(term))
+
   Line {
     cites_line_id: due.cites,
     plan_id: due.span.seats.plan.id,
@@ -71,15 +119,72 @@ fn Line.of(due: ledger.Line, term: Term) -> Line {
 
 // The ledger works a line's amount out from its span, so it must be the one that was invoiced.
 fn Line.span_in(self, term: Term) -> Span {
+  require @last_day < term.renews_on
+  claim @has_span(result, term)
+  claim @amount_cents == @sign() * span_cost(result, length_of(term))
+
   span = Span {
     seats: Seats { plan: Plan { id: @plan_id, price: @price_cents }, users: @users },
     from: term.offset_of(@first_day),
     until: term.offset_of(@last_day) + 1,
   }
 
-  if span.cents(term.length()) != @amount_cents.abs() {
+  if (ledger.Line { span, cites: @cites_line_id }).cents(term.length()) != @amount_cents {
     panic("an issued line's amount is the cost of its days")
   }
 
   span
+}
+
+// ## What the claims mean
+
+spec fn Line.sign(self) -> Int {
+  if @cites_line_id is none { 1 } else { -1 }
+}
+
+spec fn Line.users_billed(self, plan: Plan, day: Int) -> Int {
+  is_for_plan = @plan_id == plan.id and @price_cents == plan.price
+  if not (is_for_plan and epoch_day(@first_day) <= day <= epoch_day(@last_day)) { return 0 }
+  if @cites_line_id is none { @users } else { -@users }
+}
+
+// What this line adds to the balance of the charge with this id.
+spec fn Issued.cents_of_charge(self, id: Int) -> Int {
+  if (@line.cites_line_id else @id) == id { @line.amount_cents } else { 0 }
+}
+
+// ## Steps of the proofs
+
+spec fn length_of(term: Term) -> proration.TermLength {
+  max(365, min(epoch_day(term.renews_on) - epoch_day(term.starts_on), 366))
+}
+
+spec fn begins_in(term: Term, line: Line) -> Bool {
+  term.starts_on <= line.first_day < term.renews_on
+}
+
+spec fn cents_in(term: Term, each: Issued) -> Int {
+  if begins_in(term, each.line) { each.line.amount_cents } else { 0 }
+}
+
+spec fn cents_of_charge_in(term: Term, id: Int, each: Issued) -> Int {
+  if begins_in(term, each.line) { each.cents_of_charge(id) } else { 0 }
+}
+
+spec fn users_billed_in(term: Term, each: Issued, plan: Plan, day: Int) -> Int {
+  if begins_in(term, each.line) { each.line.users_billed(plan, day) } else { 0 }
+}
+
+spec fn Line.has_span(self, span: Span, term: Term) -> Bool {
+  @plan_id == span.seats.plan.id
+    and @price_cents == span.seats.plan.price
+    and @users == span.seats.users
+    and epoch_day(@first_day) == epoch_day(term.starts_on) + span.from
+    and epoch_day(@last_day) == epoch_day(term.starts_on) + span.until - 1
+}
+
+spec fn is_charge(each: Issued, charge: Charge, term: Term) -> Bool {
+  each.id == charge.line_id
+    and each.line.cites_line_id is none
+    and each.line.has_span(charge.span, term)
 }

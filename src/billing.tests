@@ -1,4 +1,6 @@
 import random
+import sim
+import tasks
 import ./history { Change }
 
 fn date(text: Str) -> Date { Date.read(text) else panic("that's a date") }
@@ -31,6 +33,38 @@ test "a change that's backdated past a renewal is credited against each term's l
   expect lines.map(line => "{line.cites_line_id else 0} {line.first_day} {line.last_day}")
     == ["1 2028-02-01 2028-02-29", "2 2028-03-01 2029-02-28"]
   expect lines.map(line => line.amount_cents) == [-792, -9_999]
+}
+
+// A year's charge, and a credit against it.
+fn two_lines() -> (History, List<Issued>) {
+  var history = signed(), issued = List<Issued>()
+  _ = bill(history, edit issued, 0)
+  history.changes.push(Change { on: date("2028-02-01"), users: 5 })
+  _ = bill(history, edit issued, 0)
+  (history, issued)
+}
+
+type Damage = amount | sign | repeated | past_renewal | cites_nothing | credited_too_often
+
+fn damage(edit issued: List<Issued>, how: Damage) {
+  match how {
+    :amount => issued[0].line.amount_cents += 1
+    :sign => issued[1].line.amount_cents *= -1
+    :repeated => issued.push(issued[0])
+    :past_renewal => issued[1].line.last_day = date("2028-03-01")
+    :cites_nothing => issued[1].line.cites_line_id = 9
+    :credited_too_often => for id in 3..9 { issued.push(Issued { id, line: issued[1].line }) }
+  }
+}
+
+test "stored lines that make no sense stop the billing" {
+  sim.allow_panics(1)
+  (history, sound) = two_lines()
+  var issued = copy sound
+  damage(edit issued, each(Damage.all))
+  last = Term.of(history.starts_on, 0)
+  expect lines_due(history, sound, last).is_empty()
+  expect tasks.isolated(() => lines_due(history, issued, last)) fails tasks.StopReport { .. }
 }
 
 // ## Against a plain model

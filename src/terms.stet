@@ -88,6 +88,16 @@ pub spec fn is_in_term(contract_start: Date, index: Int, day: Int) -> Bool {
   term_start(contract_start, index) <= day < term_start(contract_start, index + 1)
 }
 
+pub spec fn term_index(contract_start: Date, day: Date) -> Int {
+  opaque
+
+  claim is_in_term(contract_start, result, epoch_day(day))
+
+  years = day.year - contract_start.year
+  proof time.day_number_matches_epoch_day(day)
+  if epoch_day(day) < term_start(contract_start, years) { years - 1 } else { years }
+}
+
 pub spec fn Term.is_of(self, contract_start: Date) -> Bool {
   epoch_day(@starts_on) == term_start(contract_start, @index)
     and epoch_day(@renews_on) == term_start(contract_start, @index + 1)
@@ -115,4 +125,17 @@ pub proof fn terms_are_in_order(contract_start: Date, earlier: Int, later: Int) 
     a_term_is_a_year(contract_start, later - 1)
     terms_are_in_order(contract_start, earlier, later - 1)
   }
+}
+
+pub proof fn a_day_has_one_term(contract_start: Date, index: Int, day: Date) {
+  claim (epoch_day(day) < term_start(contract_start, index))
+    == (term_index(contract_start, day) < index)
+  claim is_in_term(contract_start, index, epoch_day(day))
+    == (term_index(contract_start, day) == index)
+
+  spec own = term_index(contract_start, day)
+  terms_are_in_order(contract_start, index, own)
+  terms_are_in_order(contract_start, index + 1, own)
+  terms_are_in_order(contract_start, own + 1, index)
+  terms_are_in_order(contract_start, own + 1, index + 1)
 }
