@@ -5,7 +5,7 @@ import sql { Row }
 import time { Date, epoch_day }
 import ./history { History }
 import ./ledger { Charge, balance, balance_of, users_left }
-import ./proration { Plan, Price, Seats, Span, Users, span_cost, users_in }
+import ./proration { Plan, Price, Seats, Span, Users, share, span_cost, users_of }
 import ./terms { Term, term_index, term_length, term_start }
 
 // A credit cites the line that charged for its days, and its amount is negative.
@@ -36,9 +36,82 @@ pub fn total(lines: [Line]) -> Int { lines.sum(line => line.amount_cents) }
 
 fn lines_due_in(term: Term, history: History, issued: [Issued]) -> List<Line> {
   proved require term.is_of(history.starts_on)
+  claim issued.sum(each => cents_in(term, each)) + result.sum(line => line.amount_cents)
+    == history.term_cost(term.index)
+  claim every id: Int {
+    issued.sum(each => cents_of_charge_in(term, id, each)) + result.sum(line => line.credit_to(id))
+      >= 0
+  }
 
-  ledger.difference(charges_in(term, issued), history.daily(term), term.length())
-    .map(line => Line.of(line, term))
+  claim every plan: Plan {
+    every day: Date {
+      issued.sum(each => users_billed_in(term, each, plan, epoch_day(day)))
+          + result.sum(line => line.users_billed(plan, epoch_day(day)))
+        == if term.starts_on <= day < term.renews_on {
+          users_of(history.seats_on(day), plan)
+        } else {
+          0
+        }
+    }
+  }
+
+  claim every line in result {
+    line.cites_line_id is none or any each in issued { line.is_against(each) }
+  }
+
+  claim every line in result {
+    line.is_priced(history.starts_on) and begins_in(term, line) and line.last_day < term.renews_on
+  }
+
+  claim every a in result {
+    every b in result { not a.undoes(b) }
+  }
+
+  charges = charges_in(term, issued)
+  due = ledger.difference(charges, history.daily(term), term.length())
+  lines = due.map(line => Line.of(line, term))
+  spec length = length_of(term)
+  prove length == term_length(history.starts_on, term.index)
+  prove every at, line in lines {
+    line.cites_line_id == due[at].cites
+      and line.has_span(due[at].span, term)
+      and line.amount_cents == ledger.amount(due[at], length)
+  }
+
+  prove every id: Int {
+    lines.sum(line => line.credit_to(id)) == -ledger.credited_to(id, due, length)
+  }
+
+  prove every plan: Plan {
+    every day: Date {
+      issued.sum(each => users_billed_in(term, each, plan, epoch_day(day)))
+          + lines.sum(line => line.users_billed(plan, epoch_day(day)))
+        == if term.starts_on <= day < term.renews_on {
+          users_of(history.seats_on(day), plan)
+        } else {
+          0
+        }
+    }
+  } by {
+    spec offset = epoch_day(day) - epoch_day(term.starts_on)
+    terms.a_day_has_one_term(history.starts_on, term.index, day)
+    if 0 <= offset < length {
+      prove lines.sum(line => line.users_billed(plan, epoch_day(day)))
+        == due.sum(line => ledger.users_added(line, plan, offset))
+      prove charges.sum(charge => users_left(charge, plan, offset))
+        == issued.sum(each => users_billed_in(term, each, plan, epoch_day(day)))
+      prove history.days_owed(term.index)[offset] == history.seats_on(day)
+    } else {
+      prove lines.sum(line => line.users_billed(plan, epoch_day(day))) == 0
+      prove issued.sum(each => users_billed_in(term, each, plan, epoch_day(day))) == 0
+    }
+  }
+
+  prove every line in lines { line.is_priced(history.starts_on) } by {
+    terms.a_day_has_one_term(history.starts_on, term.index, line.first_day)
+  }
+
+  lines
 }
 
 fn charges_in(term: Term, issued: [Issued]) -> List<Charge> {
@@ -151,6 +224,43 @@ spec fn Line.users_billed(self, plan: Plan, day: Int) -> Int {
 // What this line adds to the balance of the charge with this id.
 spec fn Issued.cents_of_charge(self, id: Int) -> Int {
   if (@line.cites_line_id else @id) == id { @line.amount_cents } else { 0 }
+}
+
+spec fn Line.credit_to(self, id: Int) -> Int {
+  if @cites_line_id == some(id) { @amount_cents } else { 0 }
+}
+
+// Whether this is a credit that cites that charge, for its plan and price and some of its days.
+spec fn Line.is_against(self, charge: Issued) -> Bool {
+  @cites_line_id == some(charge.id)
+    and charge.line.cites_line_id is none
+    and @plan_id == charge.line.plan_id
+    and @price_cents == charge.line.price_cents
+    and charge.line.first_day <= @first_day
+    and @last_day <= charge.line.last_day
+}
+
+// Whether a line is for some users and some days of one term, and its amount is what those cost.
+spec fn Line.is_priced(self, contract_start: Date) -> Bool {
+  index = term_index(contract_start, @first_day)
+  length = term_length(contract_start, index)
+  from = epoch_day(@first_day) - term_start(contract_start, index)
+  until = epoch_day(@last_day) + 1 - term_start(contract_start, index)
+  @users > 0
+    and from < until <= length
+    and @amount_cents
+      == @sign()
+        * (@users * (share(@price_cents, until, length) - share(@price_cents, from, length)))
+}
+
+// Whether this is a credit, and the other a charge for the same plan on one of its days.
+spec fn Line.undoes(self, other: Line) -> Bool {
+  @cites_line_id is not none
+    and other.cites_line_id is none
+    and @plan_id == other.plan_id
+    and @price_cents == other.price_cents
+    and @first_day <= other.last_day
+    and other.first_day <= @last_day
 }
 
 // ## Steps of the proofs

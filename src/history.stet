@@ -2,7 +2,7 @@
 // changes, and not from when they were approved or billed.
 import time { Date, epoch_day }
 import ./proration { Plan, Seats, Users }
-import ./terms { Term, is_in_term, term_start }
+import ./terms { Term, is_in_term, term_index, term_length, term_start }
 
 pub data Change { on: Date, plan: Plan? = none, users: Users? = none }
 
@@ -19,11 +19,21 @@ pub fn History.terms_through(self, last: Term) -> List<Term> {
   }
 
   // Those that are left out have nothing to bill.
-  claim @is_empty_before(last.index + 1 - result.size)
+  claim @cost_through(last.index - result.size) == 0
+  claim every day: Date {
+    term_index(@starts_on, day) > last.index - result.size or @seats_on(day).users == 0
+  }
 
   earliest = @changes.map(change => change.on).min() else @starts_on
   first = min(@term_on(earliest).index, 0)
   proof terms.terms_are_in_order(@starts_on, first, @term_on(earliest).index)
+  proof empty_terms_cost_nothing(self, first, first - 1)
+  prove every day: Date {
+    term_index(@starts_on, day) >= first or @seats_on(day).users == 0
+  } by {
+    terms.a_day_has_one_term(@starts_on, first, day)
+  }
+
   List.filled_by(last.index - first + 1, at => Term.of(@starts_on, first + at))
 }
 
@@ -31,9 +41,7 @@ pub fn History.terms_through(self, last: Term) -> List<Term> {
 pub fn History.daily(self, term: Term) -> List<Seats> {
   proved require term.is_of(@starts_on)
   claim result.size == term.length()
-  claim every offset, seats in result {
-    seats == @seats_owed(term.index, epoch_day(term.starts_on) + offset)
-  }
+  claim result == @days_owed(term.index)
 
   // Until its first renewal, a contract never has fewer users than its minimum.
   claim if term.index == 0 {
@@ -246,7 +254,28 @@ spec fn users_set_on(changes: [Change], day: Date) -> [Change] {
 }
 
 // ## What the claims mean by a history
-// These are the rules in NOTES.md. Each takes a term's index, and a day as `epoch_day` counts it.
+// These are the rules in NOTES.md. An `index` is a term's, and a numbered day is an `epoch_day`.
+
+// What all of a history's days cost, from the year 0 to the end of this term.
+pub spec fn History.cost_through(self, index: Int) -> Int {
+  decreases @starts_on.year + index + 1
+
+  if @starts_on.year + index < 0 { 0 } else { @cost_through(index - 1) + @term_cost(index) }
+}
+
+pub spec fn History.term_cost(self, index: Int) -> Int {
+  proration.cost(@days_owed(index), term_length(@starts_on, index))
+}
+
+pub spec fn History.days_owed(self, index: Int) -> [Seats] {
+  first_day = term_start(@starts_on, index)
+  range_list(0, term_length(@starts_on, index))
+    .map(offset => @seats_owed(index, first_day + offset))
+}
+
+pub spec fn History.seats_on(self, day: Date) -> Seats {
+  @seats_owed(term_index(@starts_on, day), epoch_day(day))
+}
 
 pub spec fn History.seats_owed(self, index: Int, day: Int) -> Seats {
   Seats { plan: @plan_owed(index, day), users: @users_asked(index, day, @minimum_owed(index)) }
@@ -272,11 +301,6 @@ pub spec fn History.minimum_owed(self, index: Int) -> Users {
 
 pub spec fn History.is_below_minimum(self, change: Change, index: Int) -> Bool {
   change.users is some(users) and users < @minimum_owed(index)
-}
-
-// Whether the contract's start and all of its changes are in this term or a later one.
-pub spec fn History.is_empty_before(self, index: Int) -> Bool {
-  index <= 0 and every change in @changes { term_start(@starts_on, index) <= epoch_day(change.on) }
 }
 
 spec type Topic = plan | users(least: Int)
@@ -405,4 +429,28 @@ proof fn answer_without(changes: [Change], at: Int, question: Question) {
   prove if best >= 0 {
     is_last_word(changes.without(at), if best < at { best } else { best - 1 }, question)
   }
+}
+
+proof fn empty_terms_cost_nothing(history: History, first: Int, index: Int) {
+  require index < first <= 0
+  require every change in history.changes {
+    term_start(history.starts_on, first) <= epoch_day(change.on)
+  }
+
+  claim history.cost_through(index) == 0
+
+  decreases history.starts_on.year + index + 1
+
+  if history.starts_on.year + index >= 0 {
+    empty_terms_cost_nothing(history, first, index - 1)
+    terms.terms_are_in_order(history.starts_on, index + 1, first)
+    prove every seats in history.days_owed(index) { seats.users == 0 }
+    spec length = term_length(history.starts_on, index)
+    no_users_cost_nothing(history.days_owed(index), length, length)
+  }
+}
+
+proof fn no_users_cost_nothing(daily: [Seats], until: Int, length: proration.TermLength) {
+  require every seats in daily { seats.users == 0 }
+  claim proration.cost_until(daily, until, length) == 0
 }

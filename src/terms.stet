@@ -99,7 +99,8 @@ pub spec fn term_index(contract_start: Date, day: Date) -> Int {
 }
 
 pub spec fn Term.is_of(self, contract_start: Date) -> Bool {
-  epoch_day(@starts_on) == term_start(contract_start, @index)
+  @starts_on.year == contract_start.year + @index
+    and epoch_day(@starts_on) == term_start(contract_start, @index)
     and epoch_day(@renews_on) == term_start(contract_start, @index + 1)
 }
 
