@@ -27,12 +27,121 @@ pub data Issued is Row { id: Int, line: Line }
 // Returns the lines that bill a history through the term `last`, given all that's been issued for
 // it, oldest first. They're in order of date, with a day's credits before its charges.
 pub fn lines_due(history: History, issued: [Issued], last: Term) -> List<Line> {
-  history.terms_through(last)
-    .flat_map(term => lines_due_in(term, history, issued))
-    .sorted_by(line => (line.first_day, line.cites_line_id is none, line.cites_line_id else 0))
+  // The old lines and the new ones add up to the cost of the history, whatever was invoiced before.
+  claim issued.sum(each => each.line.amount_cents) + result.sum(line => line.amount_cents)
+    == history.cost_through(last.index)
+
+  // On every day through `last` they charge for the history's plan and users, and for nothing else.
+  claim every plan: Plan {
+    every day: Date {
+      issued.sum(each => each.line.users_billed(plan, epoch_day(day)))
+          + result.sum(line => line.users_billed(plan, epoch_day(day)))
+        == users_owed(history, last.index, plan, day)
+    }
+  }
+
+  // No line is credited for more than it charged, counting the credits that it already has.
+  claim every id: Int {
+    issued.sum(each => each.cents_of_charge(id)) + result.sum(line => line.credit_to(id)) >= 0
+  }
+
+  // A credit cites a line that charged for its days, and each amount is the cost of its line's
+  // days.
+  claim every line in result {
+    line.cites_line_id is none or any each in issued { line.is_against(each) }
+  }
+
+  claim every line in result { line.is_priced(history.starts_on) }
+
+  // It's only the difference: a line charges for users who are missing on each of its days, or
+  // credits those who are surplus. So if the right users have been charged for, there are no lines.
+  claim every line in result {
+    every day: Date {
+      if line.first_day <= day <= line.last_day {
+        line.makes_up(
+          users_owed(history, last.index, line.plan(), day)
+            - issued.sum(each => each.line.users_billed(line.plan(), epoch_day(day)))
+        )
+      }
+    }
+  }
+
+  covered = history.terms_through(last)
+  (from, until) = (covered[0].starts_on, covered[covered.size - 1].renews_on)
+  if not issued.all(each => from <= each.line.first_day < until) {
+    panic("each issued line is in one of the terms that are billed")
+  }
+
+  spec start = history.starts_on
+  spec first = last.index + 1 - covered.size
+  var lines = List<Line>()
+  for at, term in covered {
+    invariant cents_before(issued, term_start(start, first + at))
+        + lines.sum(line => line.amount_cents)
+      == history.cost_through(first + at - 1)
+    invariant every plan: Plan {
+      every day: Date {
+        users_billed_before(issued, term_start(start, first + at), plan, epoch_day(day))
+            + lines.sum(line => line.users_billed(plan, epoch_day(day)))
+          == users_owed(history, first + at - 1, plan, day)
+      }
+    }
+
+    invariant every id: Int {
+      cents_of_charge_before(issued, term_start(start, first + at), id)
+          + lines.sum(line => line.credit_to(id))
+        >= 0
+    }
+
+    invariant every line in lines {
+      line.cites_line_id is none or any each in issued { line.is_against(each) }
+    }
+
+    invariant every line in lines {
+      line.is_priced(start) and epoch_day(line.last_day) < term_start(start, first + at)
+    }
+
+    invariant every a in lines {
+      every b in lines { not a.undoes(b) }
+    }
+
+    proof one_more_term(history, issued, term)
+    lines.append(lines_due_in(term, history, issued))
+  }
+
+  lines.sort_by(line => (line.first_day, line.cites_line_id is none, line.cites_line_id else 0))
+  prove every line in lines {
+    every day: Date {
+      if line.first_day <= day <= line.last_day {
+        line.makes_up(lines.sum(each => each.users_billed(line.plan(), epoch_day(day))))
+      }
+    }
+  } by {
+    lines_pull_one_way(lines, line, epoch_day(day))
+  }
+
+  lines
 }
 
 pub fn total(lines: [Line]) -> Int { lines.sum(line => line.amount_cents) }
+
+// Two contracts with the same final history are charged the same, however each was billed before.
+pub proof fn the_same_history_has_the_same_total(
+  a: History,
+  a_issued: [Issued],
+  b: History,
+  b_issued: [Issued],
+  last: Term,
+) {
+  require a.is_same_but_for_order(b)
+  claim if lines_due(a, a_issued, last) returns a_due
+      and lines_due(b, b_issued, last) returns b_due {
+    a_issued.sum(each => each.line.amount_cents) + a_due.sum(line => line.amount_cents)
+      == b_issued.sum(each => each.line.amount_cents) + b_due.sum(line => line.amount_cents)
+  }
+
+  history.the_cost_ignores_the_order(a, b, last.index)
+}
 
 fn lines_due_in(term: Term, history: History, issued: [Issued]) -> List<Line> {
   proved require term.is_of(history.starts_on)
@@ -215,15 +324,25 @@ spec fn Line.sign(self) -> Int {
   if @cites_line_id is none { 1 } else { -1 }
 }
 
+spec fn Line.plan(self) -> Plan { Plan { id: @plan_id, price: @price_cents } }
+
+// Whether this charges for no more users than are missing, or credits no more than are surplus.
+spec fn Line.makes_up(self, missing: Int) -> Bool {
+  if @cites_line_id is none { @users <= missing } else { @users <= -missing }
+}
+
 spec fn Line.users_billed(self, plan: Plan, day: Int) -> Int {
-  is_for_plan = @plan_id == plan.id and @price_cents == plan.price
-  if not (is_for_plan and epoch_day(@first_day) <= day <= epoch_day(@last_day)) { return 0 }
+  if not (@plan() == plan and epoch_day(@first_day) <= day <= epoch_day(@last_day)) { return 0 }
   if @cites_line_id is none { @users } else { -@users }
 }
 
 // What this line adds to the balance of the charge with this id.
 spec fn Issued.cents_of_charge(self, id: Int) -> Int {
   if (@line.cites_line_id else @id) == id { @line.amount_cents } else { 0 }
+}
+
+spec fn users_owed(history: History, last: Int, plan: Plan, day: Date) -> Int {
+  if term_index(history.starts_on, day) <= last { users_of(history.seats_on(day), plan) } else { 0 }
 }
 
 spec fn Line.credit_to(self, id: Int) -> Int {
@@ -297,4 +416,71 @@ spec fn is_charge(each: Issued, charge: Charge, term: Term) -> Bool {
   each.id == charge.line_id
     and each.line.cites_line_id is none
     and each.line.has_span(charge.span, term)
+}
+
+spec fn cents_before(issued: [Issued], until: Int) -> Int {
+  issued.sum(each => if epoch_day(each.line.first_day) < until {
+    each.line.amount_cents
+  } else {
+    0
+  })
+}
+
+spec fn cents_of_charge_before(issued: [Issued], until: Int, id: Int) -> Int {
+  issued.sum(each => if epoch_day(each.line.first_day) < until {
+    each.cents_of_charge(id)
+  } else {
+    0
+  })
+}
+
+spec fn users_billed_before(issued: [Issued], until: Int, plan: Plan, day: Int) -> Int {
+  issued.sum(each => if epoch_day(each.line.first_day) < until {
+    each.line.users_billed(plan, day)
+  } else {
+    0
+  })
+}
+
+proof fn one_more_term(history: History, issued: [Issued], term: Term) {
+  require term.is_of(history.starts_on)
+
+  spec from = epoch_day(term.starts_on)
+  spec until = epoch_day(term.renews_on)
+  claim from < until
+  claim cents_before(issued, until)
+    == cents_before(issued, from) + issued.sum(each => cents_in(term, each))
+  claim every id: Int {
+    cents_of_charge_before(issued, until, id)
+      == cents_of_charge_before(issued, from, id)
+        + issued.sum(each => cents_of_charge_in(term, id, each))
+  }
+
+  claim every plan: Plan {
+    every day: Date {
+      users_billed_before(issued, until, plan, epoch_day(day))
+        == users_billed_before(issued, from, plan, epoch_day(day))
+          + issued.sum(each => users_billed_in(term, each, plan, epoch_day(day)))
+    }
+  }
+
+  claim every day: Date {
+    (term.starts_on <= day < term.renews_on) == (term_index(history.starts_on, day) == term.index)
+  } by {
+    terms.a_day_has_one_term(history.starts_on, term.index, day)
+  }
+
+  terms.a_term_is_a_year(history.starts_on, term.index)
+}
+
+proof fn lines_pull_one_way(lines: [Line], line: Line, day: Int) {
+  require lines.has(line), epoch_day(line.first_day) <= day <= epoch_day(line.last_day)
+  require every other in lines { not line.undoes(other) and not other.undoes(line) }
+  claim line.makes_up(lines.sum(each => each.users_billed(line.plan(), day)))
+
+  if lines.find(line) is some(at) {
+    sum_without(lines, at, each => each.users_billed(line.plan(), day))
+    spec others = lines.without(at).sum(each => each.users_billed(line.plan(), day))
+    if line.cites_line_id is none { prove others >= 0 } else { prove others <= 0 }
+  }
 }

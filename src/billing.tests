@@ -44,7 +44,14 @@ fn two_lines() -> (History, List<Issued>) {
   (history, issued)
 }
 
-type Damage = amount | sign | repeated | past_renewal | cites_nothing | credited_too_often
+type Damage =
+  | amount
+  | sign
+  | repeated
+  | past_renewal
+  | in_another_term
+  | cites_nothing
+  | credited_too_often
 
 fn damage(edit issued: List<Issued>, how: Damage) {
   match how {
@@ -52,6 +59,7 @@ fn damage(edit issued: List<Issued>, how: Damage) {
     :sign => issued[1].line.amount_cents *= -1
     :repeated => issued.push(issued[0])
     :past_renewal => issued[1].line.last_day = date("2028-03-01")
+    :in_another_term => issued[1].line.first_day = date("2027-02-28")
     :cites_nothing => issued[1].line.cites_line_id = 9
     :credited_too_often => for id in 3..9 { issued.push(Issued { id, line: issued[1].line }) }
   }

@@ -214,7 +214,25 @@ pub proof fn the_order_of_changes_is_ignored(a: History, b: History, index: Int,
   same_answer(a, b, a.question(:users(a.minimum_owed(index)), index, day))
 }
 
-// In particular, that's any order at all if no two changes set the same thing on the same day.
+pub proof fn the_cost_ignores_the_order(a: History, b: History, index: Int) {
+  require a.is_same_but_for_order(b)
+  claim a.cost_through(index) == b.cost_through(index)
+
+  decreases a.starts_on.year + index + 1
+
+  if a.starts_on.year + index >= 0 {
+    the_cost_ignores_the_order(a, b, index - 1)
+    prove every offset in 0..term_length(a.starts_on, index) {
+      a.days_owed(index)[offset] == b.days_owed(index)[offset]
+    } by {
+      the_order_of_changes_is_ignored(a, b, index, term_start(a.starts_on, index) + offset)
+    }
+
+    prove a.days_owed(index) == b.days_owed(index)
+  }
+}
+
+// If no two changes set the same thing on the same day, then any order at all will do.
 pub proof fn any_shuffle_is_the_same_history(a: History, b: History) {
   require a.is_signed_like(b), is_permutation(a.changes, b.changes)
   require every day: Date {
