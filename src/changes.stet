@@ -117,6 +117,30 @@ pub fn find(viewer: Viewer, edit tx: Tx, id: Int) -> SavedChange {
 pub data Unbilled { id: Int, effective_on: Date, waits_until: Date? }
 pub Unbilled is Json { writes_null = true }
 
+fn Unbilled.of(id: Int, change: Change, history: History) -> Unbilled {
+  claim result.id == id
+
+  // It leaves finance's list once the term in which it takes effect has been billed, and no sooner.
+  spec own_term = terms.term_index(history.starts_on, change.on)
+  spec takes_effect = if history.is_below_minimum(change, own_term) {
+    own_term + 1
+  } else {
+    own_term
+  }
+
+  claim every last: Term {
+    if last.is_of(history.starts_on) {
+      result.is_billed_through(last) == (takes_effect <= last.index)
+    }
+  } by {
+    terms.a_day_has_one_term(history.starts_on, last.index + 1, change.on)
+    terms.terms_are_in_order(history.starts_on, own_term + 1, last.index + 1)
+    terms.terms_are_in_order(history.starts_on, last.index + 1, own_term + 1)
+  }
+
+  Unbilled { id, effective_on: change.on, waits_until: history.waits_until(change) }
+}
+
 // A change that takes effect in a later term, even in part, stays unbilled until that has begun.
 pub fn Unbilled.is_billed_through(self, last: Term) -> Bool {
   (@waits_until else @effective_on) < last.renews_on
@@ -148,11 +172,9 @@ pub fn approved(viewer: Viewer, edit tx: Tx, contract: Contract) -> Approved {
     order by change.id
     """)
   history = contract.history(edit tx, rows.map(each => each.change()))
-  unbilled = rows.filter(each => each.status == :approved).map(each => Unbilled {
-    id: each.id,
-    effective_on: each.effective_on,
-    waits_until: history.waits_until(each.change()),
-  })
+  unbilled = rows
+    .filter(each => each.status == :approved)
+    .map(each => Unbilled.of(each.id, each.change(), history))
 
   Approved { history, ids: rows.map(each => each.id), unbilled }
 }

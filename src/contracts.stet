@@ -2,7 +2,7 @@
 import error
 import json { Json }
 import sql { Row }
-import time { Date }
+import time { Date, epoch_day }
 import server/db { Page, Tx }
 import server/http { Created }
 import server/owned
@@ -84,8 +84,17 @@ pub fn Contract.history(self, edit tx: Tx, take changes: List<Change>) -> Histor
 // An invoice covers each term that has begun, and the first even if it hasn't. It also covers any
 // that's been billed already, in case this server's clock is behind another's.
 pub fn Contract.last_billable_term(self, today: Date) -> Term {
+  claim result.is_of(@starts_on)
+  claim @starts_on < result.renews_on and today < result.renews_on
+  claim if @billed_until is some(renewal) { renewal <= result.renews_on }
+
+  // It never bills a renewal early.
+  claim result.starts_on <= today
+    or result.starts_on <= @starts_on
+    or @billed_until is some(renewal) and result.starts_on < renewal
+
   last_billed = if @billed_until is some(renewal) { terms.day_before(renewal) } else { @starts_on }
-  Term.containing(@starts_on, max(today, last_billed))
+  Term.containing(@starts_on, max(max(today, @starts_on), last_billed))
 }
 
 pub fn today() -> Date { time.date(Clock.now()) }

@@ -60,26 +60,14 @@ pub fn History.daily(self, term: Term) -> List<Seats> {
 
 // Returns the renewal that a change waits for, if it's a reduction below its term's minimum.
 pub fn History.waits_until(self, change: Change) -> Date? {
-  claim every index: Int {
-    if is_in_term(@starts_on, index, epoch_day(change.on)) {
-      match result {
-        some(renewal) => @is_below_minimum(change, index)
-          and epoch_day(renewal) == term_start(@starts_on, index + 1)
-        none => not @is_below_minimum(change, index)
-      }
-    }
-  }
+  spec index = term_index(@starts_on, change.on)
+  claim (result is not none) == @is_below_minimum(change, index)
+  claim if result is some(renewal) { epoch_day(renewal) == term_start(@starts_on, index + 1) }
 
   users = try change.users
   if users >= @minimum { return none }
   term = @term_on(change.on)
-  prove every index: Int {
-    if is_in_term(@starts_on, index, epoch_day(change.on)) { index == term.index }
-  } by {
-    terms.terms_are_in_order(@starts_on, index + 1, term.index)
-    terms.terms_are_in_order(@starts_on, term.index + 1, index)
-  }
-
+  proof terms.a_day_has_one_term(@starts_on, term.index, change.on)
   if users < @minimum_in(term) { term.renews_on } else { none }
 }
 

@@ -61,7 +61,12 @@ pub fn Term.offset_of(self, day: Date) -> Offset {
   time.days_between(@starts_on, day)
 }
 
-pub fn day_before(day: Date) -> Date { Date.from_day_number(day.day_number() - 1) }
+pub fn day_before(day: Date) -> Date {
+  claim epoch_day(result) == epoch_day(day) - 1
+
+  proof time.date_round_trip_from_day(epoch_day(day) - 1)
+  Date.from_day_number(day.day_number() - 1)
+}
 
 // ## What the claims mean by a term
 // They count days as `epoch_day` does, from 1970.
