@@ -28,6 +28,8 @@ data Billed { invoice: Invoice?, billed_change_ids: List<Int> }
 Billed is Json { writes_null = true }
 
 fn bill(biller: Biller, edit tx: Tx, id: Int) -> Billed {
+  claim issue.calls.size <= 1
+
   contract = error.found(tx.find_for_update<Contract>(biller.contracts(), id))
   last = contract.last_billable_term(contracts.today())
   approved = changes.approved(biller.viewer(), edit tx, contract)

@@ -10,6 +10,7 @@ import server/db { Db, Tx }
 import server/http
 import ./access { Role }
 import ./accounts
+import ./billing
 import ./changes
 import ./contracts
 import ./customers
@@ -18,6 +19,24 @@ import ./invoices
 import ./plans
 import ./previews
 import ./reports
+
+// An invoice has the lines that are due from the approved changes and issued lines of its own
+// contract, both read in the same transaction.
+claim before invoices.issue(_, _, contract, lines) inside db.change {
+  last changes.approved(_, _, changed) returned approved
+    and changed == contract
+    and last invoices.issued_lines(_, _, billed) returned issued
+    and billed == contract
+    and last billing.lines_due(history, earlier, _) returned due
+    and history == approved.history
+    and earlier == issued
+    and lines == due
+}
+
+// There's no other way to write an invoice.
+claim never uses invoices.issue except [invoices.bill]
+claim never uses access.Biller.invoices except [invoices.issue]
+claim never uses access.Biller.lines except [invoices.issue]
 
 fn add_routes(edit router: http.Router<Text>) {
   accounts.add_routes(edit router)

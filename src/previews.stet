@@ -1,7 +1,7 @@
 // What a contract costs, and what it would cost with one more change. Nothing here is saved.
 import json { Json }
 import time { Date }
-import server/db { Tx }
+import server/db { Db, Tx }
 import server/http
 import server/verbs { Verbs }
 import ./access { Viewer }
@@ -15,6 +15,8 @@ import ./proration { Users }
 import ./terms { Term }
 
 pub fn add_routes(edit router: http.Router<Text>) {
+  claim never uses Db.write
+
   router.query("GET /contracts/:id/history", show_history)
   router.query("POST /contracts/:id/preview", preview_proposal)
   router.query("GET /changes/:id/preview", preview_draft)
