@@ -160,5 +160,48 @@ pub Migrations is db.Schema {
         """,
     ),
     db_rules.on_delete("change_is_kept", "contract_change", "false"),
+    // Lines that cancel out would still add up, so they could otherwise be slipped into an old
+    // invoice. `now()` is when the transaction began.
+    db_rules.on_insert(
+      "line_comes_with_its_invoice",
+      "invoice_line",
+      "(select issued_at from invoice where id = new.invoice_id) = now()",
+    ),
+    db_rules.on_insert(
+      "line_is_in_a_billed_term",
+      "invoice_line",
+      "new.last_day < (select billed_until from contract where id = new.contract_id)",
+    ),
+    db_rules.on_update(
+      "billed_terms_stay_billed",
+      "contract",
+      "old.billed_until is null or new.billed_until >= old.billed_until",
+    ),
+    db_rules.on_insert(
+      "change_begins_as_a_draft",
+      "contract_change",
+      """
+        new.status = 'draft'
+        and (select role from account where id = new.drafted_by) = 'account_manager'
+        """,
+    ),
+    db_rules.on_update(
+      "billing_staff_decide",
+      "contract_change",
+      """
+        case when old.status = 'draft'
+          then (select role from account where id = new.decided_by) = 'billing'
+          else (new.decided_by, new.decided_at) is not distinct from (old.decided_by, old.decided_at)
+        end
+        """,
+    ),
+    db_rules.on_update(
+      "change_is_billed_with_its_term",
+      "contract_change",
+      """
+        new.status <> 'billed'
+        or new.effective_on < (select billed_until from contract where id = new.contract_id)
+        """,
+    ),
   ]
 }

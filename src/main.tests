@@ -232,6 +232,16 @@ fn credit(cites: Int, first_day: Str, cents: Int, total: Int) -> sql.Statement {
     """
 }
 
+fn charge_on(date: Str) -> sql.Statement {
+  """
+    with added as (
+      insert into invoice (contract_id, issued_by, total_cents) values (1, 1, 100) returning id)
+    insert into invoice_line (
+      contract_id, invoice_id, plan_id, price_cents, users, first_day, last_day, amount_cents)
+    select 1, id, 1, 36600, 1, {date}::text::date, {date}::text::date, 100 from added
+    """
+}
+
 test "the database itself refuses a credit beyond its line, and any edit of an invoice" {
   with_server(() => {
     office = open_office()
@@ -249,6 +259,25 @@ test "the database itself refuses a credit beyond its line, and any edit of an i
       .contains("_is_kept")
     expect refusal("update plan set price_cents = 1").contains("price_is_final")
     expect refusal("update contract set minimum_users = 1").contains("signed_terms_are_final")
+  })
+}
+
+test "the database itself refuses a line for an old invoice, or for a term that isn't billed" {
+  with_server(() => {
+    office = open_office()
+    _ = office.bill(office.sign())
+    expect refusal("""
+      insert into invoice_line (
+        contract_id, invoice_id, plan_id, price_cents, users, first_day, last_day, amount_cents)
+      values (1, 1, 1, 36600, 1, '2027-03-01', '2027-03-01', 0)
+      """)
+      .contains("line_comes_with_its_invoice")
+
+    expect refusal(charge_on("2028-03-01")).contains("line_is_in_a_billed_term")
+    expect refusal(charge_on("2028-02-29")) == ""
+    expect refusal("update contract set billed_until = null").contains("billed_terms_stay_billed")
+    expect refusal("update contract set billed_until = '2028-02-29'")
+      .contains("billed_terms_stay_billed")
   })
 }
 
@@ -329,6 +358,37 @@ test "a change that makes no sense is refused" {
     }
 
     expect office.manager.post("/contracts/9/changes", users_from("2027-06-01", 25)).status() == 404
+  })
+}
+
+fn change_row(status: Str, drafted_by: Int, decided_by: Int?) -> sql.Statement {
+  """
+    insert into contract_change (contract_id, effective_on, users, status, drafted_by, decided_by)
+    values (1, '2028-03-01', 25, {status}, {drafted_by}, {decided_by})
+    """
+}
+
+test "the database itself refuses a change that skips a step, or that the wrong role takes on" {
+  with_server(() => {
+    office = open_office()
+    _ = office.bill(office.sign())
+    (manager, biller, finance) = (2, 4, 5)
+    expect refusal(change_row("approved", manager, biller)).contains("change_begins_as_a_draft")
+    expect refusal(change_row("draft", finance, none)).contains("change_begins_as_a_draft")
+    expect refusal(change_row("draft", manager, none)) == ""
+
+    expect refusal("update contract_change set status = 'approved', decided_by = {finance}")
+      .contains("billing_staff_decide")
+    expect refusal("update contract_change set status = 'approved', decided_by = {biller}") == ""
+
+    // It's dated in the second term, which hasn't been billed.
+    expect refusal("update contract_change set status = 'billed'")
+      .contains("change_is_billed_with_its_term")
+    expect refusal("update contract set billed_until = '2029-03-01'") == ""
+    expect refusal("update contract_change set status = 'billed', decided_by = {finance}")
+      .contains("billing_staff_decide")
+    expect refusal("update contract_change set status = 'billed'") == ""
+    expect refusal("delete from contract_change").contains("change_is_kept")
   })
 }
 
