@@ -2,15 +2,7 @@ import random
 import sim
 import tasks
 import ./history { Change }
-
-fn date(text: Str) -> Date { Date.read(text) else panic("that's a date") }
-
-// None of these divides evenly into days, and the last is less than a cent a day.
-const plans: List<Plan> = [
-  Plan { id: 1, price: 9_999 },
-  Plan { id: 2, price: 25_001 },
-  Plan { id: 3, price: 101 },
-]
+import ./model { Request, Signed, date, plans, seats_invoiced }
 
 // 6 users with a minimum of 4. The first term has a leap day.
 fn signed() -> History {
@@ -77,112 +69,41 @@ test "stored lines that make no sense stop the billing" {
 
 // ## Against a plain model
 
-// Few dates, so that changes collide, and most of them at the edge of a term.
-const days: List<Text> = [
-  "2027-01-15", "2027-02-28", "2027-03-01", "2027-03-02", "2027-07-19", "2027-11-05", "2028-02-29",
-  "2028-03-01", "2028-08-10", "2029-02-28", "2029-03-01", "2029-05-05",
-]
-
-type DayIndex = Int where 0 <= it < 12
-type PlanIndex = Int where 0 <= it < 3
-type FewUsers = Int where 0 <= it <= 9
-
-data Request { day: DayIndex, plan: PlanIndex?, users: FewUsers? }
 type Step = approve(Request) | invoice | renew
 
-fn Request.change(self) -> Change {
-  Change {
-    on: date(days[@day]),
-    plan: @plan.map(at => plans[at]),
-    users: @users.map(n => Users(n)),
-  }
-}
-
-const term_starts: List<Text> = [
-  "2026-03-01", "2027-03-01", "2028-03-01", "2029-03-01", "2030-03-01",
-]
-
-// Lives through the contract a day at a time, as someone with a calendar would. It returns the
-// users for each day and plan, and what they cost.
-fn model(changes: [Change]) -> (Map<(Date, Int), Int>, Int) {
-  var seats = Map<(Date, Int), Int>(), cents = 0
-  var plan = plans[0], users = 0, asked = 0, minimum = 0
-  for year in 0..4 {
-    calendar = date(term_starts[year]).through(date(term_starts[year + 1]))
-    length = calendar.size - 1
-    if year == 1 {
-      plan = plans[0]
-      users = 6
-      asked = 6
-      minimum = 4
-    }
-
-    for passed, day in calendar[..length] {
-      for change in changes {
-        if change.on != day { continue }
-        plan = change.plan else plan
-        asked = change.users else asked
-        if asked >= minimum { users = asked }
-      }
-
-      if year > 1 and passed == 0 {
-        users = asked
-        minimum = min(minimum, asked)
-      }
-
-      if users > 0 { seats[(day, plan.id)] = users }
-      cents += users
-        * (rounded(plan.price, passed + 1, length) - rounded(plan.price, passed, length))
-    }
+// Takes the steps, and then bills through the fourth term.
+fn run(contract: Signed, steps: [Step]) -> (History, List<Issued>) {
+  var history = History {
+    starts_on: contract.term_start(0),
+    signed: Seats { plan: plans[contract.plan], users: contract.users },
+    minimum: contract.minimum(),
   }
 
-  (seats, cents)
-}
-
-fn rounded(price: Int, passed: Int, length: Int) -> Int {
-  price.mul_div(passed, length, :half_up) else panic("that's small")
-}
-
-fn seats_invoiced(issued: [Issued]) -> Map<(Date, Int), Int> {
-  var seats = Map<(Date, Int), Int>()
-  for Issued { line, .. } in issued {
-    for day in line.first_day.through(line.last_day) {
-      seats.get_or_insert((day, line.plan_id), 0) += if line.cites_line_id is none {
-        line.users
-      } else {
-        -line.users
-      }
-    }
-  }
-
-  seats.retain((_, users) => users != 0)
-  seats
-}
-
-// Takes the steps, and then bills all three terms.
-fn run(steps: [Step]) -> (History, List<Issued>) {
-  var history = signed(), issued = List<Issued>(), term = 0
+  var issued = List<Issued>(), term = 0
   for step in steps {
     match step {
-      :approve(request) => history.changes.push(request.change())
+      :approve(request) => history.changes.push(contract.change(request))
       :invoice => _ = bill(history, edit issued, term)
-      :renew => term = min(term + 1, 2)
+      :renew => term = min(term + 1, 3)
     }
   }
 
-  _ = bill(history, edit issued, 2)
+  _ = bill(history, edit issued, 3)
   (history, issued)
 }
 
 fn total_issued(issued: [Issued]) -> Int { issued.sum(each => each.line.amount_cents) }
 
-test "the invoices add up to the model's days, however they were billed" (steps: List<Step>) {
+test "the invoices add up to the model's days, however they were billed" (
+  contract: Signed,
+  steps: List<Step>,
+) {
   set_time_limit(120s)
-  (history, issued) = run(steps)
-  (seats, cents) = model(history.changes)
-  expect seats_invoiced(issued) == seats
-  expect total_issued(issued) == cents
-  expect lines_due(history, issued, Term.of(history.starts_on, 2)).is_empty()
+  (history, issued) = run(contract, steps)
+  owed = contract.owed(history.changes, 3)
+  expect seats_invoiced(issued.map(each => each.line)) == owed.seats
+  expect total_issued(issued) == owed.cents
+  expect lines_due(history, issued, Term.of(history.starts_on, 3)).is_empty()
 
   for Issued { id, line } in issued {
     credits = issued.filter(each => each.line.cites_line_id == id)
@@ -191,15 +112,20 @@ test "the invoices add up to the model's days, however they were billed" (steps:
   }
 }
 
-test "the same changes cost the same in any order" (requests: List<Request>, seed: u64) {
+test "the same changes cost the same in any order" (
+  contract: Signed,
+  requests: List<Request>,
+  seed: u64,
+) {
   set_time_limit(120s)
 
   // Of two changes for one day the later stands, so swapping those would be another history.
-  var distinct = Map.of(requests, request => (request.day, request)).values()
-  in_order = run(distinct.map(request => Step.approve(request))).1
+  var distinct = Map.of(requests, request => ((request.term, request.place), request)).values()
+  in_order = run(contract, distinct.map(request => Step.approve(request))).1
 
   var rng = random.new(seed)
   rng.shuffle(edit distinct)
-  shuffled = run(distinct.flat_map(request => [Step.renew, :approve(request), :invoice])).1
+  shuffled =
+    run(contract, distinct.flat_map(request => [Step.renew, :approve(request), :invoice])).1
   expect total_issued(shuffled) == total_issued(in_order)
 }

@@ -1,0 +1,121 @@
+// A plain model of a contract, for generated tests. It's written from NOTES.md, and calls none of
+// the program's own code.
+import time { Date }
+import ./billing { Line }
+import ./history { Change }
+import ./proration { Plan, Users }
+
+pub fn date(text: Str) -> Date { Date.read(text) else panic("that's a date") }
+
+pub fn days_after(day: Date, days: Int) -> Date { day.plus_days(days) else panic("that's near") }
+
+// None of these divides evenly into days, and the last is less than a cent a day.
+pub const plans: List<Plan> = [
+  Plan { id: 1, price: 9_999 },
+  Plan { id: 2, price: 25_001 },
+  Plan { id: 3, price: 101 },
+]
+
+// The first day of each term, from two before the contract's start.
+const calendars: List<Text> = [
+  "2025-03-01 2026-03-01 2027-03-01 2028-03-01 2029-03-01 2030-03-01 2031-03-01 2032-03-01",
+  "2026-02-28 2027-02-28 2028-02-29 2029-02-28 2030-02-28 2031-02-28 2032-02-29 2033-02-28",
+  "2025-01-01 2026-01-01 2027-01-01 2028-01-01 2029-01-01 2030-01-01 2031-01-01 2032-01-01",
+  "2023-12-31 2024-12-31 2025-12-31 2026-12-31 2027-12-31 2028-12-31 2029-12-31 2030-12-31",
+]
+
+pub type CalendarIndex = Int where 0 <= it < 4
+pub type PlanIndex = Int where 0 <= it < 3
+pub type FewUsers = Int where 0 <= it <= 9
+
+// A contract. Its minimum is `users` less `spare`, or else 0.
+pub data Signed { calendar: CalendarIndex, plan: PlanIndex, users: FewUsers, spare: FewUsers }
+
+pub fn Signed.minimum(self) -> Users { max(@users - @spare, 0) }
+
+pub fn Signed.term_start(self, term: Int) -> Date {
+  date(calendars[@calendar].words().list()[term + 2])
+}
+
+// Few dates, so that changes collide, and most of them at the edge of a term.
+pub type TermIndex = Int where -2 <= it <= 2
+pub type Place = first | last | middle | second | late
+
+pub data Request { term: TermIndex, place: Place, plan: PlanIndex?, users: FewUsers? }
+
+pub fn Signed.change(self, request: Request) -> Change {
+  starts_on = @term_start(request.term)
+  Change {
+    on: match request.place {
+      :first => starts_on
+      :second => days_after(starts_on, 1)
+      :middle => days_after(starts_on, 140)
+      :late => days_after(starts_on, 249)
+      :last => days_after(@term_start(request.term + 1), -1)
+    },
+    plan: request.plan.map(at => plans[at]),
+    users: request.users.map(n => Users(n)),
+  }
+}
+
+// The users for each day and plan.
+pub type SeatsByDay = Map<(Date, Int), Int>
+
+// `minimums` has each term's, by its index.
+pub data Owed { seats: SeatsByDay, cents: Int, minimums: Map<Int, Int> }
+
+// Lives through the contract a day at a time, as someone with a calendar would.
+pub fn Signed.owed(self, changes: [Change], last_term: Int) -> Owed {
+  var owed = Owed { seats: Map(), cents: 0, minimums: Map() }
+  var plan = plans[@plan], users = 0, asked = 0, minimum = 0
+  for term in -2..=last_term {
+    calendar = @term_start(term).through(@term_start(term + 1))
+    length = calendar.size - 1
+    if term == 0 {
+      plan = plans[@plan]
+      users = @users
+      asked = @users
+      minimum = @minimum()
+    }
+
+    for passed, day in calendar[..length] {
+      for change in changes {
+        if change.on != day { continue }
+        plan = change.plan else plan
+        asked = change.users else asked
+        if asked >= minimum { users = asked }
+      }
+
+      if term > 0 and passed == 0 {
+        users = asked
+        minimum = min(minimum, asked)
+      }
+
+      if users == 0 { continue }
+      owed.seats[(day, plan.id)] = users
+      owed.cents += users
+        * (rounded(plan.price, passed + 1, length) - rounded(plan.price, passed, length))
+    }
+
+    owed.minimums[term] = minimum
+  }
+
+  owed
+}
+
+fn rounded(price: Int, passed: Int, length: Int) -> Int {
+  price.mul_div(passed, length, :half_up) else panic("that's small")
+}
+
+pub fn seats_invoiced(lines: [Line]) -> SeatsByDay {
+  var seats = Map<(Date, Int), Int>()
+  for line in lines {
+    users = if line.cites_line_id is none { line.users } else { -line.users }
+    for day in line.first_day.through(line.last_day) {
+      seats.get_or_insert((day, line.plan_id), 0) += users
+    }
+  }
+
+  seats.retain((_, users) => users != 0)
+  seats
+}
