@@ -3,12 +3,17 @@ import json
 import keys { FakeKeys }
 import sql
 import tasks
+import time { Date }
 import server/access_test { Customer }
 import server/db { Schema }
 import server/request_search
-import server/scenarios { Reply, TestClient, anonymous, as_user, day, kill, start, wait }
+import server/scenarios {
+  Reply, TestClient, anonymous, as_user, day, kill, move_clock, start, wait,
+}
 import server/test_db
 import ./billing
+import ./history { Change }
+import ./model { Place, Request, Signed, TermIndex }
 
 with scenarios
 
@@ -98,6 +103,10 @@ fn add_plans() {
 
 fn open_office() -> Office {
   add_plans()
+  add_people()
+}
+
+fn add_people() -> Office {
   manager = add_staff("account_manager")
   acme = add_account("acme", "customer", add_customer(manager, "Acme"))
   Office { manager, billing: add_staff("billing"), finance: add_staff("finance"), acme }
@@ -664,6 +673,203 @@ test "a new contract and a renewal are listed until they're billed" {
     expect office.report("unbilled-terms").is_empty()
     skip_days(1)
     expect office.report("unbilled-terms") == [(contract, 732_000)]
+  })
+}
+
+// ## Against a plain model
+
+type Which = Int where 0 <= it <= 1
+
+// A change is chosen by its place among the contract's, newest first. The clock may go back, as
+// another server's can be behind.
+type Action =
+  | draft(Request)
+  | draft_and_approve(Request)
+  | approve(u8)
+  | reject(u8)
+  | preview(Request)
+  | bill
+  | set_clock(TermIndex, Place)
+
+type Actions = List<(Which, Action)> where it.size <= 24
+
+data KnownChange { id: Int, change: Change, status: changes.Status }
+
+// What the test expects the server to know of a contract, and the lines that it's been sent.
+data Known {
+  id: Int,
+  signed: Signed,
+  changes: List<KnownChange> = [],
+  billed_term: Int? = none,
+  lines: List<billing.Line> = [],
+}
+
+fn Known.agreed(self) -> List<Change> {
+  @changes.filter(each => each.status is :approved | :billed).map(each => each.change)
+}
+
+fn Known.last_term(self, today: Date) -> Int { max(@signed.term_on(today), @billed_term else 0) }
+
+fn Known.due(self, changes: [Change], today: Date) -> Int {
+  @signed.owed(changes, @last_term(today)).cents - @lines.sum(line => line.amount_cents)
+}
+
+fn Known.waits_until(self, changes: [Change], change: Change) -> Date? {
+  term = @signed.term_on(change.on)
+  minimum = @signed.owed(changes, term).minimums[term]
+  if change.users is some(users) and users < minimum { @signed.term_start(term + 1) } else { none }
+}
+
+fn Office.sign_as(self, signed: Signed, customer_id: Int) -> Known {
+  body = json.object()
+    .int("customer_id", customer_id)
+    .text("starts_on", "{signed.term_start(0)}")
+    .int("plan_id", model.plans[signed.plan].id)
+    .int("users", signed.users)
+    .int("minimum_users", signed.minimum())
+  Known { id: @manager.post("/contracts", body.finish()).int_at("id"), signed }
+}
+
+// Sends a change to one of a contract's routes. It returns none if the change is rightly refused.
+fn Known.propose(self, client: TestClient, route: Str, request: Request) -> Reply? {
+  change = @signed.change(request)
+  body = json.object()
+    .text("effective_on", "{change.on}")
+    .put("plan_id", change.plan?.id)
+    .put("users", change.users)
+    .put("earlier_start", request.term < 0)
+  reply = client.post("/contracts/{@id}/{route}", body.finish())
+  is_refused = request.users is none and (request.plan is none or request.term < 0)
+  expect (reply.status() == 400) == is_refused
+  if is_refused { none } else { reply }
+}
+
+// Returns whether a draft was made.
+fn Known.draft(edit self, office: Office, request: Request) -> Bool {
+  reply = @propose(office.manager, "changes", request) else return false
+  change = @signed.change(request)
+  @changes.push(KnownChange { id: reply.int_at("id"), change, status: :draft })
+  true
+}
+
+fn Known.decide(edit self, office: Office, choice: u8, decision: changes.Status) {
+  if @changes.is_empty() { return }
+  edit chosen = @changes[@changes.size - 1 - choice % @changes.size]
+  reply = office.decide(chosen.id, if decision == :approved { "approve" } else { "reject" })
+  expect reply.status() == if chosen.status == :draft { 200 } else { 409 }
+  if chosen.status == :draft { chosen.status = decision }
+}
+
+fn Known.preview(self, office: Office, request: Request, today: Date) {
+  before = test_db.read_rows()
+  reply = @propose(office.finance, "preview", request) else return
+  expect test_db.read_rows() == before
+
+  change = @signed.change(request)
+  after = @agreed() + [change]
+  lines = json.decode<List<billing.Line>>(reply.json_at("lines"))
+  expect model.seats_invoiced(@lines + lines) == @signed.owed(after, @last_term(today)).seats
+  expect reply.int_at("total_cents") == @due(after, today)
+  expect reply.int_at("change_cents") == @due(after, today) - @due(@agreed(), today)
+  expect reply.json_at("waits_until") == json.encode(@waits_until(after, change))
+}
+
+fn Known.bill(edit self, office: Office, today: Date) {
+  (agreed, last) = (@agreed(), @last_term(today))
+  owed = @signed.owed(agreed, last)
+  reply = office.bill(@id)
+  expect (reply.json_at("invoice") == "null") == (model.seats_invoiced(@lines) == owed.seats)
+  if reply.json_at("invoice") != "null" {
+    @lines += json.decode<List<billing.Line>>(reply.json_at("invoice.lines"))
+  }
+
+  expect model.seats_invoiced(@lines) == owed.seats and office.total(@id) == owed.cents
+
+  billed_ids = @changes
+    .filter(each => {
+      takes_effect = @waits_until(agreed, each.change) else each.change.on
+      each.status == :approved and @signed.term_on(takes_effect) <= last
+    })
+    .map(each => each.id)
+  expect reply.json_at("billed_change_ids") == json.encode(billed_ids)
+  for edit each in @changes {
+    if billed_ids.has(each.id) { each.status = :billed }
+  }
+
+  @billed_term = last
+}
+
+data Listed is json.Json { id: Int, status: changes.Status }
+data Reported is json.Json { contract_id: Int, due_cents: Int, changes: List<changes.Unbilled> }
+
+fn Known.entry(self, today: Date) -> Reported {
+  Reported {
+    contract_id: @id,
+    due_cents: @due(@agreed(), today),
+    changes: @changes.filter(each => each.status == :approved).map(each => changes.Unbilled {
+      id: each.id,
+      effective_on: each.change.on,
+      waits_until: @waits_until(@agreed(), each.change),
+    }),
+  }
+}
+
+fn Office.expect_to_agree(self, all: [Known], today: Date) {
+  listed =
+    all.flat_map(known => known.changes).map(each => Listed { id: each.id, status: each.status })
+  expect json.decode<List<Listed>>(@finance.get("/changes").json_at("items"))
+    == listed.sorted_by(each => each.id)
+
+  var changed = List<Reported>(), renewed = List<Reported>()
+  for known in all {
+    entry = known.entry(today)
+    is_new_term = known.billed_term != known.last_term(today)
+    if not entry.changes.is_empty() { changed.push(entry) }
+    if is_new_term { renewed.push(entry) }
+
+    // Whatever the reports' rules are, nothing may be owed on a contract that's in neither.
+    if entry.changes.is_empty() and not is_new_term {
+      expect model.seats_invoiced(known.lines)
+        == known.signed.owed(known.agreed(), known.last_term(today)).seats
+    }
+  }
+
+  for (name, entries) in [("unbilled-changes", changed), ("unbilled-terms", renewed)] {
+    expect json.decode<List<Reported>>(@finance.get("/reports/{name}").json_at("items")) == entries
+  }
+}
+
+test "the server's invoices, previews and reports agree with the model" (
+  first: Signed,
+  second: Signed,
+  actions: Actions,
+) {
+  set_time_limit(5m)
+  with_server(() => {
+    for plan in model.plans { _ = add_plan("Plan {plan.id}", plan.price) }
+    office = add_people()
+    var all: List<Known> = [office.sign_as(first, 1), office.sign_as(second, 1)]
+    var today = model.date("2027-03-01")
+    for (which, action) in actions + [(0, :bill), (1, :bill)] {
+      edit known = all[which]
+      match action {
+        :draft(request) => _ = known.draft(office, request)
+        :draft_and_approve(request) => if known.draft(office, request) {
+          known.decide(office, 0, :approved)
+        }
+        :approve(choice) => known.decide(office, choice, :approved)
+        :reject(choice) => known.decide(office, choice, :rejected)
+        :preview(request) => known.preview(office, request, today)
+        :bill => known.bill(office, today)
+        :set_clock(term, place) => {
+          next = known.signed.day(term, place)
+          move_clock(day * time.days_between(today, next))
+          today = next
+        }
+      }
+
+      office.expect_to_agree(all, today)
+    }
   })
 }
 

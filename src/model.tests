@@ -21,7 +21,7 @@ const calendars: List<Text> = [
   "2025-03-01 2026-03-01 2027-03-01 2028-03-01 2029-03-01 2030-03-01 2031-03-01 2032-03-01",
   "2026-02-28 2027-02-28 2028-02-29 2029-02-28 2030-02-28 2031-02-28 2032-02-29 2033-02-28",
   "2025-01-01 2026-01-01 2027-01-01 2028-01-01 2029-01-01 2030-01-01 2031-01-01 2032-01-01",
-  "2023-12-31 2024-12-31 2025-12-31 2026-12-31 2027-12-31 2028-12-31 2029-12-31 2030-12-31",
+  "2023-12-31 2024-12-31 2025-12-31 2026-12-31 2027-12-31 2028-12-31 2029-12-31 2030-12-31 2031-12-31",
 ]
 
 pub type CalendarIndex = Int where 0 <= it < 4
@@ -37,22 +37,29 @@ pub fn Signed.term_start(self, term: Int) -> Date {
   date(calendars[@calendar].words().list()[term + 2])
 }
 
+pub fn Signed.term_on(self, day: Date) -> Int {
+  calendars[@calendar].words().list().count(start => date(start) <= day) - 3
+}
+
 // Few dates, so that changes collide, and most of them at the edge of a term.
 pub type TermIndex = Int where -2 <= it <= 2
 pub type Place = first | last | middle | second | late
 
 pub data Request { term: TermIndex, place: Place, plan: PlanIndex?, users: FewUsers? }
 
+pub fn Signed.day(self, term: TermIndex, place: Place) -> Date {
+  match place {
+    :first => @term_start(term)
+    :second => days_after(@term_start(term), 1)
+    :middle => days_after(@term_start(term), 140)
+    :late => days_after(@term_start(term), 249)
+    :last => days_after(@term_start(term + 1), -1)
+  }
+}
+
 pub fn Signed.change(self, request: Request) -> Change {
-  starts_on = @term_start(request.term)
   Change {
-    on: match request.place {
-      :first => starts_on
-      :second => days_after(starts_on, 1)
-      :middle => days_after(starts_on, 140)
-      :late => days_after(starts_on, 249)
-      :last => days_after(@term_start(request.term + 1), -1)
-    },
+    on: @day(request.term, request.place),
     plan: request.plan.map(at => plans[at]),
     users: request.users.map(n => Users(n)),
   }
