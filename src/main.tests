@@ -11,6 +11,7 @@ import server/scenarios {
   Reply, TestClient, anonymous, as_user, day, kill, move_clock, start, wait,
 }
 import server/test_db
+import server/two_worlds
 import ./billing
 import ./history { Change }
 import ./model { Place, Request, Signed, TermIndex }
@@ -893,6 +894,23 @@ test "another customer's records look as if they didn't exist" {
   })
 }
 
+test "a refused preview doesn't give away another customer's contract or change" {
+  with_server(() => {
+    office = open_office()
+    _ = office.approve(office.sign_and_bill(), users_from("2027-06-01", 25))
+    bolt = add_account("bolt", "customer", add_customer(office.manager, "Bolt"))
+    expect office.acme.get("/changes/1/preview").status() == 409
+    expect bolt.get("/changes/1/preview").body == bolt.get("/changes/9/preview").body
+
+    for body in [users_from("2027-02-28", 25), plan_from("2027-06-01", 9)] {
+      expect office.preview(1, body).status() == 400
+      expect bolt.post("/contracts/1/preview", body).status() == 404
+      expect bolt.post("/contracts/1/preview", body).body
+        == bolt.post("/contracts/9/preview", body).body
+    }
+  })
+}
+
 fn with_plans(scene: fn()) {
   with_server(() => {
     add_plans()
@@ -909,11 +927,16 @@ fn set_up_customer(name: Str) -> Customer {
   contract = office.sign(customer_id)
   _ = office.bill(contract)
   _ = office.apply(contract, plan_from("2027-08-01", pro))
+
+  // A preview has no text, so it's the numbers that show whose it is.
+  _ = office.apply(contract, users_from("2027-10-01", 700_000 + name.size))
   _ = office.decide(office.draft(contract, users_from("2027-06-01", 5)), "reject")
   _ = acme.get("/changes/{office.draft(contract, earlier_start)}/preview")
   _ = office.preview(contract, users_from("2027-06-01", 25))
   _ = office.preview(contract, earlier_start)
-  _ = office.draft(contract, `{"effective_on":"2027-09-01","users":25,"earlier_start":false}`)
+  in_term = `{"effective_on":"2027-09-01","users":25,"earlier_start":false}`
+  _ = office.preview(contract, in_term)
+  _ = office.draft(contract, in_term)
   Customer {
     people: [acme],
     staff: [office.manager, office.billing, office.finance, admin()],
@@ -928,16 +951,45 @@ fn set_up_customer(name: Str) -> Customer {
       "POST /changes/:id/approve",
       "POST /changes/:id/reject",
     ],
+    never_changes: [
+      ([acme, office.finance, office.manager, admin()], "select * from invoice_line"),
+      (
+        [acme, office.finance, office.manager, admin()],
+        "select * from contract_change where status <> 'draft'",
+      ),
+      ([acme, office.finance, office.billing, admin()], "select id from contract_change"),
+    ],
   }
 }
 
 // This finds each route by itself, including any that's added later.
 test "each route keeps customers apart" {
   set_time_limit(5m)
-  access_test.run(with_plans, set_up_customer, [
-    :shared("GET /plans"),
-    :shared_input("POST /contracts/:id/preview", "plan_id"),
-  ])
+  access_test.run(
+    with_plans,
+    set_up_customer,
+    [:shared("GET /plans"), :shared_input("POST /contracts/:id/preview", "plan_id")],
+    read_rows: test_db.rows,
+  )
+}
+
+// Acme's records are made last, since the ids of any that came after them would differ. Previews
+// are tried with every mix of the scene's dates and numbers, so it has as few of those as it can.
+test "nothing that a customer is sent depends on another's contracts, changes or invoices" {
+  set_time_limit(5m)
+  two_worlds.run(with_server, worlds => {
+    _ = add_plan("Free", 0)
+    office = add_people()
+    bolt = add_account("bolt", "customer", add_customer(office.manager, "Bolt"))
+    change = users_from("2027-03-01", 10)
+    _ = office.draft(office.sign(2), change)
+
+    _ = worlds.secretly(owner: office.acme, outsiders: [bolt, anonymous()], () => {
+      contract = office.sign()
+      _ = office.apply(contract, change)
+      office.manager.post("/contracts/{contract}/changes", change)
+    })
+  })
 }
 
 test "no sequence of requests breaks a rule or gets a 500" (seed: request_search.Seed) {
