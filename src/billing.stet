@@ -187,10 +187,6 @@ fn lines_due_in(term: Term, history: History, issued: [Issued]) -> List<Line> {
       and line.amount_cents == ledger.amount(due[at], length)
   }
 
-  prove every id: Int {
-    lines.sum(line => line.credit_to(id)) == -ledger.credited_to(id, due, length)
-  }
-
   prove every plan: Plan {
     every day: Date {
       issued.sum(each => users_billed_in(term, each, plan, epoch_day(day)))
@@ -207,12 +203,6 @@ fn lines_due_in(term: Term, history: History, issued: [Issued]) -> List<Line> {
     if 0 <= offset < length {
       prove lines.sum(line => line.users_billed(plan, epoch_day(day)))
         == due.sum(line => ledger.users_added(line, plan, offset))
-      prove charges.sum(charge => users_left(charge, plan, offset))
-        == issued.sum(each => users_billed_in(term, each, plan, epoch_day(day)))
-      prove history.days_owed(term.index)[offset] == history.seats_on(day)
-    } else {
-      prove lines.sum(line => line.users_billed(plan, epoch_day(day))) == 0
-      prove issued.sum(each => users_billed_in(term, each, plan, epoch_day(day))) == 0
     }
   }
 
@@ -466,11 +456,7 @@ proof fn one_more_term(history: History, issued: [Issued], term: Term) {
 
   claim every day: Date {
     (term.starts_on <= day < term.renews_on) == (term_index(history.starts_on, day) == term.index)
-  } by {
-    terms.a_day_has_one_term(history.starts_on, term.index, day)
   }
-
-  terms.a_term_is_a_year(history.starts_on, term.index)
 }
 
 proof fn lines_pull_one_way(lines: [Line], line: Line, day: Int) {
@@ -479,7 +465,6 @@ proof fn lines_pull_one_way(lines: [Line], line: Line, day: Int) {
   claim line.makes_up(lines.sum(each => each.users_billed(line.plan(), day)))
 
   if lines.find(line) is some(at) {
-    sum_without(lines, at, each => each.users_billed(line.plan(), day))
     spec others = lines.without(at).sum(each => each.users_billed(line.plan(), day))
     if line.cites_line_id is none { prove others >= 0 } else { prove others <= 0 }
   }

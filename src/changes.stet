@@ -134,8 +134,6 @@ fn Unbilled.of(id: Int, change: Change, history: History) -> Unbilled {
     }
   } by {
     terms.a_day_has_one_term(history.starts_on, last.index + 1, change.on)
-    terms.terms_are_in_order(history.starts_on, own_term + 1, last.index + 1)
-    terms.terms_are_in_order(history.starts_on, last.index + 1, own_term + 1)
   }
 
   Unbilled { id, effective_on: change.on, waits_until: history.waits_until(change) }

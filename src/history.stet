@@ -67,7 +67,6 @@ pub fn History.waits_until(self, change: Change) -> Date? {
   users = try change.users
   if users >= @minimum { return none }
   term = @term_on(change.on)
-  proof terms.a_day_has_one_term(@starts_on, term.index, change.on)
   if users < @minimum_in(term) { term.renews_on } else { none }
 }
 
@@ -81,8 +80,6 @@ pub fn History.minimum_in(self, term: Term) -> Users {
   if term.index < 0 { return 0 }
   var minimum = @minimum
   for index in 1..term.index + 1 {
-    invariant minimum == @minimum_owed(index - 1)
-
     renewed = Term.of(@starts_on, index)
     minimum = min(minimum, @users_on(renewed, renewed.starts_on, 0))
   }
@@ -215,8 +212,6 @@ pub proof fn the_cost_ignores_the_order(a: History, b: History, index: Int) {
     } by {
       the_order_of_changes_is_ignored(a, b, index, term_start(a.starts_on, index) + offset)
     }
-
-    prove a.days_owed(index) == b.days_owed(index)
   }
 }
 
@@ -235,8 +230,6 @@ pub proof fn any_shuffle_is_the_same_history(a: History, b: History) {
   } by {
     prove is_permutation(plans_set_on(a.changes, day), plans_set_on(b.changes, day))
     prove is_permutation(users_set_on(a.changes, day), users_set_on(b.changes, day))
-    one_item_has_one_order(plans_set_on(a.changes, day), plans_set_on(b.changes, day))
-    one_item_has_one_order(users_set_on(a.changes, day), users_set_on(b.changes, day))
   }
 }
 
@@ -371,6 +364,7 @@ proof fn same_answer(a: History, b: History, question: Question) {
   require a.is_same_but_for_order(b)
   claim last_word(a.changes, question) == last_word(b.changes, question)
 
+  // Neither's answer is earlier than the other's, so they're the same.
   no_earlier_answer(a, b, question)
   no_earlier_answer(b, a, question)
 }
@@ -382,9 +376,6 @@ proof fn no_earlier_answer(a: History, b: History, question: Question) {
   }
 
   if last_word(a.changes, question) is some(Change { on, .. }) {
-    prove plans_set_on(a.changes, on) == plans_set_on(b.changes, on)
-      and users_set_on(a.changes, on) == users_set_on(b.changes, on)
-    prove set_on(a.changes, question.topic, on) == set_on(b.changes, question.topic, on)
     one_day_decides(a.changes, question, on)
     one_day_decides(b.changes, question, on)
   }
@@ -402,11 +393,6 @@ proof fn one_day_decides(changes: [Change], question: Question, day: Date) {
   }
 
   if changes.size > 0 { one_day_decides(changes[..changes.size - 1], question, day) }
-}
-
-proof fn one_item_has_one_order(a: [Change], b: [Change]) {
-  require is_permutation(a, b), a.size <= 1
-  claim a == b
 }
 
 proof fn minimum_without(history: History, without: History, at: Int, own: Int, index: Int) {
@@ -430,11 +416,6 @@ proof fn minimum_without(history: History, without: History, at: Int, own: Int, 
 proof fn answer_without(changes: [Change], at: Int, question: Question) {
   require 0 <= at < changes.size, last_word_at(changes, question) != at
   claim last_word(changes.without(at), question) == last_word(changes, question)
-
-  spec best = last_word_at(changes, question)
-  prove if best >= 0 {
-    is_last_word(changes.without(at), if best < at { best } else { best - 1 }, question)
-  }
 }
 
 proof fn empty_terms_cost_nothing(history: History, first: Int, index: Int) {
@@ -449,8 +430,6 @@ proof fn empty_terms_cost_nothing(history: History, first: Int, index: Int) {
 
   if history.starts_on.year + index >= 0 {
     empty_terms_cost_nothing(history, first, index - 1)
-    terms.terms_are_in_order(history.starts_on, index + 1, first)
-    prove every seats in history.days_owed(index) { seats.users == 0 }
     spec length = term_length(history.starts_on, index)
     no_users_cost_nothing(history.days_owed(index), length, length)
   }

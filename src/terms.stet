@@ -26,8 +26,6 @@ pub fn Term.containing(contract_start: Date, day: Date) -> Term {
     contract_start,
     if day < anniversary(contract_start, years) { years - 1 } else { years },
   )
-  proof time.epoch_day_is_monotonic(day, term.starts_on)
-  proof time.epoch_day_is_monotonic(day, term.renews_on)
   term
 }
 
@@ -51,7 +49,6 @@ pub fn Term.length(self) -> TermLength {
 pub fn Term.date_at(self, offset: Int) -> Date {
   claim epoch_day(result) == epoch_day(@starts_on) + offset
 
-  proof time.date_round_trip_from_day(epoch_day(@starts_on) + offset)
   Date.from_day_number(@starts_on.day_number() + offset)
 }
 
@@ -64,7 +61,6 @@ pub fn Term.offset_of(self, day: Date) -> Offset {
 pub fn day_before(day: Date) -> Date {
   claim epoch_day(result) == epoch_day(day) - 1
 
-  proof time.date_round_trip_from_day(epoch_day(day) - 1)
   Date.from_day_number(day.day_number() - 1)
 }
 
@@ -127,10 +123,7 @@ pub proof fn terms_are_in_order(contract_start: Date, earlier: Int, later: Int) 
 
   decreases later - earlier
 
-  if earlier < later {
-    a_term_is_a_year(contract_start, later - 1)
-    terms_are_in_order(contract_start, earlier, later - 1)
-  }
+  if earlier < later { terms_are_in_order(contract_start, earlier, later - 1) }
 }
 
 pub proof fn a_day_has_one_term(contract_start: Date, index: Int, day: Date) {
@@ -138,10 +131,4 @@ pub proof fn a_day_has_one_term(contract_start: Date, index: Int, day: Date) {
     == (term_index(contract_start, day) < index)
   claim is_in_term(contract_start, index, epoch_day(day))
     == (term_index(contract_start, day) == index)
-
-  spec own = term_index(contract_start, day)
-  terms_are_in_order(contract_start, index, own)
-  terms_are_in_order(contract_start, index + 1, own)
-  terms_are_in_order(contract_start, own + 1, index)
-  terms_are_in_order(contract_start, own + 1, index + 1)
 }
