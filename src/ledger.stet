@@ -121,7 +121,15 @@ fn Charge.cover(self, edit uncovered: List<Seats>, length: TermLength) -> List<L
   spec standing = surplus
   cancel(edit surplus, edit uncovered, length)
   proof fewer_users_cost_less(surplus, standing, length, length)
-  spans_of(surplus, length).map(span => Line { span, cites: @line_id })
+  spans = spans_of(surplus, length)
+
+  // A credit's first and last days have users left, so they're inside the charge.
+  prove every span in spans {
+    surplus[span.from] == span.seats and surplus[span.until - 1] == span.seats
+  }
+
+  prove every span in spans { is_against(Line { span, cites: @line_id }, self) }
+  spans.map(span => Line { span, cites: @line_id })
 }
 
 // Takes out of both lists the users that they have in common.
