@@ -9,6 +9,8 @@ The spec leaves these open. Each says what the service does today.
 - **Does the minimum cover the days before the contract's start?** No. That way an earlier start that was a mistake can be undone, by a change to 0 users on the same day.
 - **How far back may a change be dated?** Any distance, even into an earlier term, if billing staff approve it. A reduction below the minimum then takes effect at the renewal after its date, which may have passed.
 - **Which of two changes for the same day stands?** The one drafted later, as a correction. Swapping those two gives another history, and so another total.
+- **What if that correction is below the minimum?** It waits like any other, and the change that it corrects holds until renewal. So with a minimum of 10, correcting a mistaken 300 users to 5 leaves 300 for the rest of the term. To avoid that, draft a change to the right number for this term in between.
+- **May a customer tell how many records others have?** Yes, roughly. Ids are counted across all customers, so the gaps between its own show that.
 
 ## What must always hold
 1. The same final history of plans and users costs the same total, whatever order the changes were entered, approved and billed in.

@@ -55,17 +55,33 @@ A change has `effective_on`, and `plan_id`, `users` or both. `users` is the new 
 Dates are in the years 2000 to 2199, a price is at most 100,000,000 cents, and users are at most 1,000,000. Lists and reports have pages of up to 100, with `limit`, and `after` set to the last page's `next`. A write that's repeated with the same `Idempotency-Key` header gets the first reply, except for a token. `GET /healthz` needs no token.
 
 ## What's proved, and what isn't
-**Proved,** for one term of a contract, given its earlier lines and its plan and users on each day (src/ledger.stet and src/proration.stet):
-- The earlier lines and the new ones add up to the cost of those days, whatever was invoiced before. So the same history costs the same total.
-- No line is credited for more than is left of what it charged, and a credit cites a line that charged for that plan on all of its days.
-- An invoice never both credits and charges a plan for the same day.
-- A line's amount for one user is less than a cent from the exact share of the year, and a whole year costs the plan's price.
+### Proved
+**What's due** (`lines_due` in src/billing.stet, which billing, previews and reports all call). Given a contract, its approved changes and its earlier lines, over all of the terms that are billed:
+- The earlier lines and the new ones add up to the cost of the history, whatever was invoiced before. On each day they charge for that day's plan and users, and for nothing else.
+- No line is credited for more than it charged, and a new credit cites a line that charged for that plan on all of its days.
+- A new line only charges for users who haven't been charged for on its days, or credits those who are no longer owed. So if the right users have been charged for, nothing is due.
+- A new line's amount is the cost of its days. For one user that's less than a cent from the exact share of the year, and a whole year costs the plan's price (src/proration.stet).
 
-It's also proved that no day of the first term has fewer users than the contracted minimum, and that no day of a later term has fewer than the minimum worked out for it (src/history.stet).
+**The history** (src/history.stet and src/terms.stet):
+- Terms run from one anniversary to the next, with no gap or overlap.
+- Each day's plan and users, and so the total, are the same whatever order the changes were entered in. Only two that set the same thing for the same day have to keep their order.
+- A change holds from its date until another replaces it, or for an earlier start, until the contract begins. Only a number of users that's below the minimum is held up, and it takes effect at the next renewal unless it's been replaced.
+- Until then, such a reduction leaves the users as they'd be without it.
+- No day has fewer users than its term's minimum. That starts as the contracted one, and a renewal lowers it only to the users that the new term begins with.
 
-**Checked at run time.** The database refuses a credit beyond its line's amount or days, an invoice whose lines don't add up, and any edit of an invoice, a plan's price or what a contract or a change says. Each stored line's amount is checked against its days whenever a difference is worked out.
+**Billing** (src/main.stet, src/contracts.stet and src/changes.stet):
+- The one function that writes invoices is only given the lines that `lines_due` returned, for the changes and lines that the same transaction loaded for that contract. No preview writes to the database.
+- The last term that's chosen for billing is today's, the first or the last that's been billed, whichever is latest.
+- The rule for marking a change as billed holds exactly when the term in which it takes effect is covered.
 
-**Only tested:**
-- Turning dated changes into each day's plan and users, which includes the minimum after a renewal and a waiting reduction taking effect then. Also splitting lines into terms, and converting their dates. These are compared with a plain day-by-day model, on generated changes in any order.
-- That the oldest line is credited first, and that a preview matches the invoice.
-- Loading and saving, roles, keeping customers apart, the reports, lost replies, and several people billing at once, including on two real servers (test/busy_contract.py).
+**Where the proofs stop.** They don't see what a SQL statement reads or writes, or how a reply is put together. So they take it as given that the rows that were loaded are the contract's approved changes and all of its lines, and that what's saved and sent is what was worked out. They cover the calls that return, and don't show that billing never stops at one of the checks below.
+
+### Checked at run time
+- The database refuses a credit beyond its line's amount or days, an invoice whose lines don't add up, a line that's added to an earlier invoice or dated after the billed terms, and any edit of an invoice, a plan's price or what a contract or a change says.
+- It also refuses a change that doesn't begin as an account manager's draft, that anyone but billing staff decides, or that's marked as billed before the term of its date is.
+- Whenever a difference is worked out, each stored line has to lie in one of the terms being billed, have the amount that its days cost, and if it's a credit, fit inside the charge that it cites. Otherwise the request gets 500, and nothing is billed.
+
+### Only tested
+- That only approved changes are billed, that one stays on finance's list until it's billed, and the totals in previews and reports. Generated drafts, decisions, previews, bills and dates are sent through the routes for two contracts, and compared with a plain day-by-day model (src/model.tests). Their start dates, plans, users and minimums vary.
+- That customers are kept apart, on every route, and that no reply or refusal depends on another customer's contracts, changes or invoices, apart from the ids that they use up.
+- On examples: roles, that the oldest line is credited first, that a preview's lines match the invoice, the history that's shown, lost replies, and several people billing at once, including on two real servers (test/busy_contract.py).
