@@ -664,6 +664,21 @@ test "a change stays listed while any of it waits for the renewal" {
   })
 }
 
+test "a reduction that another change has dropped is no longer said to wait" {
+  with_server(() => {
+    office = open_office()
+    contract = office.sign_and_bill()
+    reduction = users_from("2027-06-01", 5)
+    _ = office.apply(contract, reduction)
+    _ = office.apply(contract, users_from("2027-09-01", 30))
+
+    preview = office.preview(contract, reduction)
+    expect preview.int_at("terms.1.periods.0.users") == 30
+    expect preview.json_at("waits_until") == "null"
+    expect office.report("unbilled-changes").is_empty()
+  })
+}
+
 test "a new contract and a renewal are listed until they're billed" {
   with_server(() => {
     office = open_office()
