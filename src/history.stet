@@ -66,6 +66,9 @@ pub fn History.waits_until(self, change: Change) -> Date? {
   claim (result is not none) == @is_below_minimum(change, index)
   claim if result is some(renewal) { epoch_day(renewal) == term_start(@starts_on, index + 1) }
 
+  // Nobody is told to wait for a renewal that won't bring the users that they asked for.
+  claim if result is some(renewal) { change.users == some(@seats_on(renewal).users) }
+
   users = try change.users
   if users >= @minimum { return none }
   term = @term_on(change.on)
