@@ -24,7 +24,7 @@ The spec leaves these open. Each says what the service does today.
 ## Other rules
 - A change's plan holds until the next-dated change of plan, and its users until the next-dated change of users. So a backdated change doesn't undo a later one.
 - If a change has both a plan and a reduction that waits, the plan still switches on the change's date.
-- A reduction that's waiting is dropped if a later-dated change in that term asks for another number of users.
+- A reduction that's waiting is dropped if a correction, or a later-dated change up to the renewal day, leaves another number of users asked for. It then has no `waits_until`, and counts as billed with its own term.
 - An earlier start's plan and users hold until the contract's start, when the signed ones take over. Its days are priced as part of the year before that start.
 - If several lines charged for a day's users, a reduction is credited to the oldest first.
 - A contract that starts on February 29 renews on February 28 in a year that has none.

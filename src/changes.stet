@@ -122,11 +122,7 @@ fn Unbilled.of(id: Int, change: Change, history: History) -> Unbilled {
 
   // It leaves finance's list once the term in which it takes effect has been billed, and no sooner.
   spec own_term = terms.term_index(history.starts_on, change.on)
-  spec takes_effect = if history.is_below_minimum(change, own_term) {
-    own_term + 1
-  } else {
-    own_term
-  }
+  spec takes_effect = if history.is_waiting(change, own_term) { own_term + 1 } else { own_term }
 
   claim every last: Term {
     if last.is_of(history.starts_on) {

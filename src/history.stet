@@ -60,10 +60,11 @@ pub fn History.daily(self, term: Term) -> List<Seats> {
   })
 }
 
-// Returns the renewal that a change waits for, if it's a reduction below its term's minimum.
+// Returns the renewal that a change waits for, if it's a reduction below its term's minimum that no
+// other change has dropped.
 pub fn History.waits_until(self, change: Change) -> Date? {
   spec index = term_index(@starts_on, change.on)
-  claim (result is not none) == @is_below_minimum(change, index)
+  claim (result is not none) == @is_waiting(change, index)
   claim if result is some(renewal) { epoch_day(renewal) == term_start(@starts_on, index + 1) }
 
   // Nobody is told to wait for a renewal that won't bring the users that they asked for.
@@ -72,7 +73,9 @@ pub fn History.waits_until(self, change: Change) -> Date? {
   users = try change.users
   if users >= @minimum { return none }
   term = @term_on(change.on)
-  if users < @minimum_in(term) { term.renews_on } else { none }
+  if users >= @minimum_in(term) { return none }
+  renewed = Term.of(@starts_on, term.index + 1)
+  if users == @users_on(renewed, renewed.starts_on, 0) { renewed.starts_on } else { none }
 }
 
 // Each renewal lowers the minimum to the users that are asked for by then. That's what lets a
@@ -305,6 +308,11 @@ pub spec fn History.minimum_owed(self, index: Int) -> Users {
 
 pub spec fn History.is_below_minimum(self, change: Change, index: Int) -> Bool {
   change.users is some(users) and users < @minimum_owed(index)
+}
+
+pub spec fn History.is_waiting(self, change: Change, index: Int) -> Bool {
+  at_renewal = @seats_owed(index + 1, term_start(@starts_on, index + 1))
+  @is_below_minimum(change, index) and change.users == some(at_renewal.users)
 }
 
 spec type Topic = plan | users(least: Int)

@@ -59,6 +59,13 @@ test "a plan switches even though the reduction beside it waits" {
 test "a later change drops a reduction that's waiting" {
   contract = history([users_from("2027-06-01", 5), users_from("2027-09-01", 15)])
   expect contract.users_at(["2027-08-31", "2027-09-01", "2028-01-01"]) == [20, 15, 15]
+  expect contract.waits_until(contract.changes[0]) is none
+}
+
+test "of two reductions below the minimum, only the one that the renewal brings is waiting" {
+  (first, second) = (users_from("2027-06-01", 5), users_from(each("2027-06-01", "2027-09-01"), 3))
+  expect history([first, second]).waits_until(first) is none
+  expect history([first, second]).waits_until(second) == date("2028-01-01")
 }
 
 test "a reduction on the renewal day doesn't wait, and sets the new term's minimum" {

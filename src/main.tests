@@ -731,9 +731,10 @@ fn Known.due(self, changes: [Change], today: Date) -> Int {
 }
 
 fn Known.waits_until(self, changes: [Change], change: Change) -> Date? {
+  users = try change.users
   term = @signed.term_on(change.on)
-  minimum = @signed.owed(changes, term).minimums[term]
-  if change.users is some(users) and users < minimum { @signed.term_start(term + 1) } else { none }
+  (owed, renewal) = (@signed.owed(changes, term + 1), @signed.term_start(term + 1))
+  if users < owed.minimums[term] and users == owed.users_on(renewal) { renewal } else { none }
 }
 
 fn Office.sign_as(self, signed: Signed, customer_id: Int) -> Known {

@@ -71,6 +71,10 @@ pub type SeatsByDay = Map<(Date, Int), Int>
 // `minimums` has each term's, by its index.
 pub data Owed { seats: SeatsByDay, cents: Int, minimums: Map<Int, Int> }
 
+pub fn Owed.users_on(self, day: Date) -> Int {
+  plans.sum(plan => @seats.get((day, plan.id)) else 0)
+}
+
 // Lives through the contract a day at a time, as someone with a calendar would.
 pub fn Signed.owed(self, changes: [Change], last_term: Int) -> Owed {
   var owed = Owed { seats: Map(), cents: 0, minimums: Map() }
