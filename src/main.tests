@@ -599,6 +599,20 @@ test "a preview shows a reduction waiting for the renewal" {
   })
 }
 
+test "a preview shows a change that takes effect after the next renewal" {
+  with_server(() => {
+    office = open_office()
+    contract = office.sign_and_bill()
+    reduction = office.preview(contract, users_from("2028-06-01", 5))
+    expect reduction.text_at("waits_until") == "2029-03-01"
+    expect reduction.int_at("terms.size") == 3 and reduction.int_at("terms.2.cost_cents") == 183_000
+
+    draft = office.draft(contract, plan_from("2030-03-01", pro))
+    upgrade = office.acme.get("/changes/{draft}/preview")
+    expect upgrade.int_at("terms.size") == 4 and upgrade.int_at("terms.3.cost_cents") == 1_464_000
+  })
+}
+
 test "the preview of a draft that a later one has corrected costs nothing" {
   with_server(() => {
     office = open_office()
