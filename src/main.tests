@@ -791,6 +791,35 @@ fn Known.decide(edit self, office: Office, choice: u8, decision: changes.Status)
   if chosen.status == :draft { chosen.status = decision }
 }
 
+data ShownPeriod is json.Json { first_day: Date, last_day: Date, plan_id: Int, users: Int }
+
+data ShownTerm is json.Json {
+  starts_on: Date,
+  renews_on: Date,
+  minimum_users: Int,
+  cost_cents: Int,
+  periods: List<ShownPeriod>,
+}
+
+// The reply's terms have to be the history of these changes, through the term `last`.
+fn Known.expect_terms(self, reply: Reply, changes: [Change], last: Int) {
+  terms = json.decode<List<ShownTerm>>(reply.json_at("terms"))
+  expect terms.last()?.renews_on == @signed.term_start(last + 1)
+
+  owed = @signed.owed(changes, last)
+  var seats = Map<(Date, Int), Int>()
+  for term in terms {
+    expect term.minimum_users == owed.minimums[@signed.term_on(term.starts_on)]
+    for period in term.periods {
+      for date in period.first_day.through(period.last_day) {
+        seats.get_or_insert((date, period.plan_id), 0) += period.users
+      }
+    }
+  }
+
+  expect seats == owed.seats and terms.sum(term => term.cost_cents) == owed.cents
+}
+
 fn Known.preview(self, office: Office, request: Request, today: Date) {
   before = test_db.read_rows()
   reply = @propose(office.finance, "preview", request) else return
@@ -803,6 +832,10 @@ fn Known.preview(self, office: Office, request: Request, today: Date) {
   expect reply.int_at("total_cents") == @due(after, today)
   expect reply.int_at("change_cents") == @due(after, today) - @due(@agreed(), today)
   expect reply.json_at("waits_until") == json.encode(@waits_until(after, change))
+
+  // It shows the next renewal, and the change itself however late that takes effect.
+  takes_effect = @signed.term_on(@waits_until(after, change) else change.on)
+  @expect_terms(reply, after, max(@last_term(today) + 1, takes_effect))
 }
 
 fn Known.bill(edit self, office: Office, today: Date) {
@@ -815,6 +848,7 @@ fn Known.bill(edit self, office: Office, today: Date) {
   }
 
   expect model.seats_invoiced(@lines) == owed.seats and office.total(@id) == owed.cents
+  @expect_terms(office.finance.get("/contracts/{@id}/history"), agreed, last + 1)
 
   billed_ids = @changes
     .filter(each => {
