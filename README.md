@@ -42,7 +42,7 @@ Each takes a bearer token. "Anyone" is any account: staff see every customer's r
 | `POST /contracts/:id/changes` | account manager | Drafts a change |
 | `POST /changes/:id/approve`, `/reject` | billing | Decides a draft. A second decision gets 409 |
 | `POST /contracts/:id/bill` | billing | Invoices the difference, for the first term and every other that has begun. `invoice` is null if there's none. Nothing is billed until this is called |
-| `POST /contracts/:id/preview` | anyone | Takes a change, and shows the invoice that billing would issue today with it, the change's own part of that (`change_cents`), any renewal that it `waits_until`, and the history that results |
+| `POST /contracts/:id/preview` | anyone | Takes a change, and shows the invoice that billing would issue today with it, the change's own part of that (`change_cents`), any renewal that it `waits_until`, and the history that results. That goes through the next renewal, and then has any later term that the change is dated in or waits for |
 | `GET /changes/:id/preview` | anyone | The same, for a draft |
 | `GET /contracts/:id/history` | anyone | Each term's plans, users, minimum and cost, including the term that the next renewal begins |
 | `GET /reports/unbilled-changes` | finance, billing | Contracts with approved changes that haven't been billed, and what's due today |

@@ -607,9 +607,9 @@ test "a preview shows a change that takes effect after the next renewal" {
     expect reduction.text_at("waits_until") == "2029-03-01"
     expect reduction.int_at("terms.size") == 3 and reduction.int_at("terms.2.cost_cents") == 183_000
 
-    draft = office.draft(contract, plan_from("2030-03-01", pro))
+    draft = office.draft(contract, plan_from("2199-03-01", pro))
     upgrade = office.acme.get("/changes/{draft}/preview")
-    expect upgrade.int_at("terms.size") == 4 and upgrade.int_at("terms.3.cost_cents") == 1_464_000
+    expect upgrade.int_at("terms.size") == 3 and upgrade.int_at("terms.2.cost_cents") == 1_464_000
   })
 }
 
@@ -801,23 +801,31 @@ data ShownTerm is json.Json {
   periods: List<ShownPeriod>,
 }
 
-// The reply's terms have to be the history of these changes, through the term `last`.
-fn Known.expect_terms(self, reply: Reply, changes: [Change], last: Int) {
-  terms = json.decode<List<ShownTerm>>(reply.json_at("terms"))
-  expect terms.last()?.renews_on == @signed.term_start(last + 1)
+// The reply has to show the history of these changes through the term `next`, and in those of
+// `also`.
+fn Known.expect_terms(self, reply: Reply, changes: [Change], next: Int, also: [Int]) {
+  var indexes = List<Int>()
+  for index in min(changes.map(change => @signed.term_on(change.on)).min() else 0, 0)..=next {
+    indexes.push(index)
+  }
 
-  owed = @signed.owed(changes, last)
-  var seats = Map<(Date, Int), Int>()
-  for term in terms {
-    expect term.minimum_users == owed.minimums[@signed.term_on(term.starts_on)]
+  for index in also { indexes.push_unique(index) }
+  terms = json.decode<List<ShownTerm>>(reply.json_at("terms"))
+  expect terms.map(term => (term.starts_on, term.renews_on))
+    == indexes.map(index => (@signed.term_start(index), @signed.term_start(index + 1)))
+
+  for at, term in terms {
+    (before, owed) = (@signed.owed(changes, indexes[at] - 1), @signed.owed(changes, indexes[at]))
+    var seats = before.seats
     for period in term.periods {
       for date in period.first_day.through(period.last_day) {
         seats.get_or_insert((date, period.plan_id), 0) += period.users
       }
     }
-  }
 
-  expect seats == owed.seats and terms.sum(term => term.cost_cents) == owed.cents
+    expect seats == owed.seats and before.cents + term.cost_cents == owed.cents
+    expect term.minimum_users == owed.minimums[indexes[at]]
+  }
 }
 
 fn Known.preview(self, office: Office, request: Request, today: Date) {
@@ -835,7 +843,7 @@ fn Known.preview(self, office: Office, request: Request, today: Date) {
 
   // It shows the next renewal, and the change itself however late that takes effect.
   takes_effect = @signed.term_on(@waits_until(after, change) else change.on)
-  @expect_terms(reply, after, max(@last_term(today) + 1, takes_effect))
+  @expect_terms(reply, after, @last_term(today) + 1, [request.term, takes_effect])
 }
 
 fn Known.bill(edit self, office: Office, today: Date) {
@@ -848,7 +856,7 @@ fn Known.bill(edit self, office: Office, today: Date) {
   }
 
   expect model.seats_invoiced(@lines) == owed.seats and office.total(@id) == owed.cents
-  @expect_terms(office.finance.get("/contracts/{@id}/history"), agreed, last + 1)
+  @expect_terms(office.finance.get("/contracts/{@id}/history"), agreed, last + 1, [])
 
   billed_ids = @changes
     .filter(each => {

@@ -37,12 +37,15 @@ data HistoryView is Json { terms: List<TermView> }
 fn show_history(viewer: Viewer, edit tx: Tx, id: Int) -> HistoryView {
   contract = contracts.find(viewer, edit tx, id)
   history = changes.approved(viewer, edit tx, contract).history
-  HistoryView { terms: terms_of(history, contract.last_billable_term(contracts.today())) }
+  HistoryView { terms: terms_of(history, contract.last_billable_term(contracts.today()), []) }
 }
 
-// This goes one term past `last`, to show what happens at the next renewal.
-fn terms_of(history: History, last: Term) -> List<TermView> {
-  history.terms_through(history.term_on(last.renews_on)).map(term => {
+// This goes one term past `last`, to show what happens at the next renewal, and adds the terms of
+// `days`, which are in order. It skips the years between, since any customer may ask about 2199.
+fn terms_of(history: History, last: Term, days: [Date]) -> List<TermView> {
+  var shown = history.terms_through(history.term_on(last.renews_on))
+  for day in days { shown.push_unique(history.term_on(day)) }
+  shown.map(term => {
     spans = proration.spans_of(history.daily(term), term.length())
     TermView {
       starts_on: term.starts_on,
@@ -115,11 +118,12 @@ fn preview(
   issued = invoices.issued_lines(viewer, edit tx, contract)
   lines = billing.lines_due(after, issued, last)
   total_cents = billing.total(lines)
+  waits_until = after.waits_until(change)
   Preview {
     change_cents: total_cents - billing.total(billing.lines_due(before, issued, last)),
-    waits_until: after.waits_until(change),
+    waits_until,
     total_cents,
     lines,
-    terms: terms_of(after, last),
+    terms: terms_of(after, last, [change.on, waits_until else change.on]),
   }
 }
