@@ -58,6 +58,13 @@ test "only an admin hands out tokens, and a new token ends the last one" {
   })
 }
 
+test "the first admin isn't given a token, since that couldn't end ADMIN_TOKEN" {
+  with_server(() => {
+    expect admin().post("/accounts/1/token", "").status() == 409
+    expect admin().get("/plans").status() == 200
+  })
+}
+
 test "an admin adds plans, each with its own name and a price in range" {
   with_server(() => {
     manager = add_staff("account_manager")
