@@ -58,6 +58,26 @@ test "only an admin hands out tokens, and a new token ends the last one" {
   })
 }
 
+test "whoever's token is replaced, just one of the old and the new then signs in" {
+  with_server(() => {
+    other_admin = add_staff("admin")
+    office = add_people()
+    everyone = [admin(), other_admin, office.manager, office.acme, office.billing, office.finance]
+    at = each(0..everyone.size)  // They're in the order of their ids.
+    reply = other_admin.post("/accounts/{at + 1}/token", "")
+    if reply.status() == 201 {
+      expect with_token("new", reply.text_at("token")).get("/plans").status() == 200
+    }
+
+    for index, client in everyone {
+      is_replaced = index == at and reply.status() == 201
+      expect client.get("/plans").status() == if is_replaced { 401 } else { 200 }
+    }
+
+    expect reply.status() == 201 or at == 0
+  })
+}
+
 test "the first admin isn't given a token, since that couldn't end ADMIN_TOKEN" {
   with_server(() => {
     expect admin().post("/accounts/1/token", "").status() == 409
