@@ -35,7 +35,7 @@ Each takes a bearer token. "Anyone" is any account: staff see every customer's r
 | Route | Who | What |
 |-|-|-|
 | `POST /accounts` | admin | `name` and `role`, which is `customer` (with a `customer_id`), `account_manager`, `billing`, `finance` or `admin` |
-| `POST /accounts/:id/token` | admin | Makes a token, and ends the account's last one |
+| `POST /accounts/:id/token` | admin | Makes a token, and ends the account's last one. Account 1 gets 409, since its only token is ADMIN_TOKEN |
 | `POST /plans` | admin | `name` and `price_cents`, which never changes |
 | `POST /customers` | account manager | `name` |
 | `POST /contracts` | account manager | `customer_id`, `starts_on`, `plan_id`, `users` and `minimum_users`. It renews every year |

@@ -203,5 +203,14 @@ pub Migrations is db.Schema {
         or new.effective_on < (select billed_until from contract where id = new.contract_id)
         """,
     ),
+    // The first admin signs in by ADMIN_TOKEN, and changing that has to shut out whoever had it.
+    db.step(
+      "first_admin_has_no_stored_token",
+      """
+        update account set token_hash = null where id = 1;
+        alter table account
+          add constraint first_admin_has_no_stored_token check (id <> 1 or token_hash is null)
+        """,
+    ),
   ]
 }

@@ -85,6 +85,15 @@ test "the first admin isn't given a token, since that couldn't end ADMIN_TOKEN" 
   })
 }
 
+test "a token that was once stored for the first admin is removed, and can't be put back" {
+  older = database.Migrations.steps[..25]  // up to first_admin_has_no_stored_token
+  stored: Sql = "update account set token_hash = 'old'"
+  test_db.run(main, older, inserts: [stored], () => {
+    expect test_db.rows("select id from account where token_hash is not null").is_empty()
+    expect refusal("update account set token_hash = 'new'").contains("first_admin_has_no_stored")
+  })
+}
+
 test "an admin adds plans, each with its own name and a price in range" {
   with_server(() => {
     manager = add_staff("account_manager")
