@@ -11,6 +11,7 @@ fn signed() -> History {
 
 fn bill(history: History, edit issued: List<Issued>, last_term: Int) -> List<Line> {
   lines = lines_due(history, issued, Term.of(history.starts_on, last_term))
+  expect model.credits_go_to_the_first_lines(issued, lines)
   for line in lines { issued.push(Issued { id: issued.size + 1, line }) }
   lines
 }
@@ -25,6 +26,19 @@ test "a change that's backdated past a renewal is credited against each term's l
   expect lines.map(line => "{line.cites_line_id else 0} {line.first_day} {line.last_day}")
     == ["1 2028-02-01 2028-02-29", "2 2028-03-01 2029-02-28"]
   expect lines.map(line => line.amount_cents) == [-792, -9_999]
+}
+
+test "the line that first charged for a day is credited, even if a newer one begins earlier" {
+  var history = signed(), issued = List<Issued>()
+  history.changes.push(Change { on: date("2027-02-01"), users: 3 })
+  _ = bill(history, edit issued, 0)
+  history.changes.push(Change { on: date("2027-02-01"), users: 5 })
+  history.changes.push(Change { on: date("2027-01-01"), users: 2 })
+  expect bill(history, edit issued, 0).map(line => "{line.users} from {line.first_day}")
+    == ["2 from 2027-01-01"]
+
+  history.changes.push(Change { on: date("2027-02-20"), users: 4 })
+  expect bill(history, edit issued, 0).map(line => line.cites_line_id else 0) == [1]
 }
 
 // A year's charge, and a credit against it.

@@ -767,8 +767,10 @@ data Known {
   signed: Signed,
   changes: List<KnownChange> = [],
   billed_term: Int? = none,
-  lines: List<billing.Line> = [],
+  issued: List<billing.Issued> = [],
 }
+
+fn Known.lines(self) -> List<billing.Line> { @issued.map(each => each.line) }
 
 fn Known.agreed(self) -> List<Change> {
   @changes.filter(each => each.status is :approved | :billed).map(each => each.change)
@@ -777,7 +779,7 @@ fn Known.agreed(self) -> List<Change> {
 fn Known.last_term(self, today: Date) -> Int { max(@signed.term_on(today), @billed_term else 0) }
 
 fn Known.due(self, changes: [Change], today: Date) -> Int {
-  @signed.owed(changes, @last_term(today)).cents - @lines.sum(line => line.amount_cents)
+  @signed.owed(changes, @last_term(today)).cents - @lines().sum(line => line.amount_cents)
 }
 
 fn Known.waits_until(self, changes: [Change], change: Change) -> Date? {
@@ -872,7 +874,8 @@ fn Known.preview(self, office: Office, request: Request, today: Date) {
   change = @signed.change(request)
   after = @agreed() + [change]
   lines = json.decode<List<billing.Line>>(reply.json_at("lines"))
-  expect model.seats_invoiced(@lines + lines) == @signed.owed(after, @last_term(today)).seats
+  expect model.seats_invoiced(@lines() + lines) == @signed.owed(after, @last_term(today)).seats
+  expect model.credits_go_to_the_first_lines(@issued, lines)
   expect reply.int_at("total_cents") == @due(after, today)
   expect reply.int_at("change_cents") == @due(after, today) - @due(@agreed(), today)
   expect reply.json_at("waits_until") == json.encode(@waits_until(after, change))
@@ -886,12 +889,16 @@ fn Known.bill(edit self, office: Office, today: Date) {
   (agreed, last) = (@agreed(), @last_term(today))
   owed = @signed.owed(agreed, last)
   reply = office.bill(@id)
-  expect (reply.json_at("invoice") == "null") == (model.seats_invoiced(@lines) == owed.seats)
+  expect (reply.json_at("invoice") == "null") == (model.seats_invoiced(@lines()) == owed.seats)
   if reply.json_at("invoice") != "null" {
-    @lines += json.decode<List<billing.Line>>(reply.json_at("invoice.lines"))
+    lines = json.decode<List<billing.Line>>(reply.json_at("invoice.lines"))
+    expect model.credits_go_to_the_first_lines(@issued, lines)
+    for at, line in lines {
+      @issued.push(billing.Issued { id: reply.int_at("invoice.lines.{at}.id"), line })
+    }
   }
 
-  expect model.seats_invoiced(@lines) == owed.seats and office.total(@id) == owed.cents
+  expect model.seats_invoiced(@lines()) == owed.seats and office.total(@id) == owed.cents
   @expect_terms(office.finance.get("/contracts/{@id}/history"), agreed, last + 1, [])
 
   billed_ids = @changes
@@ -938,7 +945,7 @@ fn Office.expect_to_agree(self, all: [Known], today: Date) {
 
     // Whatever the reports' rules are, nothing may be owed on a contract that's in neither.
     if entry.changes.is_empty() and not is_new_term {
-      expect model.seats_invoiced(known.lines)
+      expect model.seats_invoiced(known.lines())
         == known.signed.owed(known.agreed(), known.last_term(today)).seats
     }
   }

@@ -1,7 +1,7 @@
 // A plain model of a contract, for generated tests. It's written from NOTES.md, and calls none of
 // the program's own code.
 import time { Date }
-import ./billing { Line }
+import ./billing { Issued, Line }
 import ./history { Change }
 import ./proration { Plan, Users }
 
@@ -129,4 +129,22 @@ pub fn seats_invoiced(lines: [Line]) -> SeatsByDay {
 
   seats.retain((_, users) => users != 0)
   seats
+}
+
+// Whether, once `added` is issued, no line has been credited for more users than it charged on any
+// day, and no new credit has passed over an older line that still charges for one of its days.
+pub fn credits_go_to_the_first_lines(issued: [Issued], added: [Line]) -> Bool {
+  all = issued.map(each => each.line) + added
+  var still_charged = Set<(Date, Int)>()
+  for charge in issued.filter(each => each.line.cites_line_id is none).sorted_by(each => each.id) {
+    credited = seats_invoiced(added.filter(line => line.cites_line_id == charge.id))
+    left = seats_invoiced([charge.line] + all.filter(line => line.cites_line_id == charge.id))
+    if credited.any((day, _) => still_charged.has(day)) or left.any((_, users) => users < 0) {
+      return false
+    }
+
+    still_charged.extend(left.keys())
+  }
+
+  true
 }
