@@ -44,7 +44,12 @@ fn show_history(viewer: Viewer, edit tx: Tx, id: Int) -> HistoryView {
 // `days`, which are in order. It skips the years between, since any customer may ask about 2199.
 fn terms_of(history: History, last: Term, days: [Date]) -> List<TermView> {
   var shown = history.terms_through(history.term_on(last.renews_on))
-  for day in days { shown.push_unique(history.term_on(day)) }
+  for day in days {
+    invariant every term in shown { term.is_of(history.starts_on) }
+
+    shown.push_unique(history.term_on(day))
+  }
+
   shown.map(term => {
     spans = proration.spans_of(history.daily(term), term.length())
     TermView {
