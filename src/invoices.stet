@@ -30,6 +30,11 @@ Billed is Json { writes_null = true }
 fn bill(biller: Biller, edit tx: Tx, id: Int) -> Billed {
   claim issue.calls.size <= 1
 
+  // Whatever is due is invoiced, even if it adds up to nothing.
+  claim if succeeds {
+    last billing.lines_due(_, _, _) returned due and (due.is_empty() or issue returned _)
+  }
+
   contract = error.found(tx.find_for_update<Contract>(biller.contracts(), id))
   last = contract.last_billable_term(contracts.today())
   approved = changes.approved(biller.viewer(), edit tx, contract)

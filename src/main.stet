@@ -21,15 +21,18 @@ import ./previews
 import ./reports
 
 // An invoice has the lines that are due from the approved changes and issued lines of its own
-// contract, both read in the same transaction.
+// contract, both read in the same transaction, through that contract's last billable term.
 claim before invoices.issue(_, _, contract, lines) inside db.change {
   last changes.approved(_, _, changed) returned approved
     and changed == contract
     and last invoices.issued_lines(_, _, billed) returned issued
     and billed == contract
-    and last billing.lines_due(history, earlier, _) returned due
+    and last contracts.Contract.last_billable_term(dated, _) returned term
+    and dated == contract
+    and last billing.lines_due(history, earlier, through) returned due
     and history == approved.history
     and earlier == issued
+    and through == term
     and lines == due
 }
 
