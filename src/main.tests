@@ -524,6 +524,19 @@ test "of two changes for one day the later draft stands, whichever is approved l
   })
 }
 
+test "a correction below the minimum waits, and the mistake holds until it's corrected again" {
+  with_server(() => {
+    office = open_office()
+    contract = office.sign_and_bill()
+    for users in [300, 5] { _ = office.apply(contract, users_from("2028-02-01", users)) }
+    expect office.total(contract) == 732_000 + 280 * 2_900
+
+    for users in [20, 5] { _ = office.apply(contract, users_from("2028-02-01", users)) }
+    expect office.total(contract) == 732_000
+    expect office.acme.get("/contracts/{contract}/history").int_at("terms.1.periods.0.users") == 5
+  })
+}
+
 fn four_changes() -> List<Text> {
   [
     users_from("2027-05-01", 30),
