@@ -9,8 +9,13 @@ The spec leaves these open. Each says what the service does today.
 - **Does the minimum cover the days before the contract's start?** No. That way an earlier start that was a mistake can be undone, by a change to 0 users on the same day.
 - **How far back may a change be dated?** Any distance, even into an earlier term, if billing staff approve it. A reduction below the minimum then takes effect at the renewal after its date, which may have passed.
 - **Which of two changes for the same day stands?** The one drafted later, as a correction. Swapping those two gives another history, and so another total.
-- **What if that correction is below the minimum?** It waits like any other, and the change that it corrects holds until renewal. So with a minimum of 10, correcting a mistaken 300 users to 5 leaves 300 for the rest of the term. To avoid that, draft a change to the right number for this term in between.
-- **May a customer tell how many records others have?** Yes, roughly. Ids are counted across all customers, so the gaps between its own show that.
+- **What if that correction is below the minimum?** It waits like any other, and the change that it corrects holds until renewal. So with a minimum of 10, correcting a mistaken 300 users to 5 leaves 300 for the rest of the term. To mend that, draft the right number for this term, and then 5 again. The alternative is for a correction to erase what it corrects, but then a drop to 10 now and to 5 at renewal couldn't share a date.
+- **Can an approved change be withdrawn?** No, only corrected, and the correction is a change like any other. So after a mistaken 300 users in June is corrected back to 20, a rise to 25 from March lasts only until June. A change with a mistyped year stays on finance's list until that year. The alternative is a step that withdraws one, which would also settle the question above.
+- **Is the minimum a number of users, or an amount of money?** Users. A switch to a cheaper plan takes effect at once, so one to a free plan can credit the whole year. The alternative is for it to wait if it costs less than the minimum does on the signed plan.
+- **May a customer tell how many records others have?** Yes, roughly. Ids are counted across all customers, so the gaps between its own show that. The alternative is random ids, with invoice numbers counted for each customer.
+- **May a customer see every plan?** Yes, with its name and price. So a plan that's added for one customer's discount is shown to all. The alternative is for a plan to belong to a customer.
+- **Should one caller's requests be limited?** They aren't. A customer who floods the previews slows down everyone else, though nobody was refused in a trial with 64 at once. The alternative is a rate limit for each account.
+- **How large may an invoice be?** There's no limit, but billing has 30 seconds, and saves about 4,000 lines in each. Past that it gets 503 every time, and bills nothing. It takes years of daily plan switches, all billed at once, to get there. The alternative is to split such an invoice.
 
 ## What must always hold
 1. The same final history of plans and users costs the same total, whatever order the changes were entered, approved and billed in.
@@ -20,6 +25,7 @@ The spec leaves these open. Each says what the service does today.
 5. Only a change that an account manager drafted and billing staff approved is billed. A preview changes nothing.
 6. An approved change stays on finance's list until it's been billed.
 7. A customer never sees another customer's contracts, changes or invoices.
+8. An account has one token at most, and one that's been replaced no longer works.
 
 ## Other rules
 - A change's plan holds until the next-dated change of plan, and its users until the next-dated change of users. So a backdated change doesn't undo a later one.
@@ -30,4 +36,5 @@ The spec leaves these open. Each says what the service does today.
 - A contract that starts on February 29 renews on February 28 in a year that has none.
 - "Today" is the date in UTC.
 - A change that takes effect in a later term, even in part, counts as unbilled until that term is billed. Its `invoice_id` is the invoice that finished billing it, or null if there was no difference.
+- Accounts can't be listed or closed. To shut someone out, replace their token.
 - Invoice ids rise, but may have gaps.

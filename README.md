@@ -52,7 +52,7 @@ Each takes a bearer token. "Anyone" is any account: staff see every customer's r
 
 A change has `effective_on`, and `plan_id`, `users` or both. `users` is the new total. A number below the minimum, even 0, waits until renewal. A date before the contract's start needs `users` and `"earlier_start": true`.
 
-Dates are in the years 2000 to 2199, a price is at most 100,000,000 cents, and users are at most 1,000,000. Lists and reports have pages of up to 100, with `limit`, and `after` set to the last page's `next`. A write that's repeated with the same `Idempotency-Key` header gets the first reply, except for a token. `GET /healthz` needs no token.
+Dates are in the years 2000 to 2199, a price is at most 100,000,000 cents, and users are at most 1,000,000. Lists and reports have pages of up to 100, with `limit`, and `after` set to the last page's `next`. A write that's repeated within a day with the same `Idempotency-Key` header gets the first reply, or 409 if that was over 1 MiB. A request for a token always makes a new one. `GET /healthz` needs no token.
 
 ## What's proved, and what isn't
 ### Proved
@@ -66,22 +66,24 @@ Dates are in the years 2000 to 2199, a price is at most 100,000,000 cents, and u
 - Terms run from one anniversary to the next, with no gap or overlap.
 - Each day's plan and users, and so the total, are the same whatever order the changes were entered in. Only two that set the same thing for the same day have to keep their order.
 - A change holds from its date until another replaces it, or for an earlier start, until the contract begins. Only a number of users that's below the minimum is held up, and it takes effect at the next renewal unless it's been replaced.
-- Until then, such a reduction leaves the users as they'd be without it.
+- Until then, such a reduction leaves the users as they'd be without it. It has a `waits_until` exactly when the next term begins with the users that it asked for.
 - No day has fewer users than its term's minimum. That starts as the contracted one, and a renewal lowers it only to the users that the new term begins with.
 
 **Billing** (src/main.stet, src/contracts.stet and src/changes.stet):
-- The one function that writes invoices is only given the lines that `lines_due` returned, for the changes and lines that the same transaction loaded for that contract. No preview writes to the database.
-- The last term that's chosen for billing is today's, the first or the last that's been billed, whichever is latest.
-- The rule for marking a change as billed holds exactly when the term in which it takes effect is covered.
+- The one function that writes invoices is only given the lines that `lines_due` returned, for the changes and lines that the same transaction loaded for that contract, through its last billable term. If any are due, billing doesn't succeed without calling that function. No preview writes to the database.
+- The last billable term is today's, the first or the last that's been billed, whichever is latest.
+- The rule for marking a change as billed holds exactly when the term in which it takes effect is covered. For a reduction that's been dropped, that's the term of its date.
 
-**Where the proofs stop.** They don't see what a SQL statement reads or writes, or how a reply is put together. So they take it as given that the rows that were loaded are the contract's approved changes and all of its lines, and that what's saved and sent is what was worked out. They cover the calls that return, and don't show that billing never stops at one of the checks below.
+**Where the proofs stop.** They don't see what a SQL statement reads or writes, or how a reply is put together. So they take it as given that the rows that were loaded are the contract as it was signed, its approved changes and all of its lines, and that what's saved and sent is what was worked out. They cover the calls that return, and don't show that billing never stops at one of the checks below.
 
 ### Checked at run time
 - The database refuses a credit beyond its line's amount or days, an invoice whose lines don't add up, a line that's added to an earlier invoice or dated after the billed terms, and any edit of an invoice, a plan's price or what a contract or a change says.
 - It also refuses a change that doesn't begin as an account manager's draft, that anyone but billing staff decides, or that's marked as billed before the term of its date is.
+- It refuses a stored token for account 1.
 - Whenever a difference is worked out, each stored line has to lie in one of the terms being billed, have the amount that its days cost, and if it's a credit, fit inside the charge that it cites. Otherwise the request gets 500, and nothing is billed.
 
 ### Only tested
-- That only approved changes are billed, that one stays on finance's list until it's billed, and the totals in previews and reports. Generated drafts, decisions, previews, bills and dates are sent through the routes for two contracts, and compared with a plain day-by-day model (src/model.tests). Their start dates, plans, users and minimums vary.
+- That only approved changes are billed, that one stays on finance's list until it's billed, the totals in previews and reports, and the history that's shown. Generated drafts, decisions, previews, bills and dates are sent through the routes for two contracts, and compared with a plain day-by-day model (src/model.tests). Their start dates, plans, users and minimums vary.
+- That of several lines that charged for a day, the oldest is credited first, and none for more users than it charged. That's on generated histories, and through the routes.
 - That customers are kept apart, on every route, and that no reply or refusal depends on another customer's contracts, changes or invoices, apart from the ids that they use up.
-- On examples: roles, that the oldest line is credited first, that a preview's lines match the invoice, the history that's shown, lost replies, and several people billing at once, including on two real servers (test/busy_contract.py).
+- On examples: roles, replacing tokens, that a preview's lines match the invoice, lost replies, and several people billing at once, including on two real servers (test/busy_contract.py).
