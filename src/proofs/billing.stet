@@ -91,6 +91,7 @@ proof fn lines_pull_one_way(lines: [Line], line: Line, day: Int) {
   require every other in lines { not line.undoes(other) and not other.undoes(line) }
   claim line.makes_up(lines.sum(each => each.users_billed(line.plan(), day)))
 
+  // The other lines for its plan and day all have its sign, so they only add to it.
   if lines.find(line) is some(at) {
     spec others = lines.without(at).sum(each => each.users_billed(line.plan(), day))
     if line.cites_line_id is none { prove others >= 0 } else { prove others <= 0 }
