@@ -449,8 +449,8 @@ fn Office.apply(self, contract: Int, body: Str) -> Reply {
   @bill(contract)
 }
 
-fn Office.sign_and_bill(self) -> Int {
-  contract = @sign()
+fn Office.sign_and_bill(self, starts_on: Str = "2027-03-01") -> Int {
+  contract = @sign(starts_on: starts_on)
   _ = @bill(contract)
   contract
 }
@@ -752,6 +752,43 @@ test "a new contract and a renewal are listed until they're billed" {
     expect office.report("unbilled-terms").is_empty()
     skip_days(1)
     expect office.report("unbilled-terms") == [(contract, 732_000)]
+  })
+}
+
+// ## Below the minimum
+// These scenes begin on 2027-01-06, and their terms are calendar years. In 2026 and 2027, Basic
+// again costs a dollar a day for each user, and Pro costs two.
+
+fn open_office_in_january() -> Office {
+  move_clock(day * -54)
+  _ = add_plan("Basic", 36_500)
+  _ = add_plan("Pro", 73_000)
+  add_people()
+}
+
+fn Office.status(self, change: Int) -> Text { @acme.get("/changes/{change}").text_at("status") }
+
+// The changes of the first contract on finance's list.
+fn Office.unbilled(self) -> Text {
+  @finance.get("/reports/unbilled-changes").json_at("items.0.changes")
+}
+
+test "a correction below the minimum is credited down to the minimum" {
+  with_server(() => {
+    office = open_office_in_january()
+    contract = office.sign_and_bill("2027-01-01")
+    expect invoiced(office.apply(contract, users_from("2027-06-01", 300)))
+      == ["charge: 280 of 1, 2027-06-01 to 2027-12-31, 5992000"]
+
+    correction = office.apply(contract, users_from("2027-06-01", 5))
+    expect office.total(contract) == 516_000
+    expect invoiced(correction) == [
+      "credit 1: 20 of 1, 2027-06-01 to 2027-12-31, -428000",
+      "credit 2: 270 of 1, 2027-06-01 to 2027-12-31, -5778000",
+    ]
+
+    expect office.unbilled() == `[{"id":2,"effective_on":"2027-06-01","waits_until":"2028-01-01"}]`
+    expect office.status(1) == "billed" and office.status(2) == "approved"
   })
 }
 
