@@ -143,3 +143,19 @@ test "the same changes cost the same in any order" (
     run(contract, distinct.flat_map(request => [Step.renew, :approve(request), :invoice])).1
   expect total_issued(shuffled) == total_issued(in_order)
 }
+
+test "asking for fewer users in a change never costs more" (
+  contract: Signed,
+  before: List<Step>,
+  request: Request,
+  after: List<Step>,
+  one: model.FewUsers,
+  other: model.FewUsers,
+) {
+  set_time_limit(120s)
+  totals = [min(one, other), max(one, other)].map(users => {
+    total_issued(run(contract, before + [Step.approve(Request { ..request, users })] + after).1)
+  })
+
+  expect totals[0] <= totals[1]
+}

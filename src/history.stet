@@ -147,7 +147,7 @@ fn latest(changes: [Change], applies: pure fn(Change) -> Bool) -> Change? {
 // ## What a customer can count on
 
 // A change is in force from its date until another replaces it. Only a number of users that's below
-// the contracted minimum can be held up, and then only until the next renewal.
+// its term's minimum is raised, to that minimum, and then only until the next renewal.
 pub proof fn a_change_takes_effect(history: History, at: Int, index: Int, day: Int) {
   require 0 <= at < history.changes.size, is_in_term(history.starts_on, index, day)
 
@@ -160,6 +160,7 @@ pub proof fn a_change_takes_effect(history: History, at: Int, index: Int, day: I
 
   claim if is_last_word(history.changes, at, history.question(:users(0), index, day)) {
     change.users is some(users)
+      and seats.users == max(users, history.minimum_owed(index))
       and (seats.users == users or users < history.minimum and index >= 0 and not has_renewed)
   }
 }
@@ -184,6 +185,19 @@ pub proof fn a_reduction_below_the_minimum_waits(
     at,
     history.question(:users(history.minimum_owed(index)), index, day),
   )
+}
+
+// That's through any term, so it counts the lower minimums that later renewals may have.
+pub proof fn asking_for_fewer_users_never_costs_more(
+  history: History,
+  fewer: History,
+  at: Int,
+  users: Users,
+  index: Int,
+) {
+  require fewer.is_same_but_asks_for(history, at, users)
+  require history.changes[at].users is some(asked) and users <= asked
+  claim fewer.cost_through(index) <= history.cost_through(index)
 }
 
 // A renewal never raises the minimum, and only lowers it to the users that the new term begins
@@ -313,6 +327,16 @@ pub spec fn History.is_below_minimum(self, change: Change, index: Int) -> Bool {
 pub spec fn History.is_waiting(self, change: Change, index: Int) -> Bool {
   at_renewal = @seats_owed(index + 1, term_start(@starts_on, index + 1))
   @is_below_minimum(change, index) and change.users == some(at_renewal.users)
+}
+
+// Whether this is the other history, except that the change at `at` asks for these users.
+pub spec fn History.is_same_but_asks_for(self, other: History, at: Int, users: Users) -> Bool {
+  @is_signed_like(other)
+    and @changes.size == other.changes.size
+    and 0 <= at < other.changes.size
+    and every place, change in other.changes {
+      @changes[place] == if place == at { Change { ..change, users } } else { change }
+    }
 }
 
 spec type Topic = plan | users(least: Int)

@@ -78,13 +78,12 @@ pub fn Owed.users_on(self, day: Date) -> Int {
 // Lives through the contract a day at a time, as someone with a calendar would.
 pub fn Signed.owed(self, changes: [Change], last_term: Int) -> Owed {
   var owed = Owed { seats: Map(), cents: 0, minimums: Map() }
-  var plan = plans[@plan], users = 0, asked = 0, minimum = 0
+  var plan = plans[@plan], asked = 0, minimum = 0
   for term in -2..=last_term {
     calendar = @term_start(term).through(@term_start(term + 1))
     length = calendar.size - 1
     if term == 0 {
       plan = plans[@plan]
-      users = @users
       asked = @users
       minimum = @minimum()
     }
@@ -94,14 +93,10 @@ pub fn Signed.owed(self, changes: [Change], last_term: Int) -> Owed {
         if change.on != day { continue }
         plan = change.plan else plan
         asked = change.users else asked
-        if asked >= minimum { users = asked }
       }
 
-      if term > 0 and passed == 0 {
-        users = asked
-        minimum = min(minimum, asked)
-      }
-
+      if term > 0 and passed == 0 { minimum = min(minimum, asked) }
+      users = if asked < minimum { minimum } else { asked }
       if users == 0 { continue }
       owed.seats[(day, plan.id)] = users
       owed.cents += users
