@@ -3,14 +3,12 @@
 ## Open questions
 The spec leaves these open. Each says what the service does today.
 
-- **Does all of a reduction below the minimum wait, or only the part below it?** All of it. With 20 users and a minimum of 10, a change to 5 leaves 20 until renewal. To drop to 10 at once, also draft a change to 10 that comes before the one to 5.
 - **What is the minimum after a renewal?** The old minimum, or the number of users asked for on the renewal day if that's lower. It never rises.
 - **Is "an earlier start" that of a change, or of the contract?** Either. A change may be dated in the past, or before the contract's start. The renewal date never moves.
 - **Does the minimum cover the days before the contract's start?** No. That way an earlier start that was a mistake can be undone, by a change to 0 users on the same day.
 - **How far back may a change be dated?** Any distance, even into an earlier term, if billing staff approve it. A reduction below the minimum then takes effect at the renewal after its date, which may have passed.
 - **Which of two changes for the same day stands?** The one drafted later, as a correction. Swapping those two gives another history, and so another total.
-- **What if that correction is below the minimum?** It waits like any other, and the change that it corrects holds until renewal. So with a minimum of 10, correcting a mistaken 300 users to 5 leaves 300 for the rest of the term. To mend that, draft the right number for this term, and then 5 again. The alternative is for a correction to erase what it corrects, but then a drop to 10 now and to 5 at renewal couldn't share a date.
-- **Can an approved change be withdrawn?** No, only corrected, and the correction is a change like any other. So after a mistaken 300 users in June is corrected back to 20, a rise to 25 from March lasts only until June. A change with a mistyped year stays on finance's list until that year. The alternative is a step that withdraws one, which would also settle the question above.
+- **Can an approved change be withdrawn?** No, only corrected, and the correction is a change like any other. So after a mistaken 300 users in June is corrected back to 20, a rise to 25 from March lasts only until June. A change with a mistyped year stays on finance's list until that year. The alternative is a step that withdraws one.
 - **Is the minimum a number of users, or an amount of money?** Users. A switch to a cheaper plan takes effect at once, so one to a free plan can credit the whole year. The alternative is for it to wait if it costs less than the minimum does on the signed plan.
 - **May a customer tell how many records others have?** Yes, roughly. Ids are counted across all customers, so the gaps between its own show that. The alternative is random ids, with invoice numbers counted for each customer.
 - **May a customer see every plan?** Yes, with its name and price. So a plan that's added for one customer's discount is shown to all. The alternative is for a plan to belong to a customer.
@@ -20,21 +18,22 @@ The spec leaves these open. Each says what the service does today.
 ## What must always hold
 1. The same final history of plans and users costs the same total, whatever order the changes were entered, approved and billed in.
 2. No invoice line is credited for more than it charged, and a credit cites the line that charged for those days.
-3. A reduction below the contracted minimum waits until renewal.
+3. Each day is charged for the users last asked for by that day, or for its term's minimum if that's more. So only the part of a reduction that's below the minimum waits until renewal.
 4. Nobody is charged twice: an invoice has only the difference from what's been invoiced, and never changes once it's issued.
 5. Only a change that an account manager drafted and billing staff approved is billed. A preview changes nothing.
 6. An approved change stays on finance's list until it's been billed.
 7. A customer never sees another customer's contracts, changes or invoices.
 8. An account has one token at most, and one that's been replaced no longer works.
+9. Asking for fewer users in a change, with all else the same, never costs more.
 
 ## Other rules
 - A change's plan holds until the next-dated change of plan, and its users until the next-dated change of users. So a backdated change doesn't undo a later one.
 - If a change has both a plan and a reduction that waits, the plan still switches on the change's date.
-- A reduction that's waiting is dropped if a correction, or a later-dated change up to the renewal day, leaves another number of users asked for. It then has no `waits_until`, and counts as billed with its own term.
+- A reduction that's waiting is dropped if a correction, or a later-dated change up to the renewal day, leaves another number of users asked for. It then has no `waits_until`, and counts as billed with its own term. The days between it and a later-dated change are still at the minimum.
 - An earlier start's plan and users hold until the contract's start, when the signed ones take over. Its days are priced as part of the year before that start.
 - If several lines charged for a day's users, a reduction is credited to the oldest first.
 - A contract that starts on February 29 renews on February 28 in a year that has none.
 - "Today" is the date in UTC.
-- A change that takes effect in a later term, even in part, counts as unbilled until that term is billed. Its `invoice_id` is the invoice that finished billing it, or null if there was no difference.
+- A change that takes effect in a later term, even in part, counts as unbilled until that term is billed. So a reduction that waits stays `approved` and on finance's list, even once its credit down to the minimum has been invoiced. A change's `invoice_id` is the invoice that finished billing it, or null if there was no difference.
 - Accounts can't be listed or closed. To shut someone out, replace their token.
 - Invoice ids rise, but may have gaps.

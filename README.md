@@ -50,7 +50,9 @@ Each takes a bearer token. "Anyone" is any account: staff see every customer's r
 | `GET /plans`, `/customers`, `/contracts`, `/changes`, `/contracts/:id/invoices` | anyone | Lists. Filter contracts by `customer_id`, and changes by `contract_id` and `status` |
 | `GET /contracts/:id`, `/changes/:id`, `/invoices/:id` | anyone | One record. An invoice has its lines |
 
-A change has `effective_on`, and `plan_id`, `users` or both. `users` is the new total. A number below the minimum, even 0, waits until renewal. A date before the contract's start needs `users` and `"earlier_start": true`.
+A change has `effective_on`, and `plan_id`, `users` or both. `users` is the new total. A number below its term's minimum, even 0, brings the users to that minimum from its date, and only the rest waits until renewal. The change still shows the `users` that were asked for. A date before the contract's start needs `users` and `"earlier_start": true`.
+
+A contract that was billed when the whole of such a reduction waited gets the difference at its next billing. Its invoices stand, and a change that's `billed` stays so. **Such a contract may not be on finance's list**, so to give every credit before renewal, bill each contract once.
 
 Dates are in the years 2000 to 2199, a price is at most 100,000,000 cents, and users are at most 1,000,000. Lists and reports have pages of up to 100, with `limit`, and `after` set to the last page's `next`. A write that's repeated within a day with the same `Idempotency-Key` header gets the first reply, or 409 if that was over 1 MiB. A request for a token always makes a new one. `GET /healthz` needs no token.
 
@@ -65,8 +67,9 @@ Dates are in the years 2000 to 2199, a price is at most 100,000,000 cents, and u
 **The history** (src/history.stet and src/terms.stet):
 - Terms run from one anniversary to the next, with no gap or overlap.
 - Each day's plan and users, and so the total, are the same whatever order the changes were entered in. Only two that set the same thing for the same day have to keep their order.
-- A change holds from its date until another replaces it, or for an earlier start, until the contract begins. Only a number of users that's below the minimum is held up, and it takes effect at the next renewal unless it's been replaced.
-- Until then, such a reduction leaves the users as they'd be without it. It has a `waits_until` exactly when the next term begins with the users that it asked for.
+- A change holds from its date until another replaces it, or for an earlier start, until the contract begins. Each of those days has the users that it asked for, or the term's minimum if that's more. From the next renewal it has just those that it asked for, unless it's been replaced.
+- Until then, a reduction below the minimum has the same effect as one to the minimum. It has a `waits_until` exactly when the next term begins with the users that it asked for.
+- Asking for fewer users in a change, with all else the same, never makes the history cost more, through any term.
 - No day has fewer users than its term's minimum. That starts as the contracted one, and a renewal lowers it only to the users that the new term begins with.
 
 **Billing** (src/main.stet, src/contracts.stet and src/changes.stet):

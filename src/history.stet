@@ -56,12 +56,12 @@ pub fn History.daily(self, term: Term) -> List<Seats> {
   minimum = @minimum_in(term)
   List.filled_by(term.length(), offset => {
     day = term.date_at(offset)
-    Seats { plan: @plan_on(term, day), users: @users_on(term, day, minimum) }
+    Seats { plan: @plan_on(term, day), users: max(@users_asked_on(term, day), minimum) }
   })
 }
 
-// Returns the renewal that a change waits for, if it's a reduction below its term's minimum that no
-// other change has dropped.
+// Returns the renewal that the rest of a change waits for, if it's a reduction below its term's
+// minimum that no other change has dropped.
 pub fn History.waits_until(self, change: Change) -> Date? {
   spec index = term_index(@starts_on, change.on)
   claim (result is not none) == @is_waiting(change, index)
@@ -75,7 +75,7 @@ pub fn History.waits_until(self, change: Change) -> Date? {
   term = @term_on(change.on)
   if users >= @minimum_in(term) { return none }
   renewed = Term.of(@starts_on, term.index + 1)
-  if users == @users_on(renewed, renewed.starts_on, 0) { renewed.starts_on } else { none }
+  if users == @users_asked_on(renewed, renewed.starts_on) { renewed.starts_on } else { none }
 }
 
 // Each renewal lowers the minimum to the users that are asked for by then. That's what lets a
@@ -89,7 +89,7 @@ pub fn History.minimum_in(self, term: Term) -> Users {
   var minimum = @minimum
   for index in 1..term.index + 1 {
     renewed = Term.of(@starts_on, index)
-    minimum = min(minimum, @users_on(renewed, renewed.starts_on, 0))
+    minimum = min(minimum, @users_asked_on(renewed, renewed.starts_on))
   }
 
   minimum
@@ -102,14 +102,10 @@ fn History.plan_on(self, term: Term, day: Date) -> Plan {
   change?.plan else @signed.plan
 }
 
-fn History.users_on(self, term: Term, day: Date, minimum: Users) -> Users {
-  claim result == @users_asked(term.index, epoch_day(day), minimum)
-  claim if term.index >= 0 and minimum <= @minimum { result >= minimum }
+fn History.users_asked_on(self, term: Term, day: Date) -> Users {
+  claim result == @users_asked(term.index, epoch_day(day))
 
-  change = latest(@changes, each => {
-    each.users is some(users) and users >= minimum and @reaches(each, term, day)
-  })
-
+  change = latest(@changes, each => each.users is not none and @reaches(each, term, day))
   change?.users else if term.index < 0 { 0 } else { @signed.users }
 }
 
@@ -158,33 +154,28 @@ pub proof fn a_change_takes_effect(history: History, at: Int, index: Int, day: I
     change.plan == some(seats.plan)
   }
 
-  claim if is_last_word(history.changes, at, history.question(:users(0), index, day)) {
+  claim if is_last_word(history.changes, at, history.question(:users, index, day)) {
     change.users is some(users)
       and seats.users == max(users, history.minimum_owed(index))
       and (seats.users == users or users < history.minimum and index >= 0 and not has_renewed)
   }
 }
 
-// Until its term is over, a reduction below the minimum leaves the users as they'd be without it.
-pub proof fn a_reduction_below_the_minimum_waits(
+// Until its term is over, a reduction below the minimum has the effect of one to the minimum.
+pub proof fn only_the_part_below_the_minimum_waits(
   history: History,
-  without: History,
+  to_minimum: History,
   at: Int,
   index: Int,
   day: Int,
 ) {
-  require 0 <= at < history.changes.size
-  require without.is_signed_like(history) and without.changes == history.changes.without(at)
+  require to_minimum.is_same_but_asks_for(history, at, history.minimum_owed(index))
   require is_in_term(history.starts_on, index, epoch_day(history.changes[at].on))
   require history.is_below_minimum(history.changes[at], index)
-  claim history.seats_owed(index, day).users == without.seats_owed(index, day).users
+  claim history.seats_owed(index, day) == to_minimum.seats_owed(index, day)
 
-  minimum_without(history, without, at, index, index)
-  answer_without(
-    history.changes,
-    at,
-    history.question(:users(history.minimum_owed(index)), index, day),
-  )
+  same_minimum_before(history, to_minimum, at, index, index)
+  only_its_own_days_differ(history, to_minimum, at, history.minimum_owed(index), index, day)
 }
 
 // That's through any term, so it counts the lower minimums that later renewals may have.
@@ -198,6 +189,34 @@ pub proof fn asking_for_fewer_users_never_costs_more(
   require fewer.is_same_but_asks_for(history, at, users)
   require history.changes[at].users is some(asked) and users <= asked
   claim fewer.cost_through(index) <= history.cost_through(index)
+
+  decreases history.starts_on.year + index + 1
+
+  if history.starts_on.year + index >= 0 {
+    asking_for_fewer_users_never_costs_more(history, fewer, at, users, index - 1)
+    no_higher_minimum(history, fewer, at, users, index)
+    spec length = term_length(history.starts_on, index)
+    prove every offset in 0..length {
+      fewer.days_owed(index)[offset].plan == history.days_owed(index)[offset].plan
+        and fewer.days_owed(index)[offset].users <= history.days_owed(index)[offset].users
+    } by {
+      only_its_own_days_differ(
+        history,
+        fewer,
+        at,
+        users,
+        index,
+        term_start(history.starts_on, index) + offset,
+      )
+    }
+
+    proration.fewer_users_cost_less(
+      fewer.days_owed(index),
+      history.days_owed(index),
+      length,
+      length,
+    )
+  }
 }
 
 // A renewal never raises the minimum, and only lowers it to the users that the new term begins
@@ -218,7 +237,7 @@ pub proof fn the_order_of_changes_is_ignored(a: History, b: History, index: Int,
 
   same_minimum(a, b, index)
   same_answer(a, b, a.question(:plan, index, day))
-  same_answer(a, b, a.question(:users(a.minimum_owed(index)), index, day))
+  same_answer(a, b, a.question(:users, index, day))
 }
 
 pub proof fn the_cost_ignores_the_order(a: History, b: History, index: Int) {
@@ -299,16 +318,16 @@ pub spec fn History.seats_on(self, day: Date) -> Seats {
 }
 
 pub spec fn History.seats_owed(self, index: Int, day: Int) -> Seats {
-  Seats { plan: @plan_owed(index, day), users: @users_asked(index, day, @minimum_owed(index)) }
+  Seats { plan: @plan_owed(index, day), users: max(@users_asked(index, day), @minimum_owed(index)) }
 }
 
 spec fn History.plan_owed(self, index: Int, day: Int) -> Plan {
   last_word(@changes, @question(:plan, index, day))?.plan else @signed.plan
 }
 
-// The last number of users that's been asked for by this day, of those that are at least `least`.
-spec fn History.users_asked(self, index: Int, day: Int, least: Int) -> Users {
-  last_word(@changes, @question(:users(least), index, day))?.users
+// The last number of users that's been asked for by this day.
+spec fn History.users_asked(self, index: Int, day: Int) -> Users {
+  last_word(@changes, @question(:users, index, day))?.users
     else if index < 0 { 0 } else { @signed.users }
 }
 
@@ -317,7 +336,7 @@ pub spec fn History.minimum_owed(self, index: Int) -> Users {
 
   if index < 0 { return 0 }
   if index == 0 { return @minimum }
-  min(@minimum_owed(index - 1), @users_asked(index, term_start(@starts_on, index), 0))
+  min(@minimum_owed(index - 1), @users_asked(index, term_start(@starts_on, index)))
 }
 
 pub spec fn History.is_below_minimum(self, change: Change, index: Int) -> Bool {
@@ -339,7 +358,7 @@ pub spec fn History.is_same_but_asks_for(self, other: History, at: Int, users: U
     }
 }
 
-spec type Topic = plan | users(least: Int)
+spec type Topic = plan | users
 spec data Question { topic: Topic, since: Date?, day: Int }
 
 spec fn History.question(self, topic: Topic, index: Int, day: Int) -> Question {
@@ -349,7 +368,7 @@ spec fn History.question(self, topic: Topic, index: Int, day: Int) -> Question {
 spec fn answers(change: Change, question: Question) -> Bool {
   is_on_topic = match question.topic {
     :plan => change.plan is not none
-    :users(least) => change.users is some(users) and users >= least
+    :users => change.users is not none
   }
 
   is_too_early = question.since is some(since) and change.on < since

@@ -41,24 +41,24 @@ test "the later of two changes for one day corrects the other" {
   expect contract.on("2027-06-01").users == 30
 }
 
-test "a reduction to the minimum doesn't wait, and one below it does" {
+test "a reduction to the minimum doesn't wait, and of one below it only the rest does" {
   (to_minimum, below) = (users_from("2027-06-01", 10), users_from("2027-06-01", 9))
   days = ["2027-06-01", "2027-12-31", "2028-01-01"]
   expect history([to_minimum]).users_at(days) == [10, 10, 10]
   expect history([to_minimum]).waits_until(to_minimum) is none
-  expect history([below]).users_at(days) == [20, 20, 9]
+  expect history([below]).users_at(days) == [10, 10, 9]
   expect history([below]).waits_until(below) == date("2028-01-01")
   expect history([to_minimum, below]).users_at(days) == [10, 10, 9]
 }
 
-test "a plan switches even though the reduction beside it waits" {
+test "a plan switches even though part of the reduction beside it waits" {
   contract = history([Change { on: date("2027-06-01"), plan: pro, users: 5 }])
-  expect contract.on("2027-06-01") == Seats { plan: pro, users: 20 }
+  expect contract.on("2027-06-01") == Seats { plan: pro, users: 10 }
 }
 
 test "a later change drops a reduction that's waiting" {
   contract = history([users_from("2027-06-01", 5), users_from("2027-09-01", 15)])
-  expect contract.users_at(["2027-08-31", "2027-09-01", "2028-01-01"]) == [20, 15, 15]
+  expect contract.users_at(["2027-08-31", "2027-09-01", "2028-01-01"]) == [10, 15, 15]
   expect contract.waits_until(contract.changes[0]) is none
 }
 
@@ -72,7 +72,7 @@ test "a reduction on the renewal day doesn't wait, and sets the new term's minim
   (renewal, more, fewer) =
     (users_from("2028-01-01", 5), users_from("2028-03-01", 7), users_from("2028-06-01", 4))
   contract = history([renewal, more, fewer])
-  expect contract.users_at(["2028-01-01", "2028-03-01", "2028-12-31", "2029-01-01"]) == [5, 7, 7, 4]
+  expect contract.users_at(["2028-01-01", "2028-03-01", "2028-12-31", "2029-01-01"]) == [5, 7, 5, 4]
   expect contract.waits_until(renewal) is none and contract.waits_until(more) is none
   expect contract.waits_until(fewer) == date("2029-01-01")
 }

@@ -1,7 +1,7 @@
 // Compares one term's invoice lines with the seats that it should have been charged for.
 import ./proration {
-  Plan, Seats, Span, TermLength, cost, cost_until, day_cost, span_cost, spans_of, users_in,
-  users_of,
+  Plan, Seats, Span, TermLength, cost, cost_until, day_cost, is_within, span_cost, spans_of,
+  users_in, users_of,
 }
 
 // An invoice line that charged, and what later lines have credited against it.
@@ -120,7 +120,7 @@ fn Charge.cover(self, edit uncovered: List<Seats>, length: TermLength) -> List<L
   var surplus = @standing(length)
   spec standing = surplus
   cancel(edit surplus, edit uncovered, length)
-  proof fewer_users_cost_less(surplus, standing, length, length)
+  proof proration.fewer_users_cost_less(surplus, standing, length, length)
   spans = spans_of(surplus, length)
 
   // A credit's first and last days have users left, so they're inside the charge.
@@ -242,12 +242,6 @@ spec fn is_covered(span: Span, uncovered: [Seats]) -> Bool {
   }
 }
 
-spec fn is_within(fewer: [Seats], more: [Seats]) -> Bool {
-  fewer.size == more.size and every day, seats in fewer {
-    seats.plan == more[day].plan and seats.users <= more[day].users
-  }
-}
-
 spec fn fell_alike(a: Seats, a_after: Seats, b: Seats, b_after: Seats) -> Bool {
   a.users - a_after.users == b.users - b_after.users
     and (a.plan == b.plan or a.users == a_after.users)
@@ -260,13 +254,6 @@ spec fn is_shifted(before: [Seats], after: [Seats], span: Span, sign: Int, until
       and seats.users
         == before[day].users + if span.from <= day < until { sign * span.seats.users } else { 0 }
   }
-}
-
-proof fn fewer_users_cost_less(fewer: [Seats], more: [Seats], until: Int, length: TermLength) {
-  require is_within(fewer, more), 0 <= until <= fewer.size
-  claim 0 <= cost_until(fewer, until, length) <= cost_until(more, until, length)
-
-  if until > 0 { fewer_users_cost_less(fewer, more, until - 1, length) }
 }
 
 proof fn costs_fall_alike(

@@ -487,12 +487,13 @@ test "drafts and rejected changes aren't billed" {
   })
 }
 
-test "a reduction below the minimum is billed with the renewal" {
+test "the part of a reduction that's below the minimum is billed with the renewal" {
   with_server(() => {
     office = open_office()
     contract = office.sign_and_bill()
-    expect office.apply(contract, users_from("2027-06-01", 9)).body
-      == `{"invoice":null,"billed_change_ids":[]}`
+    reduction = office.apply(contract, users_from("2027-06-01", 9))
+    expect invoiced(reduction) == ["credit 1: 10 of 1, 2027-06-01 to 2028-02-29, -274000"]
+    expect reduction.json_at("billed_change_ids") == "[]"
     skip_days(366)
     renewal = office.bill(contract)
     expect invoiced(renewal) == ["charge: 9 of 1, 2028-03-01 to 2029-02-28, 329400"]
@@ -524,15 +525,15 @@ test "of two changes for one day the later draft stands, whichever is approved l
   })
 }
 
-test "a correction below the minimum waits, and the mistake holds until it's corrected again" {
+test "a correction below the minimum leaves the minimum, whatever it corrects" {
   with_server(() => {
     office = open_office()
     contract = office.sign_and_bill()
     for users in [300, 5] { _ = office.apply(contract, users_from("2028-02-01", users)) }
-    expect office.total(contract) == 732_000 + 280 * 2_900
+    expect office.total(contract) == 732_000 - 10 * 2_900
 
     for users in [20, 5] { _ = office.apply(contract, users_from("2028-02-01", users)) }
-    expect office.total(contract) == 732_000
+    expect office.total(contract) == 732_000 - 10 * 2_900
     expect office.acme.get("/contracts/{contract}/history").int_at("terms.1.periods.0.users") == 5
   })
 }
@@ -635,12 +636,13 @@ test "a preview tells its own cost apart from what else is due" {
   })
 }
 
-test "a preview shows a reduction waiting for the renewal" {
+test "a preview shows a reduction to the minimum, and the rest waiting for the renewal" {
   with_server(() => {
     office = open_office()
     preview = office.preview(office.sign_and_bill(), users_from("2027-06-01", 9))
-    expect preview.text_at("waits_until") == "2028-03-01" and preview.json_at("lines") == "[]"
-    expect preview.int_at("terms.0.cost_cents") == 732_000
+    expect preview.text_at("waits_until") == "2028-03-01"
+    expect lines_at(preview, "lines") == ["credit 1: 10 of 1, 2027-06-01 to 2028-02-29, -274000"]
+    expect preview.int_at("terms.0.cost_cents") == 458_000
     expect preview.int_at("terms.1.cost_cents") == 329_400
     expect preview.int_at("terms.1.minimum_users") == 9
     expect preview.json_at("terms.1.periods")
@@ -714,8 +716,14 @@ test "a change stays listed while any of it waits for the renewal" {
     office = open_office()
     contract = office.sign_and_bill()
     _ = office.approve(contract, `{"effective_on":"2028-02-01","plan_id":2,"users":5}`)
-    expect office.report("unbilled-changes") == [(contract, 58_000)]
-    _ = office.bill(contract)
+
+    // 10 of Pro cost what 20 of Basic do.
+    expect office.report("unbilled-changes") == [(contract, 0)]
+    expect invoiced(office.bill(contract)) == [
+      "credit 1: 20 of 1, 2028-02-01 to 2028-02-29, -58000",
+      "charge: 10 of 2, 2028-02-01 to 2028-02-29, 58000",
+    ]
+
     expect office.report("unbilled-changes") == [(contract, 0)]
     expect office.finance.get("/reports/unbilled-changes").json_at("items.0.changes")
       == `[{"id":1,"effective_on":"2028-02-01","waits_until":"2028-03-01"}]`

@@ -110,6 +110,19 @@ pub spec fn users_in(span: Span, plan: Plan, day: Int) -> Int {
   if span.from <= day < span.until { users_of(span.seats, plan) } else { 0 }
 }
 
+pub spec fn is_within(fewer: [Seats], more: [Seats]) -> Bool {
+  fewer.size == more.size and every day, seats in fewer {
+    seats.plan == more[day].plan and seats.users <= more[day].users
+  }
+}
+
+pub proof fn fewer_users_cost_less(fewer: [Seats], more: [Seats], until: Int, length: TermLength) {
+  require is_within(fewer, more), 0 <= until <= fewer.size
+  claim 0 <= cost_until(fewer, until, length) <= cost_until(more, until, length)
+
+  if until > 0 { fewer_users_cost_less(fewer, more, until - 1, length) }
+}
+
 pub proof fn run_costs_its_days(
   daily: [Seats],
   seats: Seats,

@@ -7,7 +7,7 @@ proof fn same_minimum(a: History, b: History, index: Int) {
 
   if index > 0 {
     same_minimum(a, b, index - 1)
-    same_answer(a, b, a.question(:users(0), index, term_start(a.starts_on, index)))
+    same_answer(a, b, a.question(:users, index, term_start(a.starts_on, index)))
   }
 }
 
@@ -46,27 +46,57 @@ proof fn one_day_decides(changes: [Change], question: Question, day: Date) {
   if changes.size > 0 { one_day_decides(changes[..changes.size - 1], question, day) }
 }
 
-proof fn minimum_without(history: History, without: History, at: Int, own: Int, index: Int) {
-  require 0 <= at < history.changes.size, index <= own
-  require without.is_signed_like(history) and without.changes == history.changes.without(at)
+proof fn same_minimum_before(history: History, to_minimum: History, at: Int, own: Int, index: Int) {
+  require to_minimum.is_same_but_asks_for(history, at, history.minimum_owed(own)), index <= own
   require is_in_term(history.starts_on, own, epoch_day(history.changes[at].on))
   require history.is_below_minimum(history.changes[at], own)
-  claim history.minimum_owed(index) == without.minimum_owed(index)
+  claim history.minimum_owed(index) == to_minimum.minimum_owed(index)
 
   if index > 0 {
-    minimum_without(history, without, at, own, index - 1)
+    same_minimum_before(history, to_minimum, at, own, index - 1)
     terms.terms_are_in_order(history.starts_on, index, own)
-    answer_without(
-      history.changes,
-      at,
-      history.question(:users(0), index, term_start(history.starts_on, index)),
-    )
+    spec renewal = term_start(history.starts_on, index)
+    only_its_own_days_differ(history, to_minimum, at, history.minimum_owed(own), index, renewal)
   }
 }
 
-proof fn answer_without(changes: [Change], at: Int, question: Question) {
-  require 0 <= at < changes.size, last_word_at(changes, question) != at
-  claim last_word(changes.without(at), question) == last_word(changes, question)
+proof fn no_higher_minimum(history: History, fewer: History, at: Int, users: Users, index: Int) {
+  require fewer.is_same_but_asks_for(history, at, users)
+  require history.changes[at].users is some(asked) and users <= asked
+  claim fewer.minimum_owed(index) <= history.minimum_owed(index)
+
+  if index > 0 {
+    no_higher_minimum(history, fewer, at, users, index - 1)
+    only_its_own_days_differ(history, fewer, at, users, index, term_start(history.starts_on, index))
+  }
+}
+
+proof fn only_its_own_days_differ(
+  history: History,
+  other: History,
+  at: Int,
+  users: Users,
+  index: Int,
+  day: Int,
+) {
+  require other.is_same_but_asks_for(history, at, users), history.changes[at].users is not none
+
+  spec is_own = last_word_at(history.changes, history.question(:users, index, day)) == at
+  claim other.users_asked(index, day)
+    == if is_own { users } else { history.users_asked(index, day) }
+  claim other.plan_owed(index, day) == history.plan_owed(index, day)
+
+  same_last_word_at(history.changes, other.changes, history.question(:users, index, day))
+  same_last_word_at(history.changes, other.changes, history.question(:plan, index, day))
+}
+
+proof fn same_last_word_at(a: [Change], b: [Change], question: Question) {
+  require a.size == b.size
+  require every at, change in a {
+    change.on == b[at].on and answers(change, question) == answers(b[at], question)
+  }
+
+  claim last_word_at(a, question) == last_word_at(b, question)
 }
 
 proof fn empty_terms_cost_nothing(history: History, first: Int, index: Int) {
