@@ -1,19 +1,7 @@
 # Notes
 
 ## Open questions
-The spec leaves these open. Each says what the service does today.
-
-- **What is the minimum after a renewal?** The old minimum, or the number of users asked for on the renewal day if that's lower. It never rises.
-- **Is "an earlier start" that of a change, or of the contract?** Either. A change may be dated in the past, or before the contract's start. The renewal date never moves.
-- **Does the minimum cover the days before the contract's start?** No. That way an earlier start that was a mistake can be undone, by a change to 0 users on the same day.
-- **How far back may a change be dated?** Any distance, even into an earlier term, if billing staff approve it. A reduction below the minimum then takes effect at the renewal after its date, which may have passed.
-- **Which of two changes for the same day stands?** The one drafted later, as a correction. Swapping those two gives another history, and so another total.
-- **Can an approved change be withdrawn?** No, only corrected, and the correction is a change like any other. So after a mistaken 300 users in June is corrected back to 20, a rise to 25 from March lasts only until June. A change with a mistyped year stays on finance's list until that year. The alternative is a step that withdraws one.
-- **Is the minimum a number of users, or an amount of money?** Users. A switch to a cheaper plan takes effect at once, so one to a free plan can credit the whole year. The alternative is for it to wait if it costs less than the minimum does on the signed plan.
-- **May a customer tell how many records others have?** Yes, roughly. Ids are counted across all customers, so the gaps between its own show that. The alternative is random ids, with invoice numbers counted for each customer.
-- **May a customer see every plan?** Yes, with its name and price. So a plan that's added for one customer's discount is shown to all. The alternative is for a plan to belong to a customer.
-- **Should one caller's requests be limited?** They aren't. A customer who floods the previews slows down everyone else, though nobody was refused in a trial with 64 at once. The alternative is a rate limit for each account.
-- **How large may an invoice be?** There's no limit, but billing has 30 seconds, and saves about 4,000 lines in each. Past that it gets 503 every time, and bills nothing. It takes years of daily plan switches, all billed at once, to get there. The alternative is to split such an invoice.
+None.
 
 ## What must always hold
 1. The same final history of plans and users costs the same total, whatever order the changes were entered, approved and billed in.
@@ -27,6 +15,12 @@ The spec leaves these open. Each says what the service does today.
 9. Asking for fewer users in a change, with all else the same, never costs more.
 
 ## Other rules
+- The minimum counts users, and not money. A switch to a cheaper plan takes effect at once, so one to a free plan can credit the whole year.
+- After a renewal, the minimum is the old one, or the number of users asked for on the renewal day if that's lower. It never rises.
+- The days before the contract's start have no minimum. So an earlier start that was a mistake can be undone, by a change to 0 users on the same day.
+- A change may be dated any distance in the past, in an earlier term or before the contract's start. The renewal date never moves. The part of a reduction that's below the minimum takes effect at the renewal after its date, which may have passed.
+- Of two changes for the same day, the one drafted later stands, as a correction.
+- An approved change is corrected, and never withdrawn. The correction is a change like any other, so after a mistaken 300 users in June is corrected back to 20, a rise to 25 from March lasts only until June. A change with a mistyped year stays on finance's list until that year.
 - A change's plan holds until the next-dated change of plan, and its users until the next-dated change of users. So a backdated change doesn't undo a later one.
 - If a change has both a plan and a reduction that waits, the plan still switches on the change's date.
 - A reduction that's waiting is dropped if a correction, or a later-dated change up to the renewal day, leaves another number of users asked for. It then has no `waits_until`, and counts as billed with its own term. The days between it and a later-dated change are still at the minimum.
@@ -37,3 +31,7 @@ The spec leaves these open. Each says what the service does today.
 - A change that takes effect in a later term, even in part, counts as unbilled until that term is billed. So a reduction that waits stays `approved` and on finance's list, even once its credit down to the minimum has been invoiced. A change's `invoice_id` is the invoice that finished billing it, or null if there was no difference.
 - Accounts can't be listed or closed. To shut someone out, replace their token.
 - Invoice ids rise, but may have gaps.
+- Ids are counted across all customers, so the gaps between a customer's own show roughly how many records others have.
+- Every customer sees every plan, with its name and price, even one that's added for another's discount.
+- There's no rate limit, so a caller who floods the previews slows down everyone else.
+- A very large invoice isn't split. README.md gives the limit.

@@ -56,6 +56,8 @@ A contract that was billed when the whole of such a reduction waited gets the di
 
 Dates are in the years 2000 to 2199, a price is at most 100,000,000 cents, and users are at most 1,000,000. Lists and reports have pages of up to 100, with `limit`, and `after` set to the last page's `next`. A write that's repeated within a day with the same `Idempotency-Key` header gets the first reply, or 409 if that was over 1 MiB. A request for a token always makes a new one. `GET /healthz` needs no token.
 
+An invoice is never split, and has to be issued within 30 seconds. Billing saves about 4,000 lines a second, depending on the database, so the limit is roughly 100,000 lines. Past it, billing gets 503 every time, and bills nothing. It takes years of daily plan switches, all billed at once, to get there.
+
 ## What's proved, and what isn't
 ### Proved
 **What's due** (`lines_due` in src/billing.stet, which billing, previews and reports all call). Given a contract, its approved changes and its earlier lines, over all of the terms that are billed:
