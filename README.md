@@ -56,7 +56,7 @@ A contract that was billed when the whole of such a reduction waited gets the di
 
 Dates are in the years 2000 to 2199, a price is at most 100,000,000 cents, and users are at most 1,000,000. Lists and reports have pages of up to 100, with `limit`, and `after` set to the last page's `next`. A write that's repeated within a day with the same `Idempotency-Key` header gets the first reply, or 409 if that was over 1 MiB. A request for a token always makes a new one. `GET /healthz` needs no token.
 
-An invoice is never split, and has to be issued within 30 seconds. Billing saves about 4,000 lines a second, depending on the database, so the limit is roughly 100,000 lines. Past it, billing gets 503 every time, and bills nothing. It takes years of daily plan switches, all billed at once, to get there.
+An invoice is never split, and has to be issued within 30 seconds. In trials, billing saved 4,000 to 6,000 lines a second, so the limit is roughly 100,000 to 180,000 lines, depending on the machine. Past it, billing gets 503 and bills nothing. It takes years of daily plan switches, all billed at once, to get there.
 
 ## What's proved, and what isn't
 ### Proved
@@ -91,4 +91,4 @@ An invoice is never split, and has to be issued within 30 seconds. Billing saves
 - That only approved changes are billed, that one stays on finance's list until it's billed, the totals in previews and reports, and the history that's shown. Generated drafts, decisions, previews, bills and dates are sent through the routes for two contracts, and compared with a plain day-by-day model (src/model.tests). Their start dates, plans, users and minimums vary.
 - That of several lines that charged for a day, the oldest is credited first, and none for more users than it charged. That's on generated histories, and through the routes.
 - That customers are kept apart, on every route, and that no reply or refusal depends on another customer's contracts, changes or invoices, apart from the ids that they use up.
-- On examples: roles, replacing tokens, that a preview's lines match the invoice, lost replies, and several people billing at once, including on two real servers (test/busy_contract.py).
+- On examples: roles, replacing tokens, that a preview's lines match the invoice, that a `billed` change stays so when its credit comes later, lost replies, and several people billing at once, including on two real servers (test/busy_contract.py).
