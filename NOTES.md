@@ -1,21 +1,22 @@
 # Notes
 
 ## Open questions
-None.
+- What should `GET /contracts/:id/prices` show for a day before the contract starts, when no earlier start covers that day? It shows the signed prices, since an earlier start would be charged those. The other choice is the list prices.
 
 ## What must always hold
-1. The same final history of plans and users costs the same total, whatever order the changes were entered, approved and billed in.
+1. The same final history of plans, users and prices costs the same total, whatever order the changes were entered, approved and billed in.
 2. No invoice line is credited for more than it charged, and a credit cites the line that charged for those days.
 3. Each day is charged for the users last asked for by that day, or for its term's minimum if that's more. So only the part of a reduction that's below the minimum waits until renewal.
 4. Nobody is charged twice: an invoice has only the difference from what's been invoiced, and never changes once it's issued.
 5. Only a change that an account manager drafted and billing staff approved is billed. A preview changes nothing.
 6. An approved change stays on finance's list until it's been billed.
-7. A customer never sees another customer's contracts, changes or invoices.
+7. A customer never sees another customer's contracts, changes or invoices, and never learns its agreed prices.
 8. An account has one token at most, and one that's been replaced no longer works.
 9. Asking for fewer users in a change, with all else the same, never costs more.
+10. Each day is charged at its contract's price for that day's plan, and a credit is always at the price of the line that it cites.
 
 ## Other rules
-- The minimum counts users, and not money. A switch to a cheaper plan takes effect at once, so one to a free plan can credit the whole year.
+- The minimum counts users, and not money. A switch to a cheaper plan takes effect at once, so one to a free plan can credit the whole year. So does a new price, which also covers the users who are held at the minimum.
 - After a renewal, the minimum is the old one, or the number of users asked for on the renewal day if that's lower. It never rises.
 - The days before the contract's start have no minimum. So an earlier start that was a mistake can be undone, by a change to 0 users on the same day.
 - A change may be dated any distance in the past, in an earlier term or before the contract's start. The renewal date never moves. The part of a reduction that's below the minimum takes effect at the renewal after its date, which may have passed.
@@ -25,13 +26,19 @@ None.
 - If a change has both a plan and a reduction that waits, the plan still switches on the change's date.
 - A reduction that's waiting is dropped if a correction, or a later-dated change up to the renewal day, leaves another number of users asked for. It then has no `waits_until`, and counts as billed with its own term. The days between it and a later-dated change are still at the minimum.
 - An earlier start's plan and users hold until the contract's start, when the signed ones take over. Its days are priced as part of the year before that start.
+- A contract's price for a plan is the one last agreed by that day, or else the list price, which never rises. Agreeing a price never switches the plan, and a switch never ends an agreed price.
+- An agreed price, with its rise, holds until the next-dated one for the same plan. So a correction replaces only the prices of the plans that it names, and the way back to the list price is to agree that, with no rise.
+- An agreed price rises at each renewal after its date, even while its plan isn't in use. Rises compound. Each result is rounded to the nearest cent, with a half going up, and stops at 100,000,000.
+- An earlier start's days have the signed prices, unless an earlier start gives others. Those hold until the contract's start, even if that earlier start's users are undone. Nothing rises before the first renewal.
+- When a billed day's price changes, all that's left of its lines is credited at the old price, and the day is charged again at the new one.
 - If several lines charged for a day's users, a reduction is credited to the oldest first.
 - A contract that starts on February 29 renews on February 28 in a year that has none.
 - "Today" is the date in UTC.
 - A change that takes effect in a later term, even in part, counts as unbilled until that term is billed. So a reduction that waits stays `approved` and on finance's list, even once its credit down to the minimum has been invoiced. A change's `invoice_id` is the invoice that finished billing it, or null if there was no difference.
+- A rise to come, or a price for a plan that isn't in use, doesn't keep a change on finance's list.
 - Accounts can't be listed or closed. To shut someone out, replace their token.
 - Invoice ids rise, but may have gaps.
 - Ids are counted across all customers, so the gaps between a customer's own show roughly how many records others have.
-- Every customer sees every plan, with its name and price, even one that's added for another's discount.
+- Every customer sees every plan, with its name and list price. So a discount is only private if it's an agreed price, and not a plan of its own.
 - There's no rate limit, so a caller who floods the previews slows down everyone else.
 - A very large invoice isn't split. README.md gives the limit.
