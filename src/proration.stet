@@ -6,8 +6,10 @@
 
 import sql { Row }
 
+pub const max_price = 100_000_000
+
 // Cents for one user for a year. These limits keep a line's amount exact in any JSON reader.
-pub type Price = Int where 0 <= it <= 100_000_000
+pub type Price = Int where 0 <= it <= max_price
 pub type Users = Int where 0 <= it <= 1_000_000
 
 pub type TermLength = Int where 365 <= it <= 366

@@ -1,0 +1,40 @@
+// A price that's agreed for one contract, and how it rises.
+import json { Json }
+import ./proration { Price, max_price }
+
+// Hundredths of a percent.
+pub type Rise = Int where 0 <= it <= 10_000
+
+pub data Agreed { plan_id: Int, price_cents: Price, rise_bp: Rise = 0 }
+pub Agreed is Json
+
+pub fn Agreed.price_after(self, renewals: Int) -> Price {
+  claim result == @risen(renewals)
+
+  var price = @price_cents
+  for done in 0..renewals {
+    invariant price == @risen(done)
+
+    price = raised(price, @rise_bp)
+  }
+
+  price
+}
+
+fn raised(price: Price, rise: Rise) -> Price {
+  // It's the nearest cent, with a half going up, unless that's past the limit.
+  spec excess = result * 10_000 - price * (10_000 + rise)
+  claim excess <= 5_000 and (excess > -5_000 or result == 100_000_000)
+
+  min(price + (price * rise + 5_000) / 10_000, max_price)
+}
+
+// ## What the claims mean by a rise
+
+pub spec fn Agreed.risen(self, renewals: Int) -> Price {
+  // A price never falls by itself, and only goes up at a renewal, if a rise was agreed.
+  claim result >= @price_cents
+  claim if renewals <= 0 or @rise_bp == 0 { result == @price_cents }
+
+  if renewals <= 0 { @price_cents } else { raised(@risen(renewals - 1), @rise_bp) }
+}
