@@ -1,16 +1,24 @@
-// Which plan and how many users a contract has on each day. That follows from the dates of its
-// changes, and not from when they were approved or billed.
+// Which plan, price and number of users a contract has on each day. That follows from the dates of
+// its changes, and not from when they were approved or billed.
 import time { Date, epoch_day }
-import ./proration { Plan, Seats, Users }
+import ./prices { Agreed, agreed_for }
+import ./proration { Plan, Price, Seats, Users }
 import ./terms { Term, is_in_term, term_index, term_length, term_start }
 
 part proofs/history
 
-pub data Change { on: Date, plan: Plan? = none, users: Users? = none }
+pub data Change { on: Date, plan: Plan? = none, users: Users? = none, prices: List<Agreed> = [] }
 
 // The changes are in the order that they were drafted, which only matters between two for one day.
-pub data History { starts_on: Date, signed: Seats, minimum: Users, changes: List<Change> = [] }
-  where minimum <= signed.users
+// Their plans and the signed one have their list prices. A day's seats have the price that's
+// charged.
+pub data History {
+  starts_on: Date,
+  signed: Seats,
+  signed_prices: List<Agreed> = [],
+  minimum: Users,
+  changes: List<Change> = [],
+} where minimum <= signed.users
 
 pub fn History.term_on(self, day: Date) -> Term { Term.containing(@starts_on, day) }
 
@@ -56,7 +64,11 @@ pub fn History.daily(self, term: Term) -> List<Seats> {
   minimum = @minimum_in(term)
   List.filled_by(term.length(), offset => {
     day = term.date_at(offset)
-    Seats { plan: @plan_on(term, day), users: max(@users_asked_on(term, day), minimum) }
+    plan = @plan_on(term, day)
+    Seats {
+      plan: Plan { id: plan.id, price: @price_on(plan, term, day) },
+      users: max(@users_asked_on(term, day), minimum),
+    }
   })
 }
 
@@ -95,6 +107,27 @@ pub fn History.minimum_in(self, term: Term) -> Users {
   minimum
 }
 
+// What the contract pays for a plan of the price list on a day of `term`, if it uses that plan.
+pub fn History.price_on(self, plan: Plan, term: Term, day: Date) -> Price {
+  claim result == @price_owed(plan, term.index, epoch_day(day))
+
+  change = latest(
+    @changes,
+    each => @reaches(each, term, day) and agreed_for(each.prices, plan.id) is not none,
+  )
+  if change is some(found) and agreed_for(found.prices, plan.id) is some(agreed) {
+    return agreed.price_after(renewals_between(@term_on(found.on).index, term.index))
+  }
+
+  signed = agreed_for(@signed_prices, plan.id) else return plan.price
+  signed.price_after(renewals_between(0, term.index))
+}
+
+// The contract's start isn't a renewal, and nor is any anniversary before it.
+fn renewals_between(earlier_term: Int, later_term: Int) -> Int {
+  max(later_term, 0) - max(earlier_term, 0)
+}
+
 fn History.plan_on(self, term: Term, day: Date) -> Plan {
   claim result == @plan_owed(term.index, epoch_day(day))
 
@@ -115,7 +148,7 @@ fn History.reaches(self, change: Change, term: Term, day: Date) -> Bool {
 }
 
 // Of the changes that apply, returns the one with the latest date, and the last of those.
-fn latest(changes: [Change], applies: pure fn(Change) -> Bool) -> Change? {
+fn latest(changes: [Change], applies: pure fn(Change) -> Bool) -> read Change? {
   claim (result is none) == not changes.any(applies)
   claim if result is some(found) {
     changes.has(found)
@@ -130,7 +163,7 @@ fn latest(changes: [Change], applies: pure fn(Change) -> Bool) -> Change? {
     }
   }
 
-  var found: Change? = none
+  var found: read Change? = none
   for change in changes {
     if applies(change) and (found is none or found is some(best) and best.on <= change.on) {
       found = change
@@ -151,7 +184,8 @@ pub proof fn a_change_takes_effect(history: History, at: Int, index: Int, day: I
   spec seats = history.seats_owed(index, day)
   spec has_renewed = index > 0 and epoch_day(change.on) <= term_start(history.starts_on, index)
   claim if is_last_word(history.changes, at, history.question(:plan, index, day)) {
-    change.plan == some(seats.plan)
+    change.plan is some(plan)
+      and seats.plan == Plan { id: plan.id, price: history.price_owed(plan, index, day) }
   }
 
   claim if is_last_word(history.changes, at, history.question(:users, index, day)) {
@@ -238,6 +272,7 @@ pub proof fn the_order_of_changes_is_ignored(a: History, b: History, index: Int,
   same_minimum(a, b, index)
   same_answer(a, b, a.question(:plan, index, day))
   same_answer(a, b, a.question(:users, index, day))
+  same_answer(a, b, a.question(:price(a.plan_owed(index, day).id), index, day))
 }
 
 pub proof fn the_cost_ignores_the_order(a: History, b: History, index: Int) {
@@ -263,7 +298,22 @@ pub proof fn any_shuffle_is_the_same_history(a: History, b: History) {
     plans_set_on(a.changes, day).size <= 1 and users_set_on(a.changes, day).size <= 1
   }
 
+  require every day: Date {
+    every plan_id: Int { prices_set_on(a.changes, plan_id, day).size <= 1 }
+  }
+
   claim a.is_same_but_for_order(b)
+
+  prove every day: Date {
+    every plan_id: Int {
+      prices_set_on(a.changes, plan_id, day) == prices_set_on(b.changes, plan_id, day)
+    }
+  } by {
+    prove is_permutation(
+      prices_set_on(a.changes, plan_id, day),
+      prices_set_on(b.changes, plan_id, day),
+    )
+  }
 
   prove every day: Date {
     plans_set_on(a.changes, day) == plans_set_on(b.changes, day)
@@ -278,11 +328,17 @@ pub spec fn History.is_same_but_for_order(self, other: History) -> Bool {
   @is_signed_like(other) and every day: Date {
     plans_set_on(@changes, day) == plans_set_on(other.changes, day)
       and users_set_on(@changes, day) == users_set_on(other.changes, day)
+      and every plan_id: Int {
+        prices_set_on(@changes, plan_id, day) == prices_set_on(other.changes, plan_id, day)
+      }
   }
 }
 
 pub spec fn History.is_signed_like(self, other: History) -> Bool {
-  @starts_on == other.starts_on and @signed == other.signed and @minimum == other.minimum
+  @starts_on == other.starts_on
+    and @signed == other.signed
+    and @signed_prices == other.signed_prices
+    and @minimum == other.minimum
 }
 
 spec fn plans_set_on(changes: [Change], day: Date) -> [Change] {
@@ -291,6 +347,10 @@ spec fn plans_set_on(changes: [Change], day: Date) -> [Change] {
 
 spec fn users_set_on(changes: [Change], day: Date) -> [Change] {
   changes.filter(change => change.on == day and change.users is not none)
+}
+
+spec fn prices_set_on(changes: [Change], plan_id: Int, day: Date) -> [Change] {
+  changes.filter(change => change.on == day and agreed_for(change.prices, plan_id) is not none)
 }
 
 // ## What the claims mean by a history
@@ -318,7 +378,25 @@ pub spec fn History.seats_on(self, day: Date) -> Seats {
 }
 
 pub spec fn History.seats_owed(self, index: Int, day: Int) -> Seats {
-  Seats { plan: @plan_owed(index, day), users: max(@users_asked(index, day), @minimum_owed(index)) }
+  plan = @plan_owed(index, day)
+  Seats {
+    plan: Plan { id: plan.id, price: @price_owed(plan, index, day) },
+    users: max(@users_asked(index, day), @minimum_owed(index)),
+  }
+}
+
+// The last price that's been agreed by this day, after the renewals since, or else the list price.
+pub spec fn History.price_owed(self, plan: Plan, index: Int, day: Int) -> Price {
+  if last_word(@changes, @question(:price(plan.id), index, day)) is some(change)
+      and agreed_for(change.prices, plan.id) is some(agreed) {
+    return if index < 0 {
+      agreed.price_cents
+    } else {
+      agreed.risen(index - term_index(@starts_on, change.on))
+    }
+  }
+
+  if agreed_for(@signed_prices, plan.id) is some(signed) { signed.risen(index) } else { plan.price }
 }
 
 spec fn History.plan_owed(self, index: Int, day: Int) -> Plan {
@@ -358,7 +436,7 @@ pub spec fn History.is_same_but_asks_for(self, other: History, at: Int, users: U
     }
 }
 
-spec type Topic = plan | users
+spec type Topic = plan | users | price(plan_id: Int)
 spec data Question { topic: Topic, since: Date?, day: Int }
 
 spec fn History.question(self, topic: Topic, index: Int, day: Int) -> Question {
@@ -369,6 +447,7 @@ spec fn answers(change: Change, question: Question) -> Bool {
   is_on_topic = match question.topic {
     :plan => change.plan is not none
     :users => change.users is not none
+    :price(plan_id) => agreed_for(change.prices, plan_id) is not none
   }
 
   is_too_early = question.since is some(since) and change.on < since

@@ -91,3 +91,45 @@ test "a change in the far future leaves the terms before it alone" {
   expect history([far]).on("2198-06-01").users == 20
   expect history([far]).waits_until(far) == date("2200-01-01")
 }
+
+// ## Agreed prices
+
+fn agreed(plan: Plan, price_cents: Price, rise_bp: prices.Rise = 0) -> Agreed {
+  Agreed { plan_id: plan.id, price_cents, rise_bp }
+}
+
+fn prices_from(day: Str, take agreed_prices: List<Agreed>) -> Change {
+  Change { on: date(day), prices: agreed_prices }
+}
+
+fn History.charged_at(self, days: [Str]) -> List<Int> { days.map(day => Int(@on(day).plan.price)) }
+
+test "a price rises at each renewal after its date, until the next-dated one" {
+  contract = history([
+    prices_from("2029-01-01", [agreed(basic, 5_000, 1_000)]),
+    prices_from("2027-12-31", [agreed(basic, 8_000, 500)]),
+  ])
+  expect contract.charged_at(["2027-12-30", "2027-12-31", "2028-01-01", "2029-01-01", "2030-01-01"])
+    == [10_000, 8_000, 8_400, 5_000, 5_500]
+}
+
+test "a price doesn't switch the plan, and rises while its plan isn't in use" {
+  contract = history([
+    prices_from("2027-03-01", [agreed(pro, 20_000, 1_000)]),
+    Change { on: date("2029-06-01"), plan: pro },
+  ])
+  expect contract.on("2029-05-31").plan == basic
+  expect contract.on("2029-06-01").plan == Plan { id: pro.id, price: 24_200 }
+}
+
+test "an earlier start's prices end at the contract's start, and nothing rises before the first renewal" {
+  var contract = history([
+    users_from("2023-06-01", 3),
+    Change { on: date("2024-06-01"), users: 3, prices: [agreed(basic, 4_000, 1_000)] },
+  ])
+  days = ["2023-06-01", "2024-05-31", "2024-06-01", "2026-12-31", "2027-01-01", "2028-01-01"]
+  expect contract.charged_at(days) == [10_000, 10_000, 4_000, 4_000, 10_000, 10_000]
+
+  contract.signed_prices = [agreed(basic, 8_000, 500)]
+  expect contract.charged_at(days) == [8_000, 8_000, 4_000, 4_000, 8_000, 8_400]
+}

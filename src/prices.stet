@@ -8,6 +8,13 @@ pub type Rise = Int where 0 <= it <= 10_000
 pub data Agreed { plan_id: Int, price_cents: Price, rise_bp: Rise = 0 }
 pub Agreed is Json
 
+pub fn agreed_for(prices: [Agreed], plan_id: Int) -> Agreed? {
+  claim (result is none) == every each in prices { each.plan_id != plan_id }
+  claim if result is some(found) { prices.has(found) and found.plan_id == plan_id }
+
+  prices.first_where(each => each.plan_id == plan_id)
+}
+
 pub fn Agreed.price_after(self, renewals: Int) -> Price {
   claim result == @risen(renewals)
 

@@ -33,7 +33,11 @@ proof fn no_earlier_answer(a: History, b: History, question: Question) {
 }
 
 spec fn set_on(changes: [Change], topic: Topic, day: Date) -> [Change] {
-  if topic is :plan { plans_set_on(changes, day) } else { users_set_on(changes, day) }
+  match topic {
+    :plan => plans_set_on(changes, day)
+    :users => users_set_on(changes, day)
+    :price(plan_id) => prices_set_on(changes, plan_id, day)
+  }
 }
 
 proof fn one_day_decides(changes: [Change], question: Question, day: Date) {
