@@ -11,6 +11,7 @@ import server/verbs { Verbs }
 import ./access { AccountManager, Viewer }
 import ./history { Change, History }
 import ./plans
+import ./prices { Agreed }
 import ./proration { Seats, Users }
 import ./terms { Day, Term }
 
@@ -27,6 +28,7 @@ pub data Contract {
   plan_id: Int,
   users: Users,
   minimum_users: Users,
+  prices: json.AsText<List<Agreed>>,
   billed_until: Date?,  // The first renewal that hasn't been billed, or none if nothing has.
 }
 
@@ -39,17 +41,19 @@ data NewContract is Json {
   plan_id: Int,
   users: Users,
   minimum_users: Users,
+  prices: List<Agreed> = [],
 }
 
 fn add_contract(manager: AccountManager, edit tx: Tx, new: NewContract) -> Created<Contract> {
   if new.users < new.minimum_users { fail error.bad_request("users is below minimum_users") }
   plan = plans.requested(edit tx, new.plan_id)
+  agreed = json.AsText(plans.requested_prices(edit tx, new.prices))
   customer = tx.one<Int>("select id from {manager.customers()} where id = {new.customer_id}")
   customer_id = error.check_field("customer_id", customer, "isn't a customer")
 
   Created(row.required(tx.execute_one<Contract>("""
-    insert into {manager.contracts()} (customer_id, starts_on, plan_id, users, minimum_users)
-    values ({customer_id}, {new.starts_on}, {plan.id}, {new.users}, {new.minimum_users})
+    insert into {manager.contracts()} (customer_id, starts_on, plan_id, users, minimum_users, prices)
+    values ({customer_id}, {new.starts_on}, {plan.id}, {new.users}, {new.minimum_users}, {agreed})
     returning *
     """)))
 }
@@ -76,6 +80,7 @@ pub fn Contract.history(self, edit tx: Tx, take changes: List<Change>) -> Histor
   History {
     starts_on: @starts_on,
     signed: Seats { plan: plans.requested(edit tx, @plan_id), users: @users },
+    signed_prices: @prices.value,
     minimum: @minimum_users,
     changes,
   }

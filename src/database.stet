@@ -212,5 +212,9 @@ pub Migrations is db.Schema {
           add constraint first_admin_has_no_stored_token check (id <> 1 or token_hash is null)
         """,
     ),
+    // An older build would bill every day again at its list price, so it must not start.
+    db.step("add_contract_prices", "alter table contract add prices jsonb not null default '[]'")
+      .block_rollback(),
+    db_rules.on_update("signed_prices_are_final", "contract", "new.prices = old.prices"),
   ]
 }

@@ -646,7 +646,7 @@ test "a preview shows a reduction to the minimum, and the rest waiting for the r
     expect preview.int_at("terms.1.cost_cents") == 329_400
     expect preview.int_at("terms.1.minimum_users") == 9
     expect preview.json_at("terms.1.periods")
-      == `[{"first_day":"2028-03-01","last_day":"2029-02-28","plan_id":1,"users":9}]`
+      == `[{"first_day":"2028-03-01","last_day":"2029-02-28","plan_id":1,"price_cents":36600,"users":9}]`
   })
 }
 
@@ -815,7 +815,7 @@ test "a reduction is credited down to the minimum, and stays listed until the re
     expect invoiced(office.bill(contract))
       == ["credit 1: 10 of 1, 2027-02-01 to 2027-12-31, -334000"]
     expect office.acme.get("/contracts/{contract}/history").json_at("terms.0.periods.1")
-      == `{"first_day":"2027-02-01","last_day":"2027-12-31","plan_id":1,"users":10}`
+      == `{"first_day":"2027-02-01","last_day":"2027-12-31","plan_id":1,"price_cents":36500,"users":10}`
     expect office.acme.get("/changes/{change}").int_at("users") == 9
     expect office.status(change) == "approved"
     expect office.report("unbilled-changes") == [(contract, 0)]
@@ -932,6 +932,87 @@ test "a reduction that was marked as billed without its credit gets that at the 
     for at, invoice in issued {
       expect office.acme.get("/invoices/{at + 1}").body == invoice.body
     }
+  })
+}
+
+// ## Agreed prices
+// These scenes begin on 2027-01-06 too.
+
+// It has no limits, so that a test can send what's refused.
+data Quote is json.Json { plan_id: Int, price_cents: Int, rise_bp: Int? }
+
+fn quote(plan_id: Int, price_cents: Int, rise_bp: Int? = none) -> Quote {
+  Quote { plan_id, price_cents, rise_bp }
+}
+
+fn with_prices(body: Str, quotes: List<Quote>) -> Text {
+  body.trim_suffix(`}`) + `,"prices":` + json.encode(quotes) + `}`
+}
+
+fn Office.sign_at(self, quotes: List<Quote>, starts_on: Str = "2027-01-01") -> Int {
+  @manager.post("/contracts", with_prices(contract_body(1, starts_on), quotes)).int_at("id")
+}
+
+// Each line of a reply in words, with its price.
+fn priced(reply: Reply, path: Str = "invoice.lines") -> List<Text> {
+  lines = lines_at(reply, path)
+  List.filled_by(lines.size, at => "{lines[at]} at {reply.int_at("{path}.{at}.price_cents")}")
+}
+
+test "a contract is charged the prices that it was signed with, and they rise at its renewal" {
+  with_server(() => {
+    office = open_office_in_january()
+    price_list = office.acme.get("/plans").body
+    contract = office.sign_at([quote(pro, 58_400), quote(basic, 29_200, 500)])
+    expect office.acme.get("/contracts/{contract}").json_at("prices")
+      == `[{"plan_id":1,"price_cents":29200,"rise_bp":500},{"plan_id":2,"price_cents":58400,"rise_bp":0}]`
+    expect priced(office.bill(contract))
+      == ["charge: 20 of 1, 2027-01-01 to 2027-12-31, 584000 at 29200"]
+
+    upgrade = office.preview(contract, plan_from("2027-07-01", pro))
+    expect upgrade.int_at("change_cents") == 294_400
+    expect priced(upgrade, "lines") == [
+      "credit 1: 20 of 1, 2027-07-01 to 2027-12-31, -294400 at 29200",
+      "charge: 20 of 2, 2027-07-01 to 2027-12-31, 588800 at 58400",
+    ]
+
+    shown = office.acme.get("/contracts/{contract}/history")
+    expect shown.int_at("terms.1.periods.0.price_cents") == 30_660
+    expect shown.int_at("terms.1.cost_cents") == 613_200
+
+    second = office.sign_and_bill("2027-01-01")
+    expect office.acme.get("/contracts/{second}").json_at("prices") == "[]"
+    expect office.acme.get("/plans").body == price_list
+
+    move_to_2028()
+    expect office.report("unbilled-terms") == [(contract, 613_200), (second, 730_000)]
+    expect priced(office.bill(contract))
+      == ["charge: 20 of 1, 2028-01-01 to 2028-12-31, 613200 at 30660"]
+    expect refusal("update contract set prices = '[]'").contains("signed_prices_are_final")
+  })
+}
+
+// The body, with each kind of `prices` that's refused.
+fn with_bad_prices(body: Str) -> List<Text> {
+  [
+    with_prices(body, [quote(basic, 100), quote(pro, 100), quote(basic, 100)]),
+    with_prices(body, [quote(basic, 100), quote(9, 100)]),
+    with_prices(body, [quote(basic, 100)]).replace(`,"price_cents":100`, ""),
+    with_prices(body, [quote(basic, -1)]),
+    with_prices(body, [quote(basic, 100_000_001)]),
+    with_prices(body, [quote(basic, 100, -1)]),
+    with_prices(body, [quote(basic, 100, 10_001)]),
+  ]
+}
+
+test "a contract with prices that make no sense is refused" {
+  with_server(() => {
+    office = open_office_in_january()
+    for body in with_bad_prices(contract_body()) {
+      expect office.manager.post("/contracts", body).status() == 400
+    }
+
+    expect office.manager.get("/contracts").json_at("items") == "[]"
   })
 }
 

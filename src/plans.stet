@@ -9,6 +9,7 @@ import server/row_ids { Id }
 import server/verbs { Verbs }
 import ./access { Plans }
 import ./accounts { Name }
+import ./prices { Agreed }
 import ./proration { Plan, Price }
 
 pub fn add_routes(edit router: http.Router<Text>) {
@@ -39,3 +40,16 @@ pub fn requested(edit tx: Tx, id: Int) -> Plan {
 }
 
 pub fn requested_if_any(edit tx: Tx, id: Int?) -> Plan? { requested(edit tx, try id) }
+
+// Returns a request's `prices` in order of plan, or fails with 400.
+pub fn requested_prices(edit tx: Tx, given: [Agreed]) -> List<Agreed> {
+  if given.is_empty() { return [] }
+  ids = given.map(each => each.plan_id)
+  if Set.of(ids).size < ids.size { fail error.bad_request("prices names a plan twice") }
+  known = tx.all<Int>("select id from {access.plans()} where id = any({ids})")
+  if known.size < ids.size {
+    fail error.bad_request("prices has a plan_id that isn't a plan")
+  }
+
+  given.sorted_by(each => each.plan_id)
+}

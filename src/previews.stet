@@ -11,7 +11,7 @@ import ./contracts { Contract }
 import ./history { Change, History }
 import ./invoices
 import ./plans
-import ./proration { Users }
+import ./proration { Price, Users }
 import ./terms { Term }
 
 pub fn add_routes(edit router: http.Router<Text>) {
@@ -22,7 +22,13 @@ pub fn add_routes(edit router: http.Router<Text>) {
   router.query("GET /changes/:id/preview", preview_draft)
 }
 
-data Period is Json { first_day: Date, last_day: Date, plan_id: Int, users: Users }
+data Period is Json {
+  first_day: Date,
+  last_day: Date,
+  plan_id: Int,
+  price_cents: Price,
+  users: Users,
+}
 
 data TermView is Json {
   starts_on: Date,
@@ -61,6 +67,7 @@ fn terms_of(history: History, last: Term, days: [Date]) -> List<TermView> {
         first_day: term.date_at(span.from),
         last_day: term.date_at(span.until - 1),
         plan_id: span.seats.plan.id,
+        price_cents: span.seats.plan.price,
         users: span.seats.users,
       }),
     }
