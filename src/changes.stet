@@ -12,6 +12,7 @@ import ./access { AccountManager, Biller, Viewer }
 import ./contracts { Contract }
 import ./history { Change, History }
 import ./plans
+import ./prices { Agreed }
 import ./proration { Plan, Price, Users }
 import ./terms { Day, Term }
 
@@ -33,6 +34,7 @@ pub data SavedChange {
   effective_on: Date,
   plan_id: Int?,
   users: Users?,
+  prices: json.AsText<List<Agreed>>,
   status: Status,
   drafted_by: Int,
   decided_by: Int?,
@@ -48,6 +50,7 @@ pub data Proposal is Json {
   effective_on: Day,
   plan_id: Int? = none,
   users: Users? = none,
+  prices: List<Agreed>? = none,
   earlier_start: Bool = false,
 }
 
@@ -60,15 +63,27 @@ pub fn Proposal.checked(self, edit tx: Tx, contract: Contract) -> Change {
   }
 
   if @users is none and @earlier_start { fail error.bad_request("an earlier start needs users") }
-  if @users is none and @plan_id is none { fail error.bad_request("give a plan_id, users or both") }
-  Change { on: @effective_on, plan: plans.requested_if_any(edit tx, @plan_id), users: @users }
+  agreed = plans.requested_prices(edit tx, @prices else [])
+  if @users is none and @plan_id is none and agreed.is_empty() {
+    fail error.bad_request("give a plan_id, users or prices")
+  }
+
+  Change {
+    on: @effective_on,
+    plan: plans.requested_if_any(edit tx, @plan_id),
+    users: @users,
+    prices: agreed,
+  }
 }
 
 fn draft(manager: AccountManager, edit tx: Tx, id: Int, new: Proposal) -> Created<SavedChange> {
   change = new.checked(edit tx, contracts.find(manager.viewer(), edit tx, id))
   Created(row.required(tx.execute_one<SavedChange>("""
-    insert into {manager.drafts()} (contract_id, effective_on, plan_id, users, status, drafted_by)
-    values ({id}, {change.on}, {change.plan?.id}, {change.users}, {Status.draft}, {manager.id})
+    insert into {manager.drafts()} (
+      contract_id, effective_on, plan_id, users, prices, status, drafted_by)
+    values (
+      {id}, {change.on}, {change.plan?.id}, {change.users}, {json.AsText(change.prices)},
+      {Status.draft}, {manager.id})
     returning *
     """)))
 }
@@ -150,17 +165,18 @@ data PricedChange is Row {
   plan_id: Int?,
   price_cents: Price?,
   users: Users?,
+  prices: json.AsText<List<Agreed>>,
 }
 
 fn PricedChange.change(self) -> Change {
   plan = @plan_id.map(id => Plan { id, price: @price_cents else panic("a change's plan exists") })
-  Change { on: @effective_on, plan, users: @users }
+  Change { on: @effective_on, plan, users: @users, prices: @prices.value }
 }
 
 // A contract's history with every change that's been approved.
 pub fn approved(viewer: Viewer, edit tx: Tx, contract: Contract) -> Approved {
   rows = tx.all<PricedChange>("""
-    select change.id, status, effective_on, plan_id, price_cents, users
+    select change.id, status, effective_on, plan_id, price_cents, users, prices
     from {viewer.changes()} change left join {access.plans()} on plan.id = change.plan_id
     where contract_id = {contract.id} and status in ('approved', 'billed')
     order by change.id

@@ -41,13 +41,13 @@ data NewContract is Json {
   plan_id: Int,
   users: Users,
   minimum_users: Users,
-  prices: List<Agreed> = [],
+  prices: List<Agreed>? = none,
 }
 
 fn add_contract(manager: AccountManager, edit tx: Tx, new: NewContract) -> Created<Contract> {
   if new.users < new.minimum_users { fail error.bad_request("users is below minimum_users") }
   plan = plans.requested(edit tx, new.plan_id)
-  agreed = json.AsText(plans.requested_prices(edit tx, new.prices))
+  agreed = json.AsText(plans.requested_prices(edit tx, new.prices else []))
   customer = tx.one<Int>("select id from {manager.customers()} where id = {new.customer_id}")
   customer_id = error.check_field("customer_id", customer, "isn't a customer")
 

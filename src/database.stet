@@ -216,5 +216,16 @@ pub Migrations is db.Schema {
     db.step("add_contract_prices", "alter table contract add prices jsonb not null default '[]'")
       .block_rollback(),
     db_rules.on_update("signed_prices_are_final", "contract", "new.prices = old.prices"),
+    db.step(
+      "add_change_prices",
+      """
+        alter table contract_change
+          add prices jsonb not null default '[]',
+          drop constraint changes_something,
+          add constraint changes_something
+            check (plan_id is not null or users is not null or prices <> '[]')
+        """,
+    ),
+    db_rules.on_update("drafted_prices_are_final", "contract_change", "new.prices = old.prices"),
   ]
 }

@@ -1016,6 +1016,193 @@ test "a contract with prices that make no sense is refused" {
   })
 }
 
+fn dated(on: Str) -> Text { json.object().text("effective_on", on).finish() }
+
+fn prices_from(on: Str, quotes: List<Quote>) -> Text { with_prices(dated(on), quotes) }
+
+test "a change or a preview with prices that make no sense is refused" {
+  with_server(() => {
+    office = open_office_in_january()
+    contract = office.sign_at([])
+    for body in with_bad_prices(dated("2027-07-01")) + [
+      prices_from("2027-07-01", []),
+      with_prices(`{"effective_on":"2026-12-01","earlier_start":true}`, [quote(basic, 100)]),
+    ] {
+      expect office.manager.post("/contracts/{contract}/changes", body).status() == 400
+      expect office.preview(contract, body).status() == 400
+    }
+
+    expect office.manager.get("/changes").json_at("items") == "[]"
+  })
+}
+
+test "an empty list of prices counts as none, and so does a null" {
+  with_server(() => {
+    office = open_office_in_january()
+    for nothing in ["[]", "null"] {
+      for (path, body) in [
+        ("/contracts", contract_body()),
+        ("/contracts/1/changes", users_from("2027-07-01", 25)),
+      ] {
+        expect office.manager.post(path, with_prices(body, []).replace("[]", nothing))
+            .json_at("prices")
+          == "[]"
+      }
+    }
+  })
+}
+
+test "a change of prices is previewed, reported and kept like any other" {
+  with_server(() => {
+    office = open_office_in_january()
+    contract = office.sign_and_bill("2027-01-01")
+    body = prices_from("2027-07-01", [quote(pro, 100_000_000, 10_000), quote(basic, 0)])
+    (preview, draft) = (office.preview(contract, body), office.draft(contract, body))
+    expect office.acme.get("/changes/{draft}").json_at("prices")
+      == json.encode([quote(basic, 0, 0), quote(pro, 100_000_000, 10_000)])
+    expect office.acme.get("/changes/{draft}/preview").body == preview.body
+    expect [0, 1].map(at => preview.json_at("terms.0.periods.{at}")) == [
+      `{"first_day":"2027-01-01","last_day":"2027-06-30","plan_id":1,"price_cents":36500,"users":20}`,
+      `{"first_day":"2027-07-01","last_day":"2027-12-31","plan_id":1,"price_cents":0,"users":20}`,
+    ]
+
+    _ = office.decide(draft, "approve")
+    expect refusal("update contract_change set status = 'billed', prices = prices - 0")
+      .contains("drafted_prices_are_final")
+    expect office.report("unbilled-changes") == [(contract, -368_000)]
+    expect priced(office.bill(contract)) == priced(preview, "lines")
+    expect office.report("unbilled-changes").is_empty()
+  })
+}
+
+test "a new price and a reduction cost the same in either order" {
+  with_server(() => {
+    office = open_office_in_january()
+    contract = office.sign_and_bill("2027-01-01")
+    discount = prices_from("2027-07-01", [quote(basic, 29_200)])
+    reduction = users_from("2027-06-01", 15)
+    if each(true, false) {
+      expect priced(office.apply(contract, discount)) == [
+        "credit 1: 20 of 1, 2027-07-01 to 2027-12-31, -368000 at 36500",
+        "charge: 20 of 1, 2027-07-01 to 2027-12-31, 294400 at 29200",
+      ]
+      expect priced(office.apply(contract, reduction)) == [
+        "credit 1: 5 of 1, 2027-06-01 to 2027-06-30, -15000 at 36500",
+        "credit 3: 5 of 1, 2027-07-01 to 2027-12-31, -73600 at 29200",
+      ]
+    } else {
+      expect priced(office.apply(contract, reduction))
+        == ["credit 1: 5 of 1, 2027-06-01 to 2027-12-31, -107000 at 36500"]
+      expect priced(office.apply(contract, discount)) == [
+        "credit 1: 15 of 1, 2027-07-01 to 2027-12-31, -276000 at 36500",
+        "charge: 15 of 1, 2027-07-01 to 2027-12-31, 220800 at 29200",
+      ]
+    }
+
+    expect office.total(contract) == 567_800
+  })
+}
+
+test "a price never switches the plan, and a switch never ends a price" {
+  with_server(() => {
+    office = open_office_in_january()
+    contract = office.sign_and_bill("2027-01-01")
+    expect priced(office.apply(contract, prices_from("2027-09-01", [quote(basic, 29_200)]))) == [
+      "credit 1: 20 of 1, 2027-09-01 to 2027-12-31, -244000 at 36500",
+      "charge: 20 of 1, 2027-09-01 to 2027-12-31, 195200 at 29200",
+    ]
+    expect priced(office.apply(contract, plan_from("2027-03-01", pro))) == [
+      "credit 1: 20 of 1, 2027-03-01 to 2027-08-31, -368000 at 36500",
+      "charge: 20 of 2, 2027-03-01 to 2027-12-31, 1224000 at 73000",
+      "credit 3: 20 of 1, 2027-09-01 to 2027-12-31, -195200 at 29200",
+    ]
+    expect priced(office.apply(contract, plan_from("2027-11-01", basic))) == [
+      "credit 5: 20 of 2, 2027-11-01 to 2027-12-31, -244000 at 73000",
+      "charge: 20 of 1, 2027-11-01 to 2027-12-31, 97600 at 29200",
+    ]
+  })
+}
+
+test "a backdated price reaches later terms with its rise, and one on a renewal day isn't raised" {
+  with_server(() => {
+    office = open_office_in_january()
+    contract = office.sign_at([quote(basic, 29_200, 500)], "2026-01-01")
+    expect priced(office.bill(contract)) == [
+      "charge: 20 of 1, 2026-01-01 to 2026-12-31, 584000 at 29200",
+      "charge: 20 of 1, 2027-01-01 to 2027-12-31, 613200 at 30660",
+    ]
+
+    backdated = office.apply(contract, prices_from("2026-12-01", [quote(basic, 21_900, 1_000)]))
+    expect backdated.int_at("invoice.total_cents") == -143_800
+    expect priced(backdated) == [
+      "credit 1: 20 of 1, 2026-12-01 to 2026-12-31, -49600 at 29200",
+      "charge: 20 of 1, 2026-12-01 to 2026-12-31, 37200 at 21900",
+      "credit 2: 20 of 1, 2027-01-01 to 2027-12-31, -613200 at 30660",
+      "charge: 20 of 1, 2027-01-01 to 2027-12-31, 481800 at 24090",
+    ]
+
+    at_renewal = office.apply(contract, prices_from("2027-01-01", [quote(basic, 25_000, 1_000)]))
+    expect priced(at_renewal) == [
+      "credit 6: 20 of 1, 2027-01-01 to 2027-12-31, -481800 at 24090",
+      "charge: 20 of 1, 2027-01-01 to 2027-12-31, 500000 at 25000",
+    ]
+
+    expect office.status(1) == "billed" and office.status(2) == "billed"
+  })
+}
+
+test "a new price covers the users who are held at the minimum" {
+  with_server(() => {
+    office = open_office_in_january()
+    contract = office.sign_and_bill("2027-01-01")
+    body = with_prices(users_from("2027-12-01", 5), [quote(basic, 43_800)])
+    expect priced(office.apply(contract, body)) == [
+      "credit 1: 20 of 1, 2027-12-01 to 2027-12-31, -62000 at 36500",
+      "charge: 10 of 1, 2027-12-01 to 2027-12-31, 37200 at 43800",
+    ]
+    expect office.unbilled() == `[{"id":1,"effective_on":"2027-12-01","waits_until":"2028-01-01"}]`
+
+    move_to_2028()
+    expect priced(office.bill(contract))
+      == ["charge: 5 of 1, 2028-01-01 to 2028-12-31, 219000 at 43800"]
+    expect office.status(1) == "billed"
+  })
+}
+
+test "an earlier start has the signed prices, or its own until the contract starts" {
+  with_server(() => {
+    office = open_office_in_january()
+    contract = office.sign_at([quote(basic, 29_200, 500)])
+    _ = office.bill(contract)
+    body = `{"effective_on":"2026-12-01","users":3,"earlier_start":true}`
+    expect priced(office.apply(contract, body))
+      == ["charge: 3 of 1, 2026-12-01 to 2026-12-31, 7440 at 29200"]
+    expect priced(office.apply(contract, with_prices(body, [quote(basic, 14_600, 500)]))) == [
+      "credit 2: 3 of 1, 2026-12-01 to 2026-12-31, -7440 at 29200",
+      "charge: 3 of 1, 2026-12-01 to 2026-12-31, 3720 at 14600",
+    ]
+  })
+}
+
+test "contracts and changes that were stored before prices could be agreed have none" {
+  older = database.Migrations.steps[..26]  // up to add_contract_prices
+  stored: Sql = """
+    insert into account (name, role) values ('Ann', 'account_manager');
+    insert into plan (name, price_cents) values ('Basic', 36600);
+    insert into customer (name) values ('Old');
+    insert into contract (customer_id, starts_on, plan_id, users, minimum_users)
+      values (1, '2027-03-01', 1, 20, 10);
+    insert into contract_change (contract_id, effective_on, users, status, drafted_by)
+      values (1, '2028-02-01', 21, 'draft', 2)
+    """
+  test_db.run(main, older, inserts: [stored], () => {
+    office = add_people()
+    expect office.finance.get("/contracts/1").json_at("prices") == "[]"
+    expect office.decide(1, "approve").json_at("prices") == "[]"
+    expect office.bill(1).int_at("invoice.total_cents") == 734_900
+  })
+}
+
 // ## Against a plain model
 
 type Which = Int where 0 <= it <= 1

@@ -101,6 +101,7 @@ fn preview_draft(viewer: Viewer, edit tx: Tx, id: Int) -> Preview {
     on: draft.effective_on,
     plan: plans.requested_if_any(edit tx, draft.plan_id),
     users: draft.users,
+    prices: draft.prices.value,
   }
 
   approved = changes.approved(viewer, edit tx, contract)
