@@ -959,6 +959,12 @@ fn priced(reply: Reply, path: Str = "invoice.lines") -> List<Text> {
   List.filled_by(lines.size, at => "{lines[at]} at {reply.int_at("{path}.{at}.price_cents")}")
 }
 
+// The contract's price for each plan, as its customer is told.
+fn Office.prices_on(self, contract: Int, on: Str) -> List<Int> {
+  reply = @acme.get("/contracts/{contract}/prices?on={on}")
+  List.filled_by(reply.int_at("items.size"), at => reply.int_at("items.{at}.price_cents"))
+}
+
 test "a contract is charged the prices that it was signed with, and they rise at its renewal" {
   with_server(() => {
     office = open_office_in_january()
@@ -979,9 +985,11 @@ test "a contract is charged the prices that it was signed with, and they rise at
     shown = office.acme.get("/contracts/{contract}/history")
     expect shown.int_at("terms.1.periods.0.price_cents") == 30_660
     expect shown.int_at("terms.1.cost_cents") == 613_200
+    expect office.prices_on(contract, "2029-01-01") == [32_193, 58_400]
 
     second = office.sign_and_bill("2027-01-01")
     expect office.acme.get("/contracts/{second}").json_at("prices") == "[]"
+    expect office.prices_on(second, "2029-01-01") == [36_500, 73_000]
     expect office.acme.get("/plans").body == price_list
 
     move_to_2028()
@@ -1147,6 +1155,7 @@ test "a backdated price reaches later terms with its rise, and one on a renewal 
       "charge: 20 of 1, 2027-01-01 to 2027-12-31, 500000 at 25000",
     ]
 
+    expect office.prices_on(contract, "2028-01-01") == [27_500, 73_000]
     expect office.status(1) == "billed" and office.status(2) == "billed"
   })
 }
@@ -1181,6 +1190,67 @@ test "an earlier start has the signed prices, or its own until the contract star
       "credit 2: 3 of 1, 2026-12-01 to 2026-12-31, -7440 at 29200",
       "charge: 3 of 1, 2026-12-01 to 2026-12-31, 3720 at 14600",
     ]
+
+    expect ["2026-11-30", "2026-12-31", "2027-01-01"].map(on => office.prices_on(contract, on)[0])
+      == [29_200, 14_600, 29_200]
+  })
+}
+
+test "a correction replaces only the prices that it names, and an unused price isn't invoiced" {
+  with_server(() => {
+    office = open_office_in_january()
+    contract = office.sign_and_bill("2027-01-01")
+    _ = office.approve(contract, prices_from("2027-03-01", [
+      quote(basic, 1_010, 500),
+      quote(pro, 1_010, 500),
+    ]))
+    expect office.apply(contract, prices_from("2027-03-01", [quote(basic, 36_500)])).body
+      == `{"invoice":null,"billed_change_ids":[1,2]}`
+    for (on, cents) in [
+      ("2027-02-28", 73_000),
+      ("2027-03-01", 1_010),
+      ("2028-01-01", 1_061),
+      ("2029-01-01", 1_114),
+    ] {
+      expect office.prices_on(contract, on) == [36_500, cents]
+    }
+
+    _ = office.apply(contract, prices_from("2027-04-01", [quote(pro, 60_000_000, 10_000)]))
+    for on in ["2028-01-01", "2199-12-31"] {
+      expect office.prices_on(contract, on) == [36_500, 100_000_000]
+    }
+  })
+}
+
+test "the prices of a draft or a rejected change don't count" {
+  with_server(() => {
+    office = open_office_in_january()
+    contract = office.sign_and_bill("2027-01-01")
+    body = prices_from("2027-07-01", [quote(basic, 100)])
+    _ = office.draft(contract, body)
+    _ = office.decide(office.draft(contract, body), "reject")
+    expect office.prices_on(contract, "2027-07-01") == [36_500, 73_000]
+    expect office.bill(contract).body == `{"invoice":null,"billed_change_ids":[]}`
+  })
+}
+
+test "a contract's prices come in pages, and are today's unless a good date is given" {
+  with_server(() => {
+    office = open_office_in_january()
+    contract = office.sign_at([])
+    _ = office.approve(contract, prices_from("2027-01-06", [quote(basic, 600)]))
+    _ = office.approve(contract, prices_from("2027-01-07", [quote(basic, 700)]))
+
+    first = office.acme.get("/contracts/{contract}/prices?limit=1")
+    expect first.json_at("items") == `[{"plan_id":1,"list_cents":36500,"price_cents":600}]`
+    expect first.text_at("next") == office.acme.get("/plans?limit=1").text_at("next")
+    expect office.finance.get("/contracts/{contract}/prices?after={first.text_at("next")}")
+        .json_at("items")
+      == `[{"plan_id":2,"list_cents":73000,"price_cents":73000}]`
+
+    for on in ["soon", "2027-02-29", "1999-12-31", "2200-01-01"] {
+      expect office.acme.get("/contracts/{contract}/prices?on={on}").status() == 400
+    }
   })
 }
 
@@ -1459,7 +1529,7 @@ test "another customer's records look as if they didn't exist" {
     bolt = add_account("bolt", "customer", add_customer(office.manager, "Bolt"))
     for path in [
       "/contracts/1", "/contracts/1/history", "/contracts/1/invoices", "/invoices/1", "/changes/1",
-      "/changes/1/preview",
+      "/changes/1/preview", "/contracts/1/prices",
     ] {
       expect office.acme.get(path).status() == 200 and bolt.get(path).status() == 404
       expect bolt.get(path).body == bolt.get(path.replace("1", "9")).body
@@ -1513,6 +1583,9 @@ fn set_up_customer(name: Str) -> Customer {
   in_term = `{"effective_on":"2027-09-01","users":25,"earlier_start":false}`
   _ = office.preview(contract, in_term)
   _ = office.draft(contract, in_term)
+
+  // Every customer is sent the same `next`, a place in the list of plans, so it's nobody's secret.
+  _ = acme.get("/contracts/{contract}/prices?limit=1")
   Customer {
     people: [acme],
     staff: [office.manager, office.billing, office.finance, admin()],

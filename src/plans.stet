@@ -33,6 +33,11 @@ fn list_plans(_: SignedIn<Text>, paging: owned.Wanted<100>) -> Page<Listing> {
   db.page<Listing>(access.plans(), "id", paging.page())
 }
 
+pub fn page(edit tx: Tx, wanted: db.PageRequest) -> Page<Plan> {
+  rows: sql.Rows<Plan> = "select id, price_cents as price from {access.plans()}"
+  tx.page<Plan>(rows, "id", wanted)
+}
+
 // Finds the plan that a request's `plan_id` names, or fails with 400.
 pub fn requested(edit tx: Tx, id: Int) -> Plan {
   plan = tx.one<Plan>("select id, price_cents as price from {access.plans()} where id = {id}")

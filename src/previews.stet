@@ -1,8 +1,9 @@
 // What a contract costs, and what it would cost with one more change. Nothing here is saved.
 import json { Json }
 import time { Date }
-import server/db { Db, Tx }
+import server/db { Db, Page, Tx }
 import server/http
+import server/owned
 import server/verbs { Verbs }
 import ./access { Viewer }
 import ./billing { Line }
@@ -12,12 +13,13 @@ import ./history { Change, History }
 import ./invoices
 import ./plans
 import ./proration { Price, Users }
-import ./terms { Term }
+import ./terms { Day, Term }
 
 pub fn add_routes(edit router: http.Router<Text>) {
   claim never uses Db.write
 
   router.query("GET /contracts/:id/history", show_history)
+  router.query("GET /contracts/:id/prices", list_prices)
   router.query("POST /contracts/:id/preview", preview_proposal)
   router.query("GET /changes/:id/preview", preview_draft)
 }
@@ -72,6 +74,30 @@ fn terms_of(history: History, last: Term, days: [Date]) -> List<TermView> {
       }),
     }
   })
+}
+
+data When is http.Query { on: Day? = none }
+data PlanPrice is Json { plan_id: Int, list_cents: Price, price_cents: Price }
+
+fn list_prices(
+  viewer: Viewer,
+  edit tx: Tx,
+  id: Int,
+  when: When,
+  paging: owned.Wanted<100>,
+) -> Page<PlanPrice> {
+  contract = contracts.find(viewer, edit tx, id)
+  history = changes.approved(viewer, edit tx, contract).history
+  day: Date = when.on else contracts.today()
+  term = history.term_on(day)
+  page = plans.page(edit tx, paging.page())
+  items = page.items.map(plan => PlanPrice {
+    plan_id: plan.id,
+    list_cents: plan.price,
+    price_cents: history.price_on(plan, term, day),
+  })
+
+  Page { items, next: page.next }
 }
 
 // The lines are the invoice that billing would issue today, so they include anything else that's
