@@ -227,5 +227,13 @@ pub Migrations is db.Schema {
         """,
     ),
     db_rules.on_update("drafted_prices_are_final", "contract_change", "new.prices = old.prices"),
+    db_rules.on_insert(
+      "credit_is_at_the_price_charged",
+      "invoice_line",
+      """
+        new.cites_line_id is null or new.price_cents = (
+          select charge.price_cents from invoice_line charge where charge.id = new.cites_line_id)
+        """,
+    ),
   ]
 }

@@ -267,14 +267,20 @@ fn refusal(statement: sql.Statement) -> Text {
   ""
 }
 
-fn credit(cites: Int, first_day: Str, cents: Int, total: Int) -> sql.Statement {
+fn credit(
+  cites: Int,
+  first_day: Str,
+  cents: Int,
+  total: Int,
+  price: Int = 36_600,
+) -> sql.Statement {
   """
     with added as (
       insert into invoice (contract_id, issued_by, total_cents) values (1, 1, {-total}) returning id)
     insert into invoice_line (
       contract_id, invoice_id, cites_line_id, plan_id, price_cents, users, first_day, last_day,
       amount_cents)
-    select 1, id, {cites}, 1, 36600, 1, {first_day}::text::date, '2028-02-29', {-cents} from added
+    select 1, id, {cites}, 1, {price}, 1, {first_day}::text::date, '2028-02-29', {-cents} from added
     """
 }
 
@@ -296,6 +302,8 @@ test "the database itself refuses a credit beyond its line, and any edit of an i
     expect refusal(credit(1, "2027-03-01", 32_001, 32_001)).contains("credits_within_charge")
     expect refusal(credit(1, "2027-02-28", 1, 1)).contains("credit_cites_its_charge")
     expect refusal(credit(2, "2027-03-01", 1, 1)).contains("credit_cites_its_charge")
+    expect refusal(credit(1, "2027-03-01", 1, 1, price: 29_200))
+      .contains("credit_is_at_the_price_charged")
     expect refusal(credit(1, "2027-03-01", 1, 2)).contains("invoice_adds_up")
     expect refusal(credit(1, "2027-03-01", 32_000, 32_000)) == ""
 
