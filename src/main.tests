@@ -1578,7 +1578,12 @@ fn set_up_customer(name: Str) -> Customer {
   acme = add_account(name, "customer", customer_id)
   office = Office { manager, billing: add_staff("billing"), finance: add_staff("finance"), acme }
 
-  contract = office.sign(customer_id)
+  discounts: List<Quote> = [
+    quote(basic, 81_000_000 + name.size, 500),
+    quote(pro, 91_000_000 + name.size),
+  ]
+  contract =
+    manager.post("/contracts", with_prices(contract_body(customer_id), discounts)).int_at("id")
   _ = office.bill(contract)
   _ = office.apply(contract, plan_from("2027-08-01", pro))
 
@@ -1588,7 +1593,7 @@ fn set_up_customer(name: Str) -> Customer {
   _ = acme.get("/changes/{office.draft(contract, earlier_start)}/preview")
   _ = office.preview(contract, users_from("2027-06-01", 25))
   _ = office.preview(contract, earlier_start)
-  in_term = `{"effective_on":"2027-09-01","users":25,"earlier_start":false}`
+  in_term = with_prices(`{"effective_on":"2027-09-01","users":25,"earlier_start":false}`, discounts)
   _ = office.preview(contract, in_term)
   _ = office.draft(contract, in_term)
 
@@ -1632,7 +1637,7 @@ test "each route keeps customers apart" {
 
 // Acme's records are made last, since the ids of any that came after them would differ. Previews
 // are tried with every mix of the scene's dates and numbers, so it has as few of those as it can.
-test "nothing that a customer is sent depends on another's contracts, changes or invoices" {
+test "nothing that a customer is sent depends on another's contracts, prices, changes or invoices" {
   set_time_limit(5m)
   two_worlds.run(with_server, worlds => {
     _ = add_plan("Free", 0)
@@ -1642,8 +1647,8 @@ test "nothing that a customer is sent depends on another's contracts, changes or
     _ = office.draft(office.sign(2), change)
 
     _ = worlds.secretly(owner: office.acme, outsiders: [bolt, anonymous()], () => {
-      contract = office.sign()
-      _ = office.apply(contract, change)
+      contract = office.sign_at([quote(basic, 20)], "2027-03-01")
+      _ = office.apply(contract, with_prices(change, [quote(basic, 10)]))
       office.manager.post("/contracts/{contract}/changes", change)
     })
   })
