@@ -90,6 +90,7 @@ fn run(contract: Signed, steps: [Step]) -> (History, List<Issued>) {
   var history = History {
     starts_on: contract.term_start(0),
     signed: Seats { plan: plans[contract.plan], users: contract.users },
+    signed_prices: model.agreed(contract.offers),
     minimum: contract.minimum(),
   }
 
@@ -123,6 +124,7 @@ test "the invoices add up to the model's days, however they were billed" (
     credits = issued.filter(each => each.line.cites_line_id == id)
     expect line.cites_line_id is not none or line.amount_cents + total_issued(credits) >= 0
     expect credits.is_empty() or line.cites_line_id is none
+    expect credits.all(each => each.line.price_cents == line.price_cents)
   }
 }
 

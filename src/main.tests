@@ -1335,6 +1335,7 @@ fn Office.sign_as(self, signed: Signed, customer_id: Int) -> Known {
     .int("plan_id", model.plans[signed.plan].id)
     .int("users", signed.users)
     .int("minimum_users", signed.minimum())
+    .put("prices", model.agreed(signed.offers))
   Known { id: @manager.post("/contracts", body.finish()).int_at("id"), signed }
 }
 
@@ -1345,9 +1346,11 @@ fn Known.propose(self, client: TestClient, route: Str, request: Request) -> Repl
     .text("effective_on", "{change.on}")
     .put("plan_id", change.plan?.id)
     .put("users", change.users)
+    .put("prices", change.prices)
     .put("earlier_start", request.term < 0)
   reply = client.post("/contracts/{@id}/{route}", body.finish())
-  is_refused = request.users is none and (request.plan is none or request.term < 0)
+  is_refused = request.users is none
+    and (request.plan is none and change.prices.is_empty() or request.term < 0)
   expect (reply.status() == 400) == is_refused
   if is_refused { none } else { reply }
 }
@@ -1368,7 +1371,13 @@ fn Known.decide(edit self, office: Office, choice: u8, decision: changes.Status)
   if chosen.status == :draft { chosen.status = decision }
 }
 
-data ShownPeriod is json.Json { first_day: Date, last_day: Date, plan_id: Int, users: Int }
+data ShownPeriod is json.Json {
+  first_day: Date,
+  last_day: Date,
+  plan_id: Int,
+  price_cents: Int,
+  users: Int,
+}
 
 data ShownTerm is json.Json {
   starts_on: Date,
@@ -1396,7 +1405,7 @@ fn Known.expect_terms(self, reply: Reply, changes: [Change], next: Int, also: [I
     var seats = before.seats
     for period in term.periods {
       for date in period.first_day.through(period.last_day) {
-        seats.get_or_insert((date, period.plan_id), 0) += period.users
+        seats.get_or_insert((date, period.plan_id, period.price_cents), 0) += period.users
       }
     }
 

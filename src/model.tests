@@ -3,7 +3,8 @@
 import time { Date }
 import ./billing { Issued, Line }
 import ./history { Change }
-import ./proration { Plan, Users }
+import ./prices { Agreed, Rise }
+import ./proration { Plan, Price, Users }
 
 pub fn date(text: Str) -> Date { Date.read(text) else panic("that's a date") }
 
@@ -28,8 +29,38 @@ pub type CalendarIndex = Int where 0 <= it < 4
 pub type PlanIndex = Int where 0 <= it < 3
 pub type FewUsers = Int where 0 <= it <= 9
 
+// Nothing, a plan's list price, one that rises by half a cent, and one that soon reaches the limit.
+const offered_prices: List<Price> = [0, 9_999, 1_010, 60_000_000]
+const offered_rises: List<Rise> = [0, 1, 500, 10_000]
+
+pub type OfferIndex = Int where 0 <= it < 4
+pub data Offer { price: OfferIndex, rise: OfferIndex }
+
+// One for each plan.
+pub type Offers = [Offer?; 3]
+
+pub fn agreed(offers: Offers) -> List<Agreed> {
+  var all = List<Agreed>()
+  for at, slot in offers {
+    offer = slot else continue
+    all.push(Agreed {
+      plan_id: plans[at].id,
+      price_cents: offered_prices[offer.price],
+      rise_bp: offered_rises[offer.rise],
+    })
+  }
+
+  all
+}
+
 // A contract. Its minimum is `users` less `spare`, or else 0.
-pub data Signed { calendar: CalendarIndex, plan: PlanIndex, users: FewUsers, spare: FewUsers }
+pub data Signed {
+  calendar: CalendarIndex,
+  plan: PlanIndex,
+  users: FewUsers,
+  spare: FewUsers,
+  offers: Offers,
+}
 
 pub fn Signed.minimum(self) -> Users { max(@users - @spare, 0) }
 
@@ -45,7 +76,13 @@ pub fn Signed.term_on(self, day: Date) -> Int {
 pub type TermIndex = Int where -2 <= it <= 2
 pub type Place = first | last | middle | second | late
 
-pub data Request { term: TermIndex, place: Place, plan: PlanIndex?, users: FewUsers? }
+pub data Request {
+  term: TermIndex,
+  place: Place,
+  plan: PlanIndex?,
+  users: FewUsers?,
+  offers: Offers,
+}
 
 pub fn Signed.day(self, term: TermIndex, place: Place) -> Date {
   match place {
@@ -62,23 +99,24 @@ pub fn Signed.change(self, request: Request) -> Change {
     on: @day(request.term, request.place),
     plan: request.plan.map(at => plans[at]),
     users: request.users.map(n => Users(n)),
+    prices: agreed(request.offers),
   }
 }
 
-// The users for each day and plan.
-pub type SeatsByDay = Map<(Date, Int), Int>
+// The users for each day, plan and price.
+pub type SeatsByDay = Map<(Date, Int, Int), Int>
 
 // `minimums` has each term's, by its index.
 pub data Owed { seats: SeatsByDay, cents: Int, minimums: Map<Int, Int> }
 
 pub fn Owed.users_on(self, day: Date) -> Int {
-  plans.sum(plan => @seats.get((day, plan.id)) else 0)
+  @seats.map((key, users) => if key.0 == day { users } else { 0 }).sum()
 }
 
 // Lives through the contract a day at a time, as someone with a calendar would.
 pub fn Signed.owed(self, changes: [Change], last_term: Int) -> Owed {
   var owed = Owed { seats: Map(), cents: 0, minimums: Map() }
-  var plan = plans[@plan], asked = 0, minimum = 0
+  var plan = plans[@plan], asked = 0, minimum = 0, in_force = @signed_prices()
   for term in -2..=last_term {
     calendar = @term_start(term).through(@term_start(term + 1))
     length = calendar.size - 1
@@ -86,6 +124,14 @@ pub fn Signed.owed(self, changes: [Change], last_term: Int) -> Owed {
       plan = plans[@plan]
       asked = @users
       minimum = @minimum()
+      in_force = @signed_prices()
+    }
+
+    if term > 0 {
+      for edit each in in_force {
+        each.price_cents =
+          min(rounded(each.price_cents, 10_000 + each.rise_bp, 10_000), 100_000_000)
+      }
     }
 
     for passed, day in calendar[..length] {
@@ -93,14 +139,15 @@ pub fn Signed.owed(self, changes: [Change], last_term: Int) -> Owed {
         if change.on != day { continue }
         plan = change.plan else plan
         asked = change.users else asked
+        for each in change.prices { in_force[each.plan_id - 1] = each }
       }
 
       if term > 0 and passed == 0 { minimum = min(minimum, asked) }
       users = if asked < minimum { minimum } else { asked }
       if users == 0 { continue }
-      owed.seats[(day, plan.id)] = users
-      owed.cents += users
-        * (rounded(plan.price, passed + 1, length) - rounded(plan.price, passed, length))
+      price: Int = in_force[plan.id - 1].price_cents
+      owed.seats[(day, plan.id, price)] = users
+      owed.cents += users * (rounded(price, passed + 1, length) - rounded(price, passed, length))
     }
 
     owed.minimums[term] = minimum
@@ -109,16 +156,23 @@ pub fn Signed.owed(self, changes: [Change], last_term: Int) -> Owed {
   owed
 }
 
-fn rounded(price: Int, passed: Int, length: Int) -> Int {
-  price.mul_div(passed, length, :half_up) else panic("that's small")
+// Every plan's price, in order.
+fn Signed.signed_prices(self) -> List<Agreed> {
+  var all = plans.map(plan => Agreed { plan_id: plan.id, price_cents: plan.price, rise_bp: 0 })
+  for each in agreed(@offers) { all[each.plan_id - 1] = each }
+  all
+}
+
+fn rounded(price: Int, parts: Int, whole: Int) -> Int {
+  price.mul_div(parts, whole, :half_up) else panic("that's small")
 }
 
 pub fn seats_invoiced(lines: [Line]) -> SeatsByDay {
-  var seats = Map<(Date, Int), Int>()
+  var seats = Map<(Date, Int, Int), Int>()
   for line in lines {
     users = if line.cites_line_id is none { line.users } else { -line.users }
     for day in line.first_day.through(line.last_day) {
-      seats.get_or_insert((day, line.plan_id), 0) += users
+      seats.get_or_insert((day, line.plan_id, line.price_cents), 0) += users
     }
   }
 
@@ -130,7 +184,7 @@ pub fn seats_invoiced(lines: [Line]) -> SeatsByDay {
 // day, and no new credit has passed over an older line that still charges for one of its days.
 pub fn credits_go_to_the_first_lines(issued: [Issued], added: [Line]) -> Bool {
   all = issued.map(each => each.line) + added
-  var still_charged = Set<(Date, Int)>()
+  var still_charged = Set<(Date, Int, Int)>()
   for charge in issued.filter(each => each.line.cites_line_id is none).sorted_by(each => each.id) {
     credited = seats_invoiced(added.filter(line => line.cites_line_id == charge.id))
     left = seats_invoiced([charge.line] + all.filter(line => line.cites_line_id == charge.id))
