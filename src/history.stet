@@ -436,7 +436,7 @@ pub spec fn History.is_same_but_asks_for(self, other: History, at: Int, users: U
     }
 }
 
-spec type Topic = plan | users | price(plan_id: Int)
+type Topic = plan | users | price(plan_id: Int)
 spec data Question { topic: Topic, since: Date?, day: Int }
 
 spec fn History.question(self, topic: Topic, index: Int, day: Int) -> Question {

@@ -90,8 +90,12 @@ proof fn only_its_own_days_differ(
     == if is_own { users } else { history.users_asked(index, day) }
   claim other.plan_owed(index, day) == history.plan_owed(index, day)
 
+  spec plan = history.plan_owed(index, day)
+  claim other.price_owed(plan, index, day) == history.price_owed(plan, index, day)
+
   same_last_word_at(history.changes, other.changes, history.question(:users, index, day))
   same_last_word_at(history.changes, other.changes, history.question(:plan, index, day))
+  same_last_word_at(history.changes, other.changes, history.question(:price(plan.id), index, day))
 }
 
 proof fn same_last_word_at(a: [Change], b: [Change], question: Question) {
