@@ -12,7 +12,7 @@ import ./access { AccountManager, Biller, Viewer }
 import ./contracts { Contract }
 import ./history { Change, History }
 import ./plans
-import ./prices { Agreed }
+import ./prices { Agreed, AgreedList }
 import ./proration { Plan, Price, Users }
 import ./terms { Day, Term }
 
@@ -34,7 +34,7 @@ pub data SavedChange {
   effective_on: Date,
   plan_id: Int?,
   users: Users?,
-  prices: json.AsText<List<Agreed>>,
+  prices: json.AsText<AgreedList>,
   status: Status,
   drafted_by: Int,
   decided_by: Int?,
@@ -165,7 +165,7 @@ data PricedChange is Row {
   plan_id: Int?,
   price_cents: Price?,
   users: Users?,
-  prices: json.AsText<List<Agreed>>,
+  prices: json.AsText<AgreedList>,
 }
 
 fn PricedChange.change(self) -> Change {

@@ -11,7 +11,7 @@ import server/verbs { Verbs }
 import ./access { AccountManager, Viewer }
 import ./history { Change, History }
 import ./plans
-import ./prices { Agreed }
+import ./prices { Agreed, AgreedList }
 import ./proration { Seats, Users }
 import ./terms { Day, Term }
 
@@ -28,7 +28,7 @@ pub data Contract {
   plan_id: Int,
   users: Users,
   minimum_users: Users,
-  prices: json.AsText<List<Agreed>>,
+  prices: json.AsText<AgreedList>,
   billed_until: Date?,  // The first renewal that hasn't been billed, or none if nothing has.
 }
 

@@ -1,13 +1,13 @@
 // Which plan, price and number of users a contract has on each day. That follows from the dates of
 // its changes, and not from when they were approved or billed.
 import time { Date, epoch_day }
-import ./prices { Agreed, agreed_for }
+import ./prices { AgreedList, agreed_for }
 import ./proration { Plan, Price, Seats, Users }
 import ./terms { Term, is_in_term, term_index, term_length, term_start }
 
 part proofs/history
 
-pub data Change { on: Date, plan: Plan? = none, users: Users? = none, prices: List<Agreed> = [] }
+pub data Change { on: Date, plan: Plan? = none, users: Users? = none, prices: AgreedList = [] }
 
 // The changes are in the order that they were drafted, which only matters between two for one day.
 // Their plans and the signed one have their list prices. A day's seats have the price that's
@@ -15,7 +15,7 @@ pub data Change { on: Date, plan: Plan? = none, users: Users? = none, prices: Li
 pub data History {
   starts_on: Date,
   signed: Seats,
-  signed_prices: List<Agreed> = [],
+  signed_prices: AgreedList = [],
   minimum: Users,
   changes: List<Change> = [],
 } where minimum <= signed.users

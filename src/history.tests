@@ -1,3 +1,5 @@
+import ./prices { Agreed }
+
 fn date(text: Str) -> Date { Date.read(text) else panic("that's a date") }
 
 const basic = Plan { id: 1, price: 10_000 }

@@ -9,7 +9,7 @@ import server/row_ids { Id }
 import server/verbs { Verbs }
 import ./access { Plans }
 import ./accounts { Name }
-import ./prices { Agreed }
+import ./prices { Agreed, AgreedList }
 import ./proration { Plan, Price }
 
 pub fn add_routes(edit router: http.Router<Text>) {
@@ -47,7 +47,7 @@ pub fn requested(edit tx: Tx, id: Int) -> Plan {
 pub fn requested_if_any(edit tx: Tx, id: Int?) -> Plan? { requested(edit tx, try id) }
 
 // Returns a request's `prices` in order of plan, or fails with 400.
-pub fn requested_prices(edit tx: Tx, given: [Agreed]) -> List<Agreed> {
+pub fn requested_prices(edit tx: Tx, given: [Agreed]) -> AgreedList {
   if given.is_empty() { return [] }
   ids = given.map(each => each.plan_id)
   if Set.of(ids).size < ids.size { fail error.bad_request("prices names a plan twice") }

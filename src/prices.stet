@@ -8,11 +8,24 @@ pub type Rise = Int where 0 <= it <= 10_000
 pub data Agreed { plan_id: Int, price_cents: Price, rise_bp: Rise = 0 }
 pub Agreed is Json
 
-pub fn agreed_for(prices: [Agreed], plan_id: Int) -> Agreed? {
+// What a contract or a change agrees. It's in order of plan, and names each once at most.
+pub type AgreedList = List<Agreed> where is_in_order(it)
+
+fn is_in_order(prices: [Agreed]) -> Bool {
+  for at in 1..prices.size {
+    if prices[at - 1].plan_id >= prices[at].plan_id { return false }
+  }
+
+  true
+}
+
+// A history asks this of each change for each day, and a list can name over a thousand plans.
+pub fn agreed_for(prices: AgreedList, plan_id: Int) -> Agreed? {
   claim (result is none) == every each in prices { each.plan_id != plan_id }
   claim if result is some(found) { prices.has(found) and found.plan_id == plan_id }
 
-  prices.first_where(each => each.plan_id == plan_id)
+  next = try prices.get(prices.partition_point(each => each.plan_id < plan_id))
+  if next.plan_id == plan_id { next } else { none }
 }
 
 pub fn Agreed.price_after(self, renewals: Int) -> Price {

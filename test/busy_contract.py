@@ -20,7 +20,7 @@ def call(token, method, path, body=None):
     request = urllib.request.Request(
         f"http://127.0.0.1:{random.choice(PORTS)}{path}",
         method=method,
-        data=None if body is None else json.dumps(body).encode(),
+        data=None if body is None else json.dumps(body, separators=(",", ":")).encode(),
         headers={"authorization": f"Bearer {token}", "content-type": "application/json"},
     )
     try:
@@ -53,9 +53,9 @@ class Office:
             for price in [MAX_PRICE, 9_999]
         ]
 
-    def sign(self, starts_on, users):
+    def sign(self, starts_on, users, prices=()):
         signed = {"customer_id": self.customer, "starts_on": str(starts_on),
-                  "plan_id": self.plans[0], "users": users, "minimum_users": 10}
+                  "plan_id": self.plans[0], "users": users, "minimum_users": 10, "prices": prices}
         return call(self.manager, "POST", "/contracts", signed)["id"]
 
     def approve(self, contract, change):
@@ -98,6 +98,9 @@ def a_change_every_day(office):
     days = [str(START + timedelta(day)) for day in range(366)]
     changes = [{"effective_on": day, "users": rng.randint(5, MAX_USERS)} for day in days]
     changes += [{"effective_on": day, "plan_id": rng.choice(office.plans)} for day in days[::15]]
+    for day in days[::10]:
+        price = {"plan_id": rng.choice(office.plans), "price_cents": rng.randint(0, MAX_PRICE), "rise_bp": 500}
+        changes.append({"effective_on": day, "prices": [price]})
 
     calm, busy = office.sign(START, 100), office.sign(START, 100)
     for change in changes:
@@ -119,6 +122,27 @@ def a_change_every_day(office):
     assert office.bill(busy)["total_cents"] == preview["total_cents"] == due
 
 
+def the_longest_lists_of_prices(office):
+    # About as many as fit in a request's 64 KiB.
+    plans = office.plans + [
+        call(ADMIN, "POST", "/plans", {"name": f"extra {n}", "price_cents": n})["id"] for n in range(1_400)
+    ]
+
+    def all_at(cents):
+        return [{"plan_id": plan, "price_cents": cents, "rise_bp": 1} for plan in plans]
+
+    contract = office.sign(date(2000, 1, 1), MAX_USERS, all_at(1))
+    office.approve(contract, {"effective_on": "2000-01-01", "plan_id": plans[-1]})
+    for day in range(100):
+        office.approve(contract, {"effective_on": str(date(2000, 1, 2) + timedelta(day)), "prices": all_at(day % 10)})
+
+    assert len(call(office.billing, "GET", f"/changes?contract_id={contract}&limit=100")["items"]) == 100
+    shown = call(office.billing, "GET", f"/contracts/{contract}/prices?on=2199-12-31&limit=100")["items"]
+    assert [each["price_cents"] for each in shown if each["plan_id"] in plans] == [9] * 99
+    preview = call(office.billing, "POST", f"/contracts/{contract}/preview", {"effective_on": "2199-12-31", "prices": all_at(5)})
+    assert office.bill(contract)["total_cents"] == preview["total_cents"] == office.cost(contract)
+
+
 def main():
     servers = [
         subprocess.Popen([os.environ["PROGRAM"]], env={**os.environ, "PORT": str(port), "ADMIN_TOKEN": ADMIN})
@@ -130,6 +154,7 @@ def main():
         office = Office()
         largest_amounts(office)
         a_change_every_day(office)
+        the_longest_lists_of_prices(office)
     finally:
         for server in servers:
             server.terminate()
