@@ -62,13 +62,14 @@ pub fn History.daily(self, term: Term) -> List<Seats> {
   claim every seats in result { seats.users >= @minimum_owed(term.index) }
 
   minimum = @minimum_in(term)
+
+  // If no change has prices, that saves a third search of them for each day.
+  is_repriced = @changes.any(change => not change.prices.is_empty())
   List.filled_by(term.length(), offset => {
     day = term.date_at(offset)
     plan = @plan_on(term, day)
-    Seats {
-      plan: Plan { id: plan.id, price: @price_on(plan, term, day) },
-      users: max(@users_asked_on(term, day), minimum),
-    }
+    price = if is_repriced { @price_on(plan, term, day) } else { @signed_price(plan, term) }
+    Seats { plan: Plan { id: plan.id, price }, users: max(@users_asked_on(term, day), minimum) }
   })
 }
 
@@ -119,6 +120,10 @@ pub fn History.price_on(self, plan: Plan, term: Term, day: Date) -> Price {
     return agreed.price_after(renewals_between(@term_on(found.on).index, term.index))
   }
 
+  @signed_price(plan, term)
+}
+
+fn History.signed_price(self, plan: Plan, term: Term) -> Price {
   signed = agreed_for(@signed_prices, plan.id) else return plan.price
   signed.price_after(renewals_between(0, term.index))
 }
