@@ -38,19 +38,22 @@ Each takes a bearer token. "Anyone" is any account: staff see every customer's r
 | `POST /accounts/:id/token` | admin | Makes a token, and ends the account's last one. Account 1 gets 409, since its only token is ADMIN_TOKEN |
 | `POST /plans` | admin | `name` and `price_cents`, which never changes |
 | `POST /customers` | account manager | `name` |
-| `POST /contracts` | account manager | `customer_id`, `starts_on`, `plan_id`, `users` and `minimum_users`. It renews every year |
+| `POST /contracts` | account manager | `customer_id`, `starts_on`, `plan_id`, `users`, `minimum_users` and any `prices`. It renews every year |
 | `POST /contracts/:id/changes` | account manager | Drafts a change |
 | `POST /changes/:id/approve`, `/reject` | billing | Decides a draft. A second decision gets 409 |
 | `POST /contracts/:id/bill` | billing | Invoices the difference, for the first term and every other that has begun. `invoice` is null if there's none. Nothing is billed until this is called |
 | `POST /contracts/:id/preview` | anyone | Takes a change, and shows the invoice that billing would issue today with it, the change's own part of that (`change_cents`), any renewal that it `waits_until`, and the history that results. That goes through the next renewal, and then has any later term that the change is dated in or waits for |
 | `GET /changes/:id/preview` | anyone | The same, for a draft |
-| `GET /contracts/:id/history` | anyone | Each term's plans, users, minimum and cost, including the term that the next renewal begins |
+| `GET /contracts/:id/history` | anyone | Each term's plans, prices, users, minimum and cost, including the term that the next renewal begins |
+| `GET /contracts/:id/prices` | anyone | A list of every plan's `list_cents`, and its `price_cents` for this contract on the day `on`, which defaults to today. Only approved changes count |
 | `GET /reports/unbilled-changes` | finance, billing | Contracts with approved changes that haven't been billed, and what's due today |
 | `GET /reports/unbilled-terms` | finance, billing | New contracts and renewals that haven't been billed |
 | `GET /plans`, `/customers`, `/contracts`, `/changes`, `/contracts/:id/invoices` | anyone | Lists. Filter contracts by `customer_id`, and changes by `contract_id` and `status` |
 | `GET /contracts/:id`, `/changes/:id`, `/invoices/:id` | anyone | One record. An invoice has its lines |
 
-A change has `effective_on`, and `plan_id`, `users` or both. `users` is the new total. A number below its term's minimum, even 0, brings the users to that minimum from its date, and only the rest waits until renewal. The change still shows the `users` that were asked for. A date before the contract's start needs `users` and `"earlier_start": true`.
+A change has `effective_on`, and at least one of `plan_id`, `users` and `prices`. `users` is the new total. A number below its term's minimum, even 0, brings the users to that minimum from its date, and only the rest waits until renewal. The change still shows the `users` that were asked for. A date before the contract's start needs `users` and `"earlier_start": true`.
+
+`prices` are agreed for one contract, as in `[{"plan_id": 1, "price_cents": 29200, "rise_bp": 500}]`, and name each plan once at most. A request's 64 KiB has room for over 1,000. An empty list counts as none. `rise_bp` is the rise at each renewal, in hundredths of a percent from 0 to 10000, and defaults to 0. A plan with no agreed price is charged at its list price. Contracts and changes show their own `prices`, in order of plan. **Stop every copy of an older build before the first price is agreed**, since one that's still running would bill at list prices. It can't start again once the database is migrated.
 
 A contract that was billed when the whole of such a reduction waited gets the difference at its next billing. Its invoices stand, and a change that's `billed` stays so. **Such a contract may not be on finance's list**, so to give every credit before renewal, bill each contract once.
 
@@ -61,14 +64,15 @@ An invoice is never split, and has to be issued within 30 seconds. In trials, bi
 ## What's proved, and what isn't
 ### Proved
 **What's due** (`lines_due` in src/billing.stet, which billing, previews and reports all call). Given a contract, its approved changes and its earlier lines, over all of the terms that are billed:
-- The earlier lines and the new ones add up to the cost of the history, whatever was invoiced before. On each day they charge for that day's plan and users, and for nothing else.
-- No line is credited for more than it charged, and a new credit cites a line that charged for that plan on all of its days.
+- The earlier lines and the new ones add up to the cost of the history, whatever was invoiced before. On each day they charge for that day's plan and users, at the contract's price for that plan, and for nothing else.
+- No line is credited for more than it charged, and a new credit cites a line that charged for that plan, at the credit's price, on all of its days.
 - A new line only charges for users who haven't been charged for on its days, or credits those who are no longer owed. So if the right users have been charged for, nothing is due.
 - A new line's amount is the cost of its days. For one user that's less than a cent from the exact share of the year, and a whole year costs the plan's price (src/proration.stet).
 
 **The history** (src/history.stet and src/terms.stet):
 - Terms run from one anniversary to the next, with no gap or overlap.
-- Each day's plan and users, and so the total, are the same whatever order the changes were entered in. Only two that set the same thing for the same day have to keep their order.
+- A day's price is the one last agreed for its plan, raised at each renewal since, or else the list price. A rise is rounded to the nearest cent, stops at the limit and never lowers a price (src/prices.stet).
+- Each day's plan, price and users, and so the total, are the same whatever order the changes were entered in. Only two that set the same thing for the same day have to keep their order.
 - A change holds from its date until another replaces it, or for an earlier start, until the contract begins. Each of those days has the users that it asked for, or the term's minimum if that's more. From the next renewal it has just those that it asked for, unless it's been replaced.
 - Until then, a reduction below the minimum has the same effect as one to the minimum. It has a `waits_until` exactly when the next term begins with the users that it asked for.
 - Asking for fewer users in a change, with all else the same, never makes the history cost more, through any term.
@@ -82,13 +86,13 @@ An invoice is never split, and has to be issued within 30 seconds. In trials, bi
 **Where the proofs stop.** They don't see what a SQL statement reads or writes, or how a reply is put together. So they take it as given that the rows that were loaded are the contract as it was signed, its approved changes and all of its lines, and that what's saved and sent is what was worked out. They cover the calls that return, and don't show that billing never stops at one of the checks below.
 
 ### Checked at run time
-- The database refuses a credit beyond its line's amount or days, an invoice whose lines don't add up, a line that's added to an earlier invoice or dated after the billed terms, and any edit of an invoice, a plan's price or what a contract or a change says.
+- The database refuses a credit beyond its line's amount or days or at another price, an invoice whose lines don't add up, a line that's added to an earlier invoice or dated after the billed terms, and any edit of an invoice, a plan's price or what a contract or a change says.
 - It also refuses a change that doesn't begin as an account manager's draft, that anyone but billing staff decides, or that's marked as billed before the term of its date is.
 - It refuses a stored token for account 1.
 - Whenever a difference is worked out, each stored line has to lie in one of the terms being billed, have the amount that its days cost, and if it's a credit, fit inside the charge that it cites. Otherwise the request gets 500, and nothing is billed.
 
 ### Only tested
-- That only approved changes are billed, that one stays on finance's list until it's billed, the totals in previews and reports, and the history that's shown. Generated drafts, decisions, previews, bills and dates are sent through the routes for two contracts, and compared with a plain day-by-day model (src/model.tests). Their start dates, plans, users and minimums vary.
+- That only approved changes are billed, that one stays on finance's list until it's billed, the totals in previews and reports, and the history that's shown. Generated drafts, decisions, previews, bills and dates are sent through the routes for two contracts, and compared with a plain day-by-day model (src/model.tests). Their start dates, plans, users, minimums, agreed prices and rises vary.
 - That of several lines that charged for a day, the oldest is credited first, and none for more users than it charged. That's on generated histories, and through the routes.
-- That customers are kept apart, on every route, and that no reply or refusal depends on another customer's contracts, changes or invoices, apart from the ids that they use up.
-- On examples: roles, replacing tokens, that a preview's lines match the invoice, that a `billed` change stays so when its credit comes later, lost replies, and several people billing at once, including on two real servers (test/busy_contract.py).
+- That customers are kept apart, on every route, and that no reply or refusal depends on another customer's contracts, prices, changes or invoices, apart from the ids that they use up.
+- On examples: roles, which `prices` are refused, the list of a contract's prices, rows stored before prices could be agreed, replacing tokens, that a preview's lines match the invoice, that a `billed` change stays so when its credit comes later, lost replies, and several people billing at once, including on two real servers (test/busy_contract.py).
