@@ -1,12 +1,13 @@
 # Notes
 
 ## Open questions
-- What should `GET /contracts/:id/prices` show for a day before the contract starts, when no earlier start covers that day? It shows the signed prices, since an earlier start would be charged those. The other choice is the list prices.
+- Should a cancellation free a customer from its minimum before the renewal? The ticket says that nothing is charged from its date, but none of its cases has a minimum, and SPEC.md and rule 3 say that a reduction below the minimum waits. So the minimum is charged until the next renewal, which is then the `ends_on`. The other choice lets a customer out of its commitment on any day.
+- Should a change to 0 users that's dated after a cancellation bring the customer back? It does, as any change of users does, so the contract is on the list of renewals again with nothing due.
 
 ## What must always hold
 1. The same final history of plans, users and prices costs the same total, whatever order the changes were entered, approved and billed in.
 2. No invoice line is credited for more than it charged, and a credit cites the line that charged for those days.
-3. Each day is charged for the users last asked for by that day, or for its term's minimum if that's more. So only the part of a reduction that's below the minimum waits until renewal.
+3. Each day is charged for the users last asked for by that day, or for its term's minimum if that's more. So only the part of a reduction that's below the minimum waits until renewal. A cancellation asks for no users.
 4. Nobody is charged twice: an invoice has only the difference from what's been invoiced, and never changes once it's issued.
 5. Only a change that an account manager drafted and billing staff approved is billed. A preview changes nothing.
 6. An approved change stays on finance's list until it's been billed.
@@ -14,6 +15,8 @@
 8. An account has one token at most, and one that's been replaced no longer works.
 9. Asking for fewer users in a change, with all else the same, never costs more.
 10. Each day is charged at its contract's price for that day's plan, and a credit is always at the price of the line that it cites.
+11. Once a contract has been billed, its invoices come to nothing for each day from its `ends_on`.
+12. A cancellation never hides a renewal that has something to charge.
 
 ## Other rules
 - The minimum counts users, and not money. A switch to a cheaper plan takes effect at once, so one to a free plan can credit the whole year. So does a new price, which also covers the users who are held at the minimum.
@@ -26,10 +29,17 @@
 - If a change has both a plan and a reduction that waits, the plan still switches on the change's date.
 - A reduction that's waiting is dropped if a correction, or a later-dated change up to the renewal day, leaves another number of users asked for. It then has no `waits_until`, and counts as billed with its own term. The days between it and a later-dated change are still at the minimum.
 - An earlier start's plan and users hold until the contract's start, when the signed ones take over. Its days are priced as part of the year before that start.
+- A cancellation takes effect on its date if that term has no minimum, or else at the next renewal. Until then it's a reduction that waits. One that's dated on a renewal day never waits.
+- A later-dated change of users brings a cancelled customer back, and one for the same day that's drafted later undoes the cancellation. A change of plan or prices does neither, but applies if the customer comes back. The renewal date never moves.
+- A cancellation corrects a change of users that was drafted earlier for the same day, which then brings nobody back. Of several cancellations that stand, the earliest counts.
+- A customer who comes back after a renewal that had no users has no minimum.
+- A cancellation leaves an earlier start's days as they are, even if it's dated on the contract's first day.
+- A contract leaves the list of renewals once its `billed_until` is on or after its `ends_on`. So one that's never been billed stays there, even with nothing due. A change to 0 users isn't a cancellation, and doesn't take it off.
 - A contract's price for a plan is the one last agreed by that day, or else the list price, which never rises. Agreeing a price never switches the plan, and a switch never ends an agreed price.
 - An agreed price, with its rise, holds until the next-dated one for the same plan. So a correction replaces only the prices of the plans that it names, and the way back to the list price is to agree that, with no rise.
 - An agreed price rises at each renewal after its date, even while its plan isn't in use. Rises compound. Each result is rounded to the nearest cent, with a half going up, and stops at 100,000,000.
 - An earlier start's days have the signed prices, unless an earlier start gives others. Those hold until the contract's start, even if that earlier start's users are undone. Nothing rises before the first renewal.
+- The list of a contract's prices shows the signed ones for a day before its start that no earlier start covers.
 - When a billed day's price changes, all that's left of its lines is credited at the old price, and the day is charged again at the new one.
 - If several lines charged for a day's users, a reduction is credited to the oldest first.
 - A contract that starts on February 29 renews on February 28 in a year that has none.
