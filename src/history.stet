@@ -7,7 +7,16 @@ import ./terms { Term, is_in_term, term_index, term_length, term_start }
 
 part proofs/history
 
-pub data Change { on: Date, plan: Plan? = none, users: Users? = none, prices: AgreedList = [] }
+// A cancellation is a change to no users, which also says that the customer has gone.
+pub data Change {
+  on: Date,
+  plan: Plan? = none,
+  users: Users? = none,
+  prices: AgreedList = [],
+  is_cancellation: Bool = false,
+} where not is_cancellation or users == 0
+
+pub fn Change.cancellation(on: Date) -> Change { Change { on, users: 0, is_cancellation: true } }
 
 // The changes are in the order that they were drafted, which only matters between two for one day.
 // Their plans and the signed one have their list prices. A day's seats have the price that's
@@ -89,6 +98,29 @@ pub fn History.waits_until(self, change: Change) -> Date? {
   if users >= @minimum_in(term) { return none }
   renewed = Term.of(@starts_on, term.index + 1)
   if users == @users_asked_on(renewed, renewed.starts_on) { renewed.starts_on } else { none }
+}
+
+// The day on which the customer's cancellation takes effect. Like any reduction, it waits for the
+// renewal if its term has a minimum.
+pub fn History.ends_on(self) -> Date? {
+  cancelled = try @cancelled_from()
+  term = @term_on(cancelled)
+  if @minimum_in(term) == 0 { cancelled } else { term.renews_on }
+}
+
+// Goes back from the last change of users, for as long as each day's last word is a cancellation.
+fn History.cancelled_from(self) -> Date? {
+  var from: Date? = none
+  while @last_users_change(from) is some(change) and change.is_cancellation { from = change.on }
+  from
+}
+
+// An earlier start doesn't count.
+fn History.last_users_change(self, before: Date?) -> read Change? {
+  latest(@changes, each => {
+    is_too_late = before is some(day) and each.on >= day
+    each.users is not none and each.on >= @starts_on and not is_too_late
+  })
 }
 
 // Each renewal lowers the minimum to the users that are asked for by then. That's what lets a
@@ -431,13 +463,20 @@ pub spec fn History.is_waiting(self, change: Change, index: Int) -> Bool {
   @is_below_minimum(change, index) and change.users == some(at_renewal.users)
 }
 
-// Whether this is the other history, except that the change at `at` asks for these users.
+// Whether this is the other history, except that the change at `at` asks for these users. Either's
+// may be a cancellation.
 pub spec fn History.is_same_but_asks_for(self, other: History, at: Int, users: Users) -> Bool {
   @is_signed_like(other)
     and @changes.size == other.changes.size
     and 0 <= at < other.changes.size
     and every place, change in other.changes {
-      @changes[place] == if place == at { Change { ..change, users } } else { change }
+      ours = @changes[place]
+      if place == at {
+        (ours.on, ours.plan, ours.users, ours.prices)
+          == (change.on, change.plan, some(users), change.prices)
+      } else {
+        ours == change
+      }
     }
 }
 

@@ -135,3 +135,56 @@ test "an earlier start's prices end at the contract's start, and nothing rises b
   contract.signed_prices = [agreed(basic, 8_000, 500)]
   expect contract.charged_at(days) == [8_000, 8_000, 4_000, 4_000, 8_000, 8_400]
 }
+
+// ## Cancellations
+
+fn cancellation(day: Str) -> Change { Change.cancellation(date(day)) }
+
+fn with_no_minimum(changes: List<Change>) -> History { History { ..history(changes), minimum: 0 } }
+
+test "a contract ends on the date of its earliest cancellation, whichever was entered first" {
+  (july, march) = (cancellation("2027-07-01"), cancellation("2027-03-01"))
+  for contract in [with_no_minimum([july, march]), with_no_minimum([march, july])] {
+    expect contract.ends_on() == date("2027-03-01")
+    expect contract.users_at(["2027-02-28", "2027-03-01", "2029-01-01"]) == [20, 0, 0]
+  }
+
+  expect with_no_minimum([]).ends_on() is none
+  expect with_no_minimum([users_from("2027-07-01", 0)]).ends_on() is none
+}
+
+test "a change of users that's dated later, or corrects it, leaves a cancellation no end" {
+  (leaves, users) = (cancellation("2027-07-01"), each(5, 0))
+  expect with_no_minimum([users_from("2199-12-31", users), leaves]).ends_on() is none
+  expect with_no_minimum([leaves, users_from("2027-07-01", users)]).ends_on() is none
+  expect with_no_minimum([users_from("2027-07-01", users), leaves]).ends_on() == leaves.on
+  expect with_no_minimum([leaves, users_from("2027-06-30", users)]).ends_on() == leaves.on
+}
+
+test "a customer who came back can cancel again, and a return that's corrected doesn't count" {
+  (leaves, returns) = (cancellation("2027-03-01"), users_from("2027-06-01", 5))
+  expect with_no_minimum([leaves, returns, cancellation("2027-06-02")]).ends_on()
+    == date("2027-06-02")
+  expect with_no_minimum([leaves, returns, cancellation("2027-06-01")]).ends_on() == leaves.on
+}
+
+test "a cancellation waits for the renewal if its term has a minimum" {
+  leaves = cancellation(each("2027-01-01", "2027-07-01", "2027-12-31"))
+  contract = history([leaves, cancellation("2028-03-01")])
+  expect contract.users_at(["2027-12-31", "2028-01-01"]) == [10, 0]
+  expect contract.ends_on() == date("2028-01-01")
+  expect contract.waits_until(leaves) == date("2028-01-01")
+
+  expect history([cancellation("2028-01-01")]).ends_on() == date("2028-01-01")
+  expect history([cancellation("2199-12-31")]).ends_on() == date("2200-01-01")
+
+  // The renewal before it took the minimum to 0.
+  lowered = [users_from("2027-07-01", 0), users_from("2028-02-01", 5), cancellation("2028-03-01")]
+  expect history(lowered).ends_on() == date("2028-03-01")
+}
+
+test "a cancellation on the first day leaves an earlier start alone" {
+  contract = with_no_minimum([cancellation("2027-01-01"), users_from("2026-12-01", 3)])
+  expect contract.users_at(["2026-12-31", "2027-01-01"]) == [3, 0]
+  expect contract.ends_on() == date("2027-01-01")
+}
