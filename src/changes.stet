@@ -35,6 +35,7 @@ pub data SavedChange {
   plan_id: Int?,
   users: Users?,
   prices: json.AsText<AgreedList>,
+  cancel: Bool,
   status: Status,
   drafted_by: Int,
   decided_by: Int?,
@@ -51,11 +52,16 @@ pub data Proposal is Json {
   plan_id: Int? = none,
   users: Users? = none,
   prices: List<Agreed>? = none,
+  cancel: Bool = false,
   earlier_start: Bool = false,
 }
 
 // Returns the change that's proposed, or fails with 400.
 pub fn Proposal.checked(self, edit tx: Tx, contract: Contract) -> Change {
+  if @cancel and @effective_on < contract.starts_on {
+    fail error.bad_request("a cancellation can't be dated before the contract starts")
+  }
+
   if @earlier_start != (@effective_on < contract.starts_on) {
     fail error.bad_request(
       "set earlier_start if and only if the date is before the contract starts"
@@ -64,9 +70,16 @@ pub fn Proposal.checked(self, edit tx: Tx, contract: Contract) -> Change {
 
   if @users is none and @earlier_start { fail error.bad_request("an earlier start needs users") }
   agreed = plans.requested_prices(edit tx, @prices else [])
-  if @users is none and @plan_id is none and agreed.is_empty() {
-    fail error.bad_request("give a plan_id, users or prices")
+  sets_nothing = @users is none and @plan_id is none and agreed.is_empty()
+  if @cancel {
+    if not sets_nothing {
+      fail error.bad_request("a cancellation has no plan_id, users or prices")
+    }
+
+    return Change.cancellation(@effective_on)
   }
+
+  if sets_nothing { fail error.bad_request("give a plan_id, users or prices") }
 
   Change {
     on: @effective_on,
@@ -80,10 +93,10 @@ fn draft(manager: AccountManager, edit tx: Tx, id: Int, new: Proposal) -> Create
   change = new.checked(edit tx, contracts.find(manager.viewer(), edit tx, id))
   Created(row.required(tx.execute_one<SavedChange>("""
     insert into {manager.drafts()} (
-      contract_id, effective_on, plan_id, users, prices, status, drafted_by)
+      contract_id, effective_on, plan_id, users, prices, cancel, status, drafted_by)
     values (
-      {id}, {change.on}, {change.plan?.id}, {change.users}, {json.AsText(change.prices)},
-      {Status.draft}, {manager.id})
+      {id}, {change.on}, {change.plan?.id}, {new.users}, {json.AsText(change.prices)},
+      {change.is_cancellation}, {Status.draft}, {manager.id})
     returning *
     """)))
 }
@@ -166,9 +179,11 @@ data PricedChange is Row {
   price_cents: Price?,
   users: Users?,
   prices: json.AsText<AgreedList>,
+  cancel: Bool,
 }
 
 fn PricedChange.change(self) -> Change {
+  if @cancel { return Change.cancellation(@effective_on) }
   plan = @plan_id.map(id => Plan { id, price: @price_cents else panic("a change's plan exists") })
   Change { on: @effective_on, plan, users: @users, prices: @prices.value }
 }
@@ -176,7 +191,7 @@ fn PricedChange.change(self) -> Change {
 // A contract's history with every change that's been approved.
 pub fn approved(viewer: Viewer, edit tx: Tx, contract: Contract) -> Approved {
   rows = tx.all<PricedChange>("""
-    select change.id, status, effective_on, plan_id, price_cents, users, prices
+    select change.id, status, effective_on, plan_id, price_cents, users, prices, cancel
     from {viewer.changes()} change left join {access.plans()} on plan.id = change.plan_id
     where contract_id = {contract.id} and status in ('approved', 'billed')
     order by change.id

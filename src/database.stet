@@ -235,5 +235,25 @@ pub Migrations is db.Schema {
           select charge.price_cents from invoice_line charge where charge.id = new.cites_line_id)
         """,
     ),
+    // An older build would charge a cancelled contract's days again, so it must not start. The
+    // check ties `cancel` to columns that are final, so it's final too.
+    db.step(
+      "add_cancellations",
+      """
+        alter table contract_change
+          add cancel boolean not null default false,
+          drop constraint changes_something,
+          add constraint changes_something_or_cancels
+            check (cancel <> (plan_id is not null or users is not null or prices <> '[]'))
+        """,
+    ).block_rollback(),
+    db_rules.on_insert(
+      "cancellation_follows_the_start",
+      "contract_change",
+      """
+        not new.cancel
+        or new.effective_on >= (select starts_on from contract where id = new.contract_id)
+        """,
+    ),
   ]
 }

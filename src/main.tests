@@ -1276,8 +1276,112 @@ test "contracts and changes that were stored before prices could be agreed have 
   test_db.run(main, older, inserts: [stored], () => {
     office = add_people()
     expect office.finance.get("/contracts/1").json_at("prices") == "[]"
+    expect office.finance.get("/changes/1").json_at("cancel") == "false"
     expect office.decide(1, "approve").json_at("prices") == "[]"
     expect office.bill(1).int_at("invoice.total_cents") == 734_900
+  })
+}
+
+// ## Cancellations
+// These scenes begin on 2027-01-06 too.
+
+fn cancel_from(on: Str) -> Text {
+  json.object().text("effective_on", on).put("cancel", true).finish()
+}
+
+// Signs and bills a contract for 20 users of Basic.
+fn Office.with_no_minimum(self, starts_on: Str = "2027-01-01", quotes: List<Quote> = []) -> Int {
+  body = contract_body(1, starts_on).replace(`"minimum_users":10`, `"minimum_users":0`)
+  contract = @manager.post("/contracts", with_prices(body, quotes)).int_at("id")
+  _ = @bill(contract)
+  contract
+}
+
+test "a cancellation is previewed, drafted, reported and billed like any change" {
+  with_server(() => {
+    office = open_office_in_january()
+    (contract, body) = (office.with_no_minimum(), cancel_from("2027-07-01"))
+    preview = office.preview(contract, body)
+    expect preview.int_at("change_cents") == -368_000 and preview.json_at("waits_until") == "null"
+
+    draft = office.draft(contract, body)
+    shown = office.acme.get("/changes/{draft}")
+    expect ["cancel", "users", "plan_id", "prices"].map(field => shown.json_at(field))
+      == ["true", "null", "null", "[]"]
+    expect office.acme.get("/changes/{draft}/preview").body == preview.body
+
+    _ = office.decide(draft, "approve")
+    expect office.report("unbilled-changes") == [(contract, -368_000)]
+    expect invoiced(office.bill(contract))
+      == ["credit 1: 20 of 1, 2027-07-01 to 2027-12-31, -368000"]
+    expect office.status(draft) == "billed"
+
+    after = office.acme.get("/contracts/{contract}/history")
+    expect after.int_at("terms.0.cost_cents") == 362_000 and after.int_at("terms.1.cost_cents") == 0
+
+    move_to_2028()
+    expect office.bill(contract).json_at("invoice") == "null"
+  })
+}
+
+test "a cancellation credits each line for its days, at the price that it charged" {
+  with_server(() => {
+    office = open_office_in_january()
+    contract = office.with_no_minimum(quotes: [quote(basic, 29_200)])
+    expect office.total(contract) == 584_000
+    expect invoiced(office.apply(contract, users_from("2027-03-01", 25)))
+      == ["charge: 5 of 1, 2027-03-01 to 2027-12-31, 122400"]
+    expect priced(office.apply(contract, cancel_from("2027-12-01"))) == [
+      "credit 1: 20 of 1, 2027-12-01 to 2027-12-31, -49600 at 29200",
+      "credit 2: 5 of 1, 2027-12-01 to 2027-12-31, -12400 at 29200",
+    ]
+  })
+}
+
+test "a cancellation that sets anything else, or is dated before the start, is refused" {
+  with_server(() => {
+    office = open_office_in_january()
+    (contract, good) = (office.with_no_minimum(), cancel_from("2027-07-01"))
+    for body in [
+      `{"effective_on":"2027-07-01","cancel":true,"users":0}`,
+      `{"effective_on":"2027-07-01","cancel":true,"plan_id":1}`,
+      `{"effective_on":"2027-07-01","cancel":true,"earlier_start":true}`,
+      with_prices(good, [quote(basic, 100)]),
+      `{"effective_on":"2026-12-01","cancel":true}`,
+      `{"effective_on":"2026-12-01","cancel":true,"earlier_start":true}`,
+      `{"effective_on":"2026-12-01","cancel":true,"earlier_start":true,"users":0}`,
+      `{"effective_on":"2027-07-01","cancel":false}`,
+    ] {
+      expect office.manager.post("/contracts/{contract}/changes", body).status() == 400
+      expect office.preview(contract, body).status() == 400
+    }
+
+    expect office.manager.get("/changes").json_at("items") == "[]"
+    expect office.preview(contract, with_prices(good, [])).body
+      == office.preview(contract, good).body
+
+    plain = office.draft(contract, `{"effective_on":"2027-07-01","cancel":false,"users":5}`)
+    expect office.acme.get("/changes/{plain}").json_at("cancel") == "false"
+  })
+}
+
+fn cancellation_row(on: Str, users: Int? = none, cancel: Bool = true) -> sql.Statement {
+  """
+    insert into contract_change (contract_id, effective_on, users, cancel, status, drafted_by)
+    values (1, {on}::text::date, {users}, {cancel}, 'draft', 2)
+    """
+}
+
+test "the database itself refuses such a cancellation, and any edit of one" {
+  with_server(() => {
+    _ = open_office_in_january().with_no_minimum()
+    expect refusal(cancellation_row("2027-07-01", 0)).contains("changes_something_or_cancels")
+    expect refusal(cancellation_row("2027-07-01", cancel: false))
+      .contains("changes_something_or_cancels")
+    expect refusal(cancellation_row("2026-12-31")).contains("cancellation_follows_the_start")
+    expect refusal(cancellation_row("2027-01-01")) == ""
+    expect refusal("update contract_change set status = 'approved', decided_by = 4, cancel = false")
+      .contains("changes_something_or_cancels")
   })
 }
 
@@ -1605,6 +1709,8 @@ fn set_up_customer(name: Str) -> Customer {
   in_term = with_prices(`{"effective_on":"2027-09-01","users":25,"earlier_start":false}`, discounts)
   _ = office.preview(contract, in_term)
   _ = office.draft(contract, in_term)
+  _ = office.preview(contract, cancel_from("2027-12-01"))
+  _ = office.draft(contract, cancel_from("2027-12-01"))
 
   // Every customer is sent the same `next`, a place in the list of plans, so it's nobody's secret.
   _ = acme.get("/contracts/{contract}/prices?limit=1")

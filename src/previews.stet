@@ -123,11 +123,15 @@ fn preview_draft(viewer: Viewer, edit tx: Tx, id: Int) -> Preview {
   draft = changes.find(viewer, edit tx, id)
   if draft.status != :draft { fail changes.already_decided() }
   contract = contracts.find(viewer, edit tx, draft.contract_id)
-  change = Change {
-    on: draft.effective_on,
-    plan: plans.requested_if_any(edit tx, draft.plan_id),
-    users: draft.users,
-    prices: draft.prices.value,
+  change = if draft.cancel {
+    Change.cancellation(draft.effective_on)
+  } else {
+    Change {
+      on: draft.effective_on,
+      plan: plans.requested_if_any(edit tx, draft.plan_id),
+      users: draft.users,
+      prices: draft.prices.value,
+    }
   }
 
   approved = changes.approved(viewer, edit tx, contract)
