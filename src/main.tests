@@ -1297,20 +1297,27 @@ fn Office.with_no_minimum(self, starts_on: Str = "2027-01-01", quotes: List<Quot
   contract
 }
 
+fn Office.ends_on(self, contract: Int) -> Text {
+  @acme.get("/contracts/{contract}/history").json_at("ends_on").trim_chars(`"`)
+}
+
 test "a cancellation is previewed, drafted, reported and billed like any change" {
   with_server(() => {
     office = open_office_in_january()
     (contract, body) = (office.with_no_minimum(), cancel_from("2027-07-01"))
     preview = office.preview(contract, body)
     expect preview.int_at("change_cents") == -368_000 and preview.json_at("waits_until") == "null"
+    expect preview.text_at("ends_on") == "2027-07-01"
 
     draft = office.draft(contract, body)
     shown = office.acme.get("/changes/{draft}")
     expect ["cancel", "users", "plan_id", "prices"].map(field => shown.json_at(field))
       == ["true", "null", "null", "[]"]
     expect office.acme.get("/changes/{draft}/preview").body == preview.body
+    expect office.ends_on(contract) == "null"
 
     _ = office.decide(draft, "approve")
+    expect office.ends_on(contract) == "2027-07-01"
     expect office.report("unbilled-changes") == [(contract, -368_000)]
     expect invoiced(office.bill(contract))
       == ["credit 1: 20 of 1, 2027-07-01 to 2027-12-31, -368000"]
@@ -1335,6 +1342,86 @@ test "a cancellation credits each line for its days, at the price that it charge
       "credit 1: 20 of 1, 2027-12-01 to 2027-12-31, -49600 at 29200",
       "credit 2: 5 of 1, 2027-12-01 to 2027-12-31, -12400 at 29200",
     ]
+  })
+}
+
+test "a cancellation can be backdated past a renewal, and a later one adds nothing" {
+  with_server(() => {
+    office = open_office_in_january()
+    contract = office.with_no_minimum("2026-01-01")
+    expect invoiced(office.apply(contract, cancel_from("2026-12-01"))) == [
+      "credit 1: 20 of 1, 2026-12-01 to 2026-12-31, -62000",
+      "credit 2: 20 of 1, 2027-01-01 to 2027-12-31, -730000",
+    ]
+    expect office.apply(contract, cancel_from("2027-03-01")).json_at("invoice") == "null"
+    expect office.ends_on(contract) == "2026-12-01"
+  })
+}
+
+test "a switch of plan doesn't bring a customer back, but applies once later users do" {
+  with_server(() => {
+    office = open_office_in_january()
+    contract = office.with_no_minimum()
+    _ = office.apply(contract, cancel_from("2027-07-01"))
+    expect office.preview(contract, plan_from("2027-09-01", pro)).text_at("ends_on") == "2027-07-01"
+    expect office.apply(contract, plan_from("2027-09-01", pro)).json_at("invoice") == "null"
+    expect office.ends_on(contract) == "2027-07-01"
+
+    expect office.preview(contract, users_from("2027-12-01", 5)).json_at("ends_on") == "null"
+    expect priced(office.apply(contract, users_from("2027-12-01", 5)))
+      == ["charge: 5 of 2, 2027-12-01 to 2027-12-31, 31000 at 73000"]
+    expect office.ends_on(contract) == "null"
+
+    move_to_2028()
+    expect office.report("unbilled-terms") == [(contract, 365_000)]
+  })
+}
+
+test "earlier users leave a cancellation standing, and users for its own day undo it" {
+  with_server(() => {
+    office = open_office_in_january()
+    contract = office.with_no_minimum()
+    _ = office.apply(contract, cancel_from("2027-07-01"))
+    expect invoiced(office.apply(contract, users_from("2027-06-01", 25)))
+      == ["charge: 5 of 1, 2027-06-01 to 2027-06-30, 15000"]
+    expect office.ends_on(contract) == "2027-07-01"
+    expect invoiced(office.apply(contract, users_from("2027-07-01", 20)))
+      == ["charge: 20 of 1, 2027-07-01 to 2027-12-31, 368000"]
+    expect office.ends_on(contract) == "null"
+  })
+}
+
+test "neither a rejected cancellation nor a change to 0 users ends a contract" {
+  with_server(() => {
+    office = open_office_in_january()
+    contract = office.with_no_minimum()
+    _ = office.decide(office.draft(contract, cancel_from("2027-07-01")), "reject")
+    expect office.ends_on(contract) == "null"
+    _ = office.apply(contract, users_from("2027-07-01", 0))
+    expect office.ends_on(contract) == "null"
+
+    move_to_2028()
+    expect office.report("unbilled-terms") == [(contract, 0)]
+  })
+}
+
+test "a cancellation is credited down to the minimum, and ends the contract at its renewal" {
+  with_server(() => {
+    office = open_office_in_january()
+    (contract, body) = (office.sign_and_bill("2027-01-01"), cancel_from("2027-07-01"))
+    preview = office.preview(contract, body)
+    expect preview.int_at("change_cents") == -184_000
+    expect preview.text_at("waits_until") == "2028-01-01"
+    expect preview.text_at("ends_on") == "2028-01-01"
+
+    expect invoiced(office.apply(contract, body))
+      == ["credit 1: 10 of 1, 2027-07-01 to 2027-12-31, -184000"]
+    expect office.ends_on(contract) == "2028-01-01" and office.status(1) == "approved"
+    expect office.unbilled() == `[{"id":1,"effective_on":"2027-07-01","waits_until":"2028-01-01"}]`
+
+    move_to_2028()
+    expect office.report("unbilled-changes") == [(contract, 0)]
+    expect office.bill(contract).body == `{"invoice":null,"billed_change_ids":[1]}`
   })
 }
 
@@ -1706,7 +1793,10 @@ fn set_up_customer(name: Str) -> Customer {
   _ = acme.get("/changes/{office.draft(contract, earlier_start)}/preview")
   _ = office.preview(contract, users_from("2027-06-01", 25))
   _ = office.preview(contract, earlier_start)
-  in_term = with_prices(`{"effective_on":"2027-09-01","users":25,"earlier_start":false}`, discounts)
+  in_term = with_prices(
+    `{"effective_on":"2027-09-01","users":25,"earlier_start":false,"cancel":false}`,
+    discounts,
+  )
   _ = office.preview(contract, in_term)
   _ = office.draft(contract, in_term)
   _ = office.preview(contract, cancel_from("2027-12-01"))

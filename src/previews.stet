@@ -40,12 +40,14 @@ data TermView is Json {
   periods: List<Period>,
 }
 
-data HistoryView is Json { terms: List<TermView> }
+data HistoryView { ends_on: Date?, terms: List<TermView> }
+HistoryView is Json { writes_null = true }
 
 fn show_history(viewer: Viewer, edit tx: Tx, id: Int) -> HistoryView {
   contract = contracts.find(viewer, edit tx, id)
   history = changes.approved(viewer, edit tx, contract).history
-  HistoryView { terms: terms_of(history, contract.last_billable_term(contracts.today()), []) }
+  last = contract.last_billable_term(contracts.today())
+  HistoryView { ends_on: history.ends_on(), terms: terms_of(history, last, []) }
 }
 
 // This goes one term past `last`, to show what happens at the next renewal, and adds the terms of
@@ -105,6 +107,7 @@ fn list_prices(
 data Preview {
   change_cents: Int,
   waits_until: Date?,
+  ends_on: Date?,
   total_cents: Int,
   lines: List<Line>,
   terms: List<TermView>,
@@ -165,6 +168,7 @@ fn preview(
   Preview {
     change_cents: total_cents - billing.total(billing.lines_due(before, issued, last)),
     waits_until,
+    ends_on: after.ends_on(),
     total_cents,
     lines,
     terms: terms_of(after, last, [change.on, waits_until else change.on]),
