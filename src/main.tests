@@ -1327,6 +1327,7 @@ test "a cancellation is previewed, drafted, reported and billed like any change"
     expect after.int_at("terms.0.cost_cents") == 362_000 and after.int_at("terms.1.cost_cents") == 0
 
     move_to_2028()
+    expect office.report("unbilled-terms").is_empty()
     expect office.bill(contract).json_at("invoice") == "null"
   })
 }
@@ -1420,8 +1421,76 @@ test "a cancellation is credited down to the minimum, and ends the contract at i
     expect office.unbilled() == `[{"id":1,"effective_on":"2027-07-01","waits_until":"2028-01-01"}]`
 
     move_to_2028()
+    expect office.report("unbilled-terms").is_empty()
     expect office.report("unbilled-changes") == [(contract, 0)]
     expect office.bill(contract).body == `{"invoice":null,"billed_change_ids":[1]}`
+  })
+}
+
+test "a contract that's cancelled from its renewal isn't listed for that, though the change is" {
+  with_server(() => {
+    office = open_office_in_january()
+    contract = office.with_no_minimum()
+    expect office.apply(contract, cancel_from("2028-01-01")).json_at("invoice") == "null"
+    expect office.status(1) == "approved"
+
+    move_to_2028()
+    expect office.report("unbilled-terms").is_empty()
+    expect office.report("unbilled-changes") == [(contract, 0)]
+    expect office.bill(contract).json_at("invoice") == "null" and office.status(1) == "billed"
+  })
+}
+
+test "a contract that's cancelled after its renewal is listed for that one, and not the next" {
+  with_server(() => {
+    office = open_office_in_january()
+    (free, bound) = (office.with_no_minimum(), office.sign_and_bill("2027-01-01"))
+    for contract in [free, bound] {
+      expect office.apply(contract, cancel_from("2028-03-01")).json_at("invoice") == "null"
+    }
+
+    move_to_2028()
+    expect office.report("unbilled-terms") == [(free, 119_680), (bound, 119_680 + 305_160)]
+    expect invoiced(office.bill(free)) == ["charge: 20 of 1, 2028-01-01 to 2028-02-29, 119680"]
+    expect office.bill(bound).int_at("invoice.total_cents") == 119_680 + 305_160
+
+    move_clock(day * 366)
+    expect office.report("unbilled-terms").is_empty()
+  })
+}
+
+test "only an approved cancellation that stands takes a contract off the renewals" {
+  with_server(() => {
+    office = open_office_in_january()
+    (leaves, june) = (cancel_from("2027-03-01"), users_from("2027-06-01", 5))
+    histories: List<List<Text>> = [
+      [leaves, june, cancel_from("2027-06-01")],
+      [leaves, plan_from("2027-06-01", pro), prices_from("2027-07-01", [quote(pro, 1)])],
+      [leaves, cancel_from("2030-01-01")],
+      [june, leaves],
+      [leaves, users_from("2027-03-01", 2)],
+      [leaves, users_from("2028-12-31", 1), cancel_from("2029-01-01")],
+      [leaves, users_from("2027-06-01", 0)],
+      [],
+    ]
+
+    for bodies in histories {
+      contract = office.with_no_minimum()
+      for body in bodies { _ = office.apply(contract, body) }
+    }
+
+    _ = office.draft(1, users_from("2027-09-01", 5))
+    _ = office.draft(8, leaves)
+    _ = office.decide(office.draft(8, leaves), "reject")
+    never_billed = office.sign(starts_on: "2028-01-01")
+    _ = office.approve(never_billed, cancel_from("2028-01-01"))
+
+    move_to_2028()
+    expect office.report("unbilled-terms")
+      == [(4, 182_500), (5, 73_000), (6, 100), (7, 0), (8, 730_000), (never_billed, 365_000)]
+
+    // Those that are left out don't use up a page.
+    expect office.report("unbilled-terms?limit=2") == [(4, 182_500), (5, 73_000)]
   })
 }
 

@@ -42,7 +42,26 @@ fn list_unbilled_changes(reader: ReportReader, edit tx: Tx, paging: Paging) -> P
 fn list_unbilled_terms(reader: ReportReader, edit tx: Tx, paging: Paging) -> Page<Entry> {
   viewer = reader.viewer()
   rows = viewer.contracts().where("billed_until is null or billed_until <= {contracts.today()}")
-  report(viewer, edit tx, rows, paging)
+  report(viewer, edit tx, without_ended(viewer, rows), paging)
+}
+
+// Leaves out each contract whose `billed_until` is on or after its `ends_on`. Those pile up, so the
+// database does it, and their histories aren't loaded. It needn't know the minimum, since
+// `billed_until` is a renewal, and a cancellation that's dated by then has taken effect by then.
+// A `word` is the change of users that stands for its day.
+fn without_ended(viewer: Viewer, rows: sql.Rows<Contracts>) -> sql.Rows<Contracts> {
+  rows.where("""
+    (select max(word.effective_on) filter (
+          where word.cancel and word.effective_on <= contract.billed_until)
+        > coalesce(max(word.effective_on) filter (where not word.cancel), '-infinity')
+      from (
+        select distinct on (change.effective_on) change.effective_on, change.cancel
+        from {viewer.changes()} change
+        where change.contract_id = contract.id and change.status in ('approved', 'billed')
+          and (change.cancel or change.users is not null)
+        order by change.effective_on, change.id desc) word
+    ) is not true
+    """)
 }
 
 fn report(viewer: Viewer, edit tx: Tx, rows: sql.Rows<Contracts>, paging: Paging) -> Page<Entry> {
