@@ -118,6 +118,7 @@ test "the invoices add up to the model's days, however they were billed" (
   owed = contract.owed(history.changes, 3)
   expect seats_invoiced(issued.map(each => each.line)) == owed.seats
   expect total_issued(issued) == owed.cents
+  expect history.ends_on() == contract.ends_on(history.changes)
   expect lines_due(history, issued, Term.of(history.starts_on, 3)).is_empty()
 
   for Issued { id, line } in issued {

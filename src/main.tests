@@ -1577,6 +1577,12 @@ fn Known.agreed(self) -> List<Change> {
 
 fn Known.last_term(self, today: Date) -> Int { max(@signed.term_on(today), @billed_term else 0) }
 
+fn Known.billed_until(self) -> Date? { @billed_term.map(term => @signed.term_start(term + 1)) }
+
+fn Known.is_billed_to_its_end(self) -> Bool {
+  @billed_until() is some(until) and @signed.ends_on(@agreed()) is some(end) and until >= end
+}
+
 fn Known.due(self, changes: [Change], today: Date) -> Int {
   @signed.owed(changes, @last_term(today)).cents - @lines().sum(line => line.amount_cents)
 }
@@ -1605,12 +1611,14 @@ fn Known.propose(self, client: TestClient, route: Str, request: Request) -> Repl
   body = json.object()
     .text("effective_on", "{change.on}")
     .put("plan_id", change.plan?.id)
-    .put("users", change.users)
+    .put("users", request.users)
     .put("prices", change.prices)
+    .put("cancel", request.cancels())
     .put("earlier_start", request.term < 0)
   reply = client.post("/contracts/{@id}/{route}", body.finish())
   is_refused = request.users is none
-    and (request.plan is none and change.prices.is_empty() or request.term < 0)
+    and (request.plan is none and change.prices.is_empty() and not request.cancels()
+      or request.term < 0)
   expect (reply.status() == 400) == is_refused
   if is_refused { none } else { reply }
 }
@@ -1650,6 +1658,8 @@ data ShownTerm is json.Json {
 // The reply has to show the history of these changes through the term `next`, and in those of
 // `also`.
 fn Known.expect_terms(self, reply: Reply, changes: [Change], next: Int, also: [Int]) {
+  expect reply.json_at("ends_on") == json.encode(@signed.ends_on(changes))
+
   var indexes = List<Int>()
   for index in min(changes.map(change => @signed.term_on(change.on)).min() else 0, 0)..=next {
     indexes.push(index)
@@ -1707,7 +1717,13 @@ fn Known.bill(edit self, office: Office, today: Date) {
   }
 
   expect model.seats_invoiced(@lines()) == owed.seats and office.total(@id) == owed.cents
-  @expect_terms(office.finance.get("/contracts/{@id}/history"), agreed, last + 1, [])
+  shown = office.finance.get("/contracts/{@id}/history")
+  @expect_terms(shown, agreed, last + 1, [])
+
+  // Whatever the rule for `ends_on` is, nothing is left invoiced from the day that it shows.
+  if json.decode<Date?>(shown.json_at("ends_on")) is some(ends_on) {
+    expect model.seats_invoiced(@lines()).all((key, _) => key.0 < ends_on)
+  }
 
   billed_ids = @changes
     .filter(each => {
@@ -1748,13 +1764,19 @@ fn Office.expect_to_agree(self, all: [Known], today: Date) {
   for known in all {
     entry = known.entry(today)
     is_new_term = known.billed_term != known.last_term(today)
+    is_renewal_listed = is_new_term and not known.is_billed_to_its_end()
     if not entry.changes.is_empty() { changed.push(entry) }
-    if is_new_term { renewed.push(entry) }
+    if is_renewal_listed { renewed.push(entry) }
 
     // Whatever the reports' rules are, nothing may be owed on a contract that's in neither.
-    if entry.changes.is_empty() and not is_new_term {
-      expect model.seats_invoiced(known.lines())
-        == known.signed.owed(known.agreed(), known.last_term(today)).seats
+    owed = known.signed.owed(known.agreed(), known.last_term(today)).seats
+    if entry.changes.is_empty() and not is_renewal_listed {
+      expect model.seats_invoiced(known.lines()) == owed
+    }
+
+    // Nor may one that's off the renewals have users in a term that hasn't been billed.
+    if not is_renewal_listed {
+      expect known.billed_until() is some(until) and owed.all((key, _) => key.0 < until)
     }
   }
 

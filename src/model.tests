@@ -82,7 +82,11 @@ pub data Request {
   plan: PlanIndex?,
   users: FewUsers?,
   offers: Offers,
+  may_cancel: Bool,
 }
+
+// A cancellation leaves out the plan and the offers.
+pub fn Request.cancels(self) -> Bool { @may_cancel and @users is none }
 
 pub fn Signed.day(self, term: TermIndex, place: Place) -> Date {
   match place {
@@ -95,8 +99,10 @@ pub fn Signed.day(self, term: TermIndex, place: Place) -> Date {
 }
 
 pub fn Signed.change(self, request: Request) -> Change {
+  on = @day(request.term, request.place)
+  if request.cancels() { return Change { on, users: 0, is_cancellation: true } }
   Change {
-    on: @day(request.term, request.place),
+    on,
     plan: request.plan.map(at => plans[at]),
     users: request.users.map(n => Users(n)),
     prices: agreed(request.offers),
@@ -107,7 +113,7 @@ pub fn Signed.change(self, request: Request) -> Change {
 pub type SeatsByDay = Map<(Date, Int, Int), Int>
 
 // `minimums` has each term's, by its index.
-pub data Owed { seats: SeatsByDay, cents: Int, minimums: Map<Int, Int> }
+pub data Owed { seats: SeatsByDay, cents: Int, minimums: Map<Int, Int>, ended_on: Date? = none }
 
 pub fn Owed.users_on(self, day: Date) -> Int {
   @seats.map((key, users) => if key.0 == day { users } else { 0 }).sum()
@@ -117,6 +123,7 @@ pub fn Owed.users_on(self, day: Date) -> Int {
 pub fn Signed.owed(self, changes: [Change], last_term: Int) -> Owed {
   var owed = Owed { seats: Map(), cents: 0, minimums: Map() }
   var plan = plans[@plan], asked = 0, minimum = 0, in_force = @signed_prices()
+  var has_cancelled = false
   for term in -2..=last_term {
     calendar = @term_start(term).through(@term_start(term + 1))
     length = calendar.size - 1
@@ -139,11 +146,13 @@ pub fn Signed.owed(self, changes: [Change], last_term: Int) -> Owed {
         if change.on != day { continue }
         plan = change.plan else plan
         asked = change.users else asked
+        if term >= 0 and change.users is not none { has_cancelled = change.is_cancellation }
         for each in change.prices { in_force[each.plan_id - 1] = each }
       }
 
       if term > 0 and passed == 0 { minimum = min(minimum, asked) }
       users = if asked < minimum { minimum } else { asked }
+      owed.ended_on = if has_cancelled and users == 0 { owed.ended_on else day } else { none }
       if users == 0 { continue }
       price: Int = in_force[plan.id - 1].price_cents
       owed.seats[(day, plan.id, price)] = users
@@ -155,6 +164,9 @@ pub fn Signed.owed(self, changes: [Change], last_term: Int) -> Owed {
 
   owed
 }
+
+// By the fourth term, every change that a Request can make has taken effect.
+pub fn Signed.ends_on(self, changes: [Change]) -> Date? { @owed(changes, 3).ended_on }
 
 // Every plan's price, in order.
 fn Signed.signed_prices(self) -> List<Agreed> {
