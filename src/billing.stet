@@ -145,6 +145,23 @@ pub proof fn the_same_history_has_the_same_total(
   history.the_cost_ignores_the_order(a, b, last.index)
 }
 
+// Once a contract has been billed, its lines cancel out on each day from its end, at every price.
+pub proof fn nothing_stays_invoiced_from_the_end(
+  history: History,
+  issued: [Issued],
+  last: Term,
+  plan: Plan,
+  day: Date,
+) {
+  claim if history.ends_on() is some(end)
+      and end <= day
+      and lines_due(history, issued, last) returns due {
+    issued.sum(each => each.line.users_billed(plan, epoch_day(day)))
+        + due.sum(line => line.users_billed(plan, epoch_day(day)))
+      == 0
+  }
+}
+
 fn lines_due_in(term: Term, history: History, issued: [Issued]) -> List<Line> {
   proved require term.is_of(history.starts_on)
   claim issued.sum(each => cents_in(term, each)) + result.sum(line => line.amount_cents)

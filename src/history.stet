@@ -103,15 +103,53 @@ pub fn History.waits_until(self, change: Change) -> Date? {
 // The day on which the customer's cancellation takes effect. Like any reduction, it waits for the
 // renewal if its term has a minimum.
 pub fn History.ends_on(self) -> Date? {
+  claim every day: Date {
+    (result is some(end) and end <= day)
+      == (@is_cancelled_from(epoch_day(day)) and @minimum_owed(term_index(@starts_on, day)) == 0)
+  }
+
+  // Nobody is told that a contract has ended while it still has users to pay for.
+  claim every day: Date {
+    if result is some(end) and end <= day { @seats_on(day).users == 0 }
+  }
+
   cancelled = try @cancelled_from()
   term = @term_on(cancelled)
+  prove every day: Date {
+    if cancelled <= day {
+      (@minimum_owed(term_index(@starts_on, day)) == 0)
+        == (@minimum_owed(term.index) == 0 or term.renews_on <= day)
+    }
+  } by {
+    terms.a_day_has_one_term(@starts_on, term.index, day)
+    no_minimum_after_cancelling(self, cancelled, day)
+  }
+
   if @minimum_in(term) == 0 { cancelled } else { term.renews_on }
 }
 
 // Goes back from the last change of users, for as long as each day's last word is a cancellation.
 fn History.cancelled_from(self) -> Date? {
+  claim every day: Int {
+    @is_cancelled_from(day) == (result is some(first) and epoch_day(first) <= day)
+  }
+
   var from: Date? = none
-  while @last_users_change(from) is some(change) and change.is_cancellation { from = change.on }
+  while @last_users_change(from) is some(change) and change.is_cancellation {
+    invariant if from is some(first) { @is_cancelled_from(epoch_day(first)) }
+
+    from = change.on
+  }
+
+  // The change that stopped the search holds on a day that's before `from`, and isn't cancelled.
+  spec stop = @last_users_change(from)
+  prove every day: Int {
+    (from is some(first) and epoch_day(first) <= day) or not @is_cancelled_from(day)
+  } by {
+    spec later = if stop is some(change) { max(day, epoch_day(change.on)) } else { day }
+    prove (from is some(first) and epoch_day(first) <= day) or not @is_cancelled_on(later)
+  }
+
   from
 }
 
@@ -299,6 +337,22 @@ pub proof fn the_minimum_falls_only_with_the_users(history: History, index: Int)
   claim history.minimum_owed(index) == min(history.minimum_owed(index - 1), first_day.users)
 }
 
+// A contract that has ended by a renewal has nothing to charge for that term, or for a later one.
+pub proof fn no_term_after_the_end_costs_anything(history: History, term: Term) {
+  require term.is_of(history.starts_on), history.ends_on() is some(end) and end <= term.starts_on
+  claim history.term_cost(term.index) == 0
+
+  spec length = term_length(history.starts_on, term.index)
+  terms.a_day_has_one_term(history.starts_on, term.index, term.starts_on)
+  prove history.is_cancelled_from(epoch_day(term.starts_on))
+    and history.minimum_owed(term.index) == 0
+  prove every offset in 0..length { history.days_owed(term.index)[offset].users == 0 } by {
+    prove history.is_cancelled_on(epoch_day(term.starts_on) + offset)
+  }
+
+  no_users_cost_nothing(history.days_owed(term.index), length, length)
+}
+
 // ## The order of the changes
 
 // Changes can be entered in any order, as long as a correction still follows what it corrects.
@@ -461,6 +515,15 @@ pub spec fn History.is_below_minimum(self, change: Change, index: Int) -> Bool {
 pub spec fn History.is_waiting(self, change: Change, index: Int) -> Bool {
   at_renewal = @seats_owed(index + 1, term_start(@starts_on, index + 1))
   @is_below_minimum(change, index) and change.users == some(at_renewal.users)
+}
+
+// Whether a cancellation is the last word on the users, on this day and on every later one.
+pub spec fn History.is_cancelled_from(self, day: Int) -> Bool {
+  every later: Int { later < day or @is_cancelled_on(later) }
+}
+
+spec fn History.is_cancelled_on(self, day: Int) -> Bool {
+  last_word(@changes, @question(:users, 0, day)) is some(change) and change.is_cancellation
 }
 
 // Whether this is the other history, except that the change at `at` asks for these users. Either's

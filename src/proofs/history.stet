@@ -107,6 +107,22 @@ proof fn same_last_word_at(a: [Change], b: [Change], question: Question) {
   claim last_word_at(a, question) == last_word_at(b, question)
 }
 
+proof fn no_minimum_after_cancelling(history: History, cancelled: Date, day: Date) {
+  require history.is_cancelled_from(epoch_day(cancelled))
+
+  spec own = term_index(history.starts_on, cancelled)
+  spec index = term_index(history.starts_on, day)
+  claim own >= 0 and (index <= own or history.minimum_owed(index) == 0)
+
+  prove history.is_cancelled_on(epoch_day(cancelled))
+  terms.the_first_term_begins_at_the_start(history.starts_on)
+  terms.terms_are_in_order(history.starts_on, own + 1, 0)
+  terms.terms_are_in_order(history.starts_on, own + 1, index)
+  if index > own {
+    prove history.is_cancelled_on(term_start(history.starts_on, index))
+  }
+}
+
 proof fn empty_terms_cost_nothing(history: History, first: Int, index: Int) {
   require index < first <= 0
   require every change in history.changes {
