@@ -45,7 +45,6 @@ pub fn History.terms_through(self, last: Term) -> List<Term> {
 
   earliest = @changes.map(change => change.on).min() else @starts_on
   first = min(@term_on(earliest).index, 0)
-  proof terms.terms_are_in_order(@starts_on, first, @term_on(earliest).index)
   proof empty_terms_cost_nothing(self, first, first - 1)
   prove every day: Date {
     term_index(@starts_on, day) >= first or @seats_on(day).users == 0
@@ -121,7 +120,6 @@ pub fn History.ends_on(self) -> Date? {
         == (@minimum_owed(term.index) == 0 or term.renews_on <= day)
     }
   } by {
-    terms.a_day_has_one_term(@starts_on, term.index, day)
     no_minimum_after_cancelling(self, cancelled, day)
   }
 
@@ -343,13 +341,13 @@ pub proof fn no_term_after_the_end_costs_anything(history: History, term: Term) 
   claim history.term_cost(term.index) == 0
 
   spec length = term_length(history.starts_on, term.index)
-  terms.a_day_has_one_term(history.starts_on, term.index, term.starts_on)
   prove history.is_cancelled_from(epoch_day(term.starts_on))
     and history.minimum_owed(term.index) == 0
   prove every offset in 0..length { history.days_owed(term.index)[offset].users == 0 } by {
     prove history.is_cancelled_on(epoch_day(term.starts_on) + offset)
   }
 
+  // None of its days has any users, whatever their plan and price.
   no_users_cost_nothing(history.days_owed(term.index), length, length)
 }
 
