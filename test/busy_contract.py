@@ -122,6 +122,26 @@ def a_change_every_day(office):
     assert office.bill(busy)["total_cents"] == preview["total_cents"] == due
 
 
+def many_cancellations(office):
+    days = [str(START + timedelta(day)) for day in range(0, 400, 5)]
+    changes = [{"effective_on": day, "cancel": True} for day in days]
+    changes[6] = {"effective_on": days[6], "users": MAX_USERS}
+    random.Random(2).shuffle(changes)
+
+    contract = office.sign(START, MAX_USERS)
+    office.bill(contract)
+    with ThreadPoolExecutor(4) as pool:
+        list(pool.map(lambda change: office.apply(contract, change), changes))
+
+    # The first term has the minimum of 10, but for the five days that the customer came back.
+    assert call(office.billing, "GET", f"/contracts/{contract}/history")["ends_on"] == "2025-01-01"
+    those_days = round(MAX_PRICE * 35 / 366) - round(MAX_PRICE * 30 / 366)
+    assert office.invoiced(contract) == 10 * MAX_PRICE + (MAX_USERS - 10) * those_days
+
+    preview = call(office.billing, "POST", f"/contracts/{contract}/preview", {"effective_on": "2199-12-31", "users": 1})
+    assert preview["ends_on"] is None and preview["total_cents"] == 0
+
+
 def the_longest_lists_of_prices(office):
     # About as many as fit in a request's 64 KiB.
     plans = office.plans + [
@@ -154,6 +174,7 @@ def main():
         office = Office()
         largest_amounts(office)
         a_change_every_day(office)
+        many_cancellations(office)
         the_longest_lists_of_prices(office)
     finally:
         for server in servers:
