@@ -42,16 +42,18 @@ Each takes a bearer token. "Anyone" is any account: staff see every customer's r
 | `POST /contracts/:id/changes` | account manager | Drafts a change |
 | `POST /changes/:id/approve`, `/reject` | billing | Decides a draft. A second decision gets 409 |
 | `POST /contracts/:id/bill` | billing | Invoices the difference, for the first term and every other that has begun. `invoice` is null if there's none. Nothing is billed until this is called |
-| `POST /contracts/:id/preview` | anyone | Takes a change, and shows the invoice that billing would issue today with it, the change's own part of that (`change_cents`), any renewal that it `waits_until`, and the history that results. That goes through the next renewal, and then has any later term that the change is dated in or waits for |
+| `POST /contracts/:id/preview` | anyone | Takes a change, and shows the invoice that billing would issue today with it, the change's own part of that (`change_cents`), any renewal that it `waits_until`, and the `ends_on` and the history that result. The history goes through the next renewal, and then has any later term that the change is dated in or waits for |
 | `GET /changes/:id/preview` | anyone | The same, for a draft |
-| `GET /contracts/:id/history` | anyone | Each term's plans, prices, users, minimum and cost, including the term that the next renewal begins |
+| `GET /contracts/:id/history` | anyone | Any `ends_on`, and each term's plans, prices, users, minimum and cost, including the term that the next renewal begins |
 | `GET /contracts/:id/prices` | anyone | A list of every plan's `list_cents`, and its `price_cents` for this contract on the day `on`, which defaults to today. Only approved changes count |
 | `GET /reports/unbilled-changes` | finance, billing | Contracts with approved changes that haven't been billed, and what's due today |
-| `GET /reports/unbilled-terms` | finance, billing | New contracts and renewals that haven't been billed |
+| `GET /reports/unbilled-terms` | finance, billing | New contracts and renewals that haven't been billed, leaving out a contract whose `billed_until` is on or after its `ends_on` |
 | `GET /plans`, `/customers`, `/contracts`, `/changes`, `/contracts/:id/invoices` | anyone | Lists. Filter contracts by `customer_id`, and changes by `contract_id` and `status` |
 | `GET /contracts/:id`, `/changes/:id`, `/invoices/:id` | anyone | One record. An invoice has its lines |
 
-A change has `effective_on`, and at least one of `plan_id`, `users` and `prices`. `users` is the new total. A number below its term's minimum, even 0, brings the users to that minimum from its date, and only the rest waits until renewal. The change still shows the `users` that were asked for. A date before the contract's start needs `users` and `"earlier_start": true`.
+A change has `effective_on`, and either `"cancel": true` or at least one of `plan_id`, `users` and `prices`. `users` is the new total. A number below its term's minimum, even 0, brings the users to that minimum from its date, and only the rest waits until renewal. The change still shows the `users` that were asked for. A date before the contract's start needs `users` and `"earlier_start": true`.
+
+A cancellation leaves a contract no users from its date, which can't be before the start. It shows null for `users` and `plan_id`. **If its term has a minimum, that's still charged until the next renewal**, as with any reduction. `ends_on` is the day on which it takes effect: its own date, or else that renewal. It's null if no approved cancellation stands, as when a change of users for the same day has undone it, or a later-dated one brings the customer back. **Stop every copy of an older build before the first cancellation is drafted**, since one that's still running would ignore it, mark it as billed, and charge for those days.
 
 `prices` are agreed for one contract, as in `[{"plan_id": 1, "price_cents": 29200, "rise_bp": 500}]`, and name each plan once at most. A request's 64 KiB has room for over 1,000. An empty list counts as none. `rise_bp` is the rise at each renewal, in hundredths of a percent from 0 to 10000, and defaults to 0. A plan with no agreed price is charged at its list price. Contracts and changes show their own `prices`, in order of plan. **Stop every copy of an older build before the first price is agreed**, since one that's still running would bill at list prices. It can't start again once the database is migrated.
 
@@ -67,6 +69,7 @@ An invoice is never split, and has to be issued within 30 seconds. In trials, bi
 - The earlier lines and the new ones add up to the cost of the history, whatever was invoiced before. On each day they charge for that day's plan and users, at the contract's price for that plan, and for nothing else.
 - No line is credited for more than it charged, and a new credit cites a line that charged for that plan, at the credit's price, on all of its days.
 - A new line only charges for users who haven't been charged for on its days, or credits those who are no longer owed. So if the right users have been charged for, nothing is due.
+- On each day from the contract's `ends_on`, the earlier lines and the new ones cancel out, for every plan and price.
 - A new line's amount is the cost of its days. For one user that's less than a cent from the exact share of the year, and a whole year costs the plan's price (src/proration.stet).
 
 **The history** (src/history.stet and src/terms.stet):
@@ -76,6 +79,7 @@ An invoice is never split, and has to be issued within 30 seconds. In trials, bi
 - A change holds from its date until another replaces it, or for an earlier start, until the contract begins. Each of those days has the users that it asked for, or the term's minimum if that's more. From the next renewal it has just those that it asked for, unless it's been replaced.
 - Until then, a reduction below the minimum has the same effect as one to the minimum. It has a `waits_until` exactly when the next term begins with the users that it asked for.
 - Asking for fewer users in a change, with all else the same, never makes the history cost more, through any term.
+- `ends_on` is the first day that has no minimum and from which a cancellation is always the last word on the users, or null if there's no such day. No day from then has any users, and no term that begins on or after it costs anything. That the list of renewals goes by it is only tested.
 - No day has fewer users than its term's minimum. That starts as the contracted one, and a renewal lowers it only to the users that the new term begins with.
 
 **Billing** (src/main.stet, src/contracts.stet and src/changes.stet):
@@ -88,11 +92,13 @@ An invoice is never split, and has to be issued within 30 seconds. In trials, bi
 ### Checked at run time
 - The database refuses a credit beyond its line's amount or days or at another price, an invoice whose lines don't add up, a line that's added to an earlier invoice or dated after the billed terms, and any edit of an invoice, a plan's price or what a contract or a change says.
 - It also refuses a change that doesn't begin as an account manager's draft, that anyone but billing staff decides, or that's marked as billed before the term of its date is.
+- It refuses a cancellation that has a plan, users or prices, or is dated before the contract's start.
 - It refuses a stored token for account 1.
 - Whenever a difference is worked out, each stored line has to lie in one of the terms being billed, have the amount that its days cost, and if it's a credit, fit inside the charge that it cites. Otherwise the request gets 500, and nothing is billed.
 
 ### Only tested
-- That only approved changes are billed, that one stays on finance's list until it's billed, the totals in previews and reports, and the history that's shown. Generated drafts, decisions, previews, bills and dates are sent through the routes for two contracts, and compared with a plain day-by-day model (src/model.tests). Their start dates, plans, users, minimums, agreed prices and rises vary.
+- That only approved changes are billed, that one stays on finance's list until it's billed, the totals in previews and reports, and the history that's shown. Generated drafts, decisions, previews, bills and dates are sent through the routes for two contracts, and compared with a plain day-by-day model (src/model.tests). Their start dates, plans, users, minimums, agreed prices, rises and cancellations vary.
+- That the list of renewals leaves out just the contracts that are billed to their `ends_on`, and none with a renewal to charge. A SQL condition decides that (src/reports.stet), and it's compared with the same model.
 - That of several lines that charged for a day, the oldest is credited first, and none for more users than it charged. That's on generated histories, and through the routes.
 - That customers are kept apart, on every route, and that no reply or refusal depends on another customer's contracts, prices, changes or invoices, apart from the ids that they use up.
-- On examples: roles, which `prices` are refused, the list of a contract's prices, rows stored before prices could be agreed, replacing tokens, that a preview's lines match the invoice, that a `billed` change stays so when its credit comes later, lost replies, and several people billing at once, including on two real servers (test/busy_contract.py).
+- On examples: roles, which `prices` and cancellations are refused, the list of a contract's prices, rows stored before there were agreed prices or cancellations, replacing tokens, that a preview's lines match the invoice, that a `billed` change stays so when its credit comes later, lost replies, and several people billing at once, including on two real servers (test/busy_contract.py).
