@@ -65,29 +65,37 @@ An invoice is never split, and has to be issued within 30 seconds. In trials, bi
 
 ## What's proved, and what isn't
 ### Proved
-**What's due** (`lines_due` in src/billing.stet, which billing, previews and reports all call). Given a contract, its approved changes and its earlier lines, over all of the terms that are billed:
-- The earlier lines and the new ones add up to the cost of the history, whatever was invoiced before. On each day they charge for that day's plan and users, at the contract's price for that plan, and for nothing else.
-- No line is credited for more than it charged, and a new credit cites a line that charged for that plan, at the credit's price, on all of its days.
-- A new line only charges for users who haven't been charged for on its days, or credits those who are no longer owed. So if the right users have been charged for, nothing is due.
-- On each day from the contract's `ends_on`, the earlier lines and the new ones cancel out, for every plan and price.
-- A new line's amount is the cost of its days. For one user that's less than a cent from the exact share of the year, and a whole year costs the plan's price (src/proration.stet).
+A *term* is one year of a contract. Its *history* is the plan, price and users for each day, which follow from what was signed and the approved changes.
 
-**The history** (src/history.stet and src/terms.stet):
+**What's due** (`lines_due` in src/billing.stet, and src/proration.stet). Over all of the terms that are billed:
+- The earlier invoice lines and the new ones add up to the cost of the history, whatever was invoiced before. On each day they charge for that day's plan, price and users, and for nothing else.
+- No line is credited for more than it charged. A new credit cites a line that charged for the same plan, at the same price, on all of the credit's days.
+- A new line only charges for users who haven't been charged for on its days, or credits those who are no longer owed. So if the right users have been charged for, nothing is due.
+- On each day from the contract's `ends_on`, the earlier lines and the new ones come to nothing.
+- A new line's amount is the cost of its days. For each user that's less than a cent from the exact share of the year, and a whole year costs exactly the price.
+
+**The history** (src/history.stet, src/prices.stet and src/terms.stet):
 - Terms run from one anniversary to the next, with no gap or overlap.
-- A day's price is the one last agreed for its plan, raised at each renewal since, or else the list price. A rise is rounded to the nearest cent, stops at the limit and never lowers a price (src/prices.stet).
-- Each day's plan, price and users, and so the total, are the same whatever order the changes were entered in. Only two that set the same thing for the same day have to keep their order.
-- A change holds from its date until another replaces it, or for an earlier start, until the contract begins. Each of those days has the users that it asked for, or the term's minimum if that's more. From the next renewal it has just those that it asked for, unless it's been replaced.
-- Until then, a reduction below the minimum has the same effect as one to the minimum. It has a `waits_until` exactly when the next term begins with the users that it asked for.
-- Asking for fewer users in a change, with all else the same, never makes the history cost more, through any term.
-- `ends_on` is the first day that has no minimum and from which a cancellation is always the last word on the users, or null if there's no such day. No day from then has any users, and no term that begins on or after it costs anything. That the list of renewals goes by it is only tested.
-- No day has fewer users than its term's minimum. That starts as the contracted one, and a renewal lowers it only to the users that the new term begins with.
+- A change holds from its date until another replaces it. An earlier start holds only until the contract begins.
+- A day has the users that were last asked for, or its term's minimum if that's more. The minimum starts as the contracted one. A renewal never raises it, and only lowers it to the users that the new term begins with.
+- A reduction below the minimum goes down to the minimum on its date, and the rest of the way at the next renewal, unless it's been replaced. It has a `waits_until` exactly when the next term begins with the users that it asked for.
+- A day's price is the one last agreed for its plan, with any agreed rise at each renewal since, or else the list price. A rise is rounded to the nearest cent, stops at 100,000,000 and never lowers a price.
+- Each day's plan, price and users, and so the total, are the same whatever order the changes were entered in. The exception is two changes that set the same thing for the same day, where the later draft stands.
+- Asking for fewer users in a change, with all else the same, never costs more, even counting later terms.
+- A cancellation stands unless a change of users has undone it or brings the customer back. `ends_on` is the date of the earliest that stands, or the next renewal if that term has a minimum. It's null if none stands.
+- No day from `ends_on` has any users, and no term that begins on or after it costs anything.
 
 **Billing** (src/main.stet, src/contracts.stet and src/changes.stet):
-- The one function that writes invoices is only given the lines that `lines_due` returned, for the changes and lines that the same transaction loaded for that contract, through its last billable term. If any are due, billing doesn't succeed without calling that function. No preview writes to the database.
-- The last billable term is today's, the first or the last that's been billed, whichever is latest.
-- The rule for marking a change as billed holds exactly when the term in which it takes effect is covered. For a reduction that's been dropped, that's the term of its date.
+- Billing invoices exactly the lines that are due, as worked out from that contract's changes and lines in the same transaction. If any are due, it doesn't succeed without an invoice. Nothing else writes an invoice, and a preview writes nothing.
+- An invoice goes through today's term, the first term or the last one that's been billed, whichever is latest. That it's given the right date for today is only tested.
+- A change is ready to be marked `billed` exactly when the term in which it takes effect is billed. For a reduction that's been dropped, that's the term of its date. That billing marks just those changes is only tested.
 
-**Where the proofs stop.** They don't see what a SQL statement reads or writes, or how a reply is put together. So they take it as given that the rows that were loaded are the contract as it was signed, its approved changes and all of its lines, and that what's saved and sent is what was worked out. They cover the calls that return, and don't show that billing never stops at one of the checks below.
+**Where the proofs stop.** They cover the calculation. What goes into it and comes out is only tested:
+- reading a request, and loading the signed contract, its approved changes in the order they were drafted, and all of its lines;
+- saving the invoice, and putting together every reply, including previews and histories;
+- which contracts are in each report, so also that a cancellation never hides a renewal with something to charge.
+
+Nor do they show that billing always finishes. It can run out of time, or stop at one of the checks below.
 
 ### Checked at run time
 - The database refuses a credit beyond its line's amount or days or at another price, an invoice whose lines don't add up, a line that's added to an earlier invoice or dated after the billed terms, and any edit of an invoice, a plan's price or what a contract or a change says.
