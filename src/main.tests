@@ -1541,6 +1541,91 @@ test "the database itself refuses such a cancellation, and any edit of one" {
   })
 }
 
+// ## Approving a cancellation
+
+// The approval has to be refused because of the change `undone_by`, which is dated `on`.
+fn Office.expect_not_to_cancel(self, draft: Int, undone_by: Int, on: Str) {
+  reply = @decide(draft, "approve")
+  expect reply.status() == 409 and reply.text_at("code") == "would_not_cancel"
+  expect reply.text_at("error")
+    == "change {undone_by} sets the users from {on}, so cancel from that day first"
+  expect @status(draft) == "draft"
+}
+
+test "a cancellation isn't approved until the users that are dated after it are cancelled too" {
+  with_server(() => {
+    office = open_office_in_january()
+    contract = office.with_no_minimum()
+    rise = office.approve(contract, users_from("2027-10-01", 25))
+    expect office.bill(contract).int_at("invoice.total_cents") == 46_000
+
+    july = office.draft(contract, cancel_from("2027-07-01"))
+    office.expect_not_to_cancel(july, rise, "2027-10-01")
+    expect office.bill(contract).json_at("invoice") == "null"
+
+    _ = office.approve(contract, cancel_from("2027-10-01"))
+    expect office.decide(july, "approve").text_at("status") == "approved"
+    expect invoiced(office.bill(contract)) == [
+      "credit 1: 20 of 1, 2027-07-01 to 2027-12-31, -368000",
+      "credit 2: 5 of 1, 2027-10-01 to 2027-12-31, -46000",
+    ]
+    expect office.ends_on(contract) == "2027-07-01"
+    expect office.acme.get("/contracts/{contract}/history").int_at("terms.1.cost_cents") == 0
+  })
+}
+
+test "a cancellation that a later draft has undone isn't approved, but a new one is" {
+  with_server(() => {
+    office = open_office_in_january()
+    contract = office.with_no_minimum()
+    undone = office.draft(contract, cancel_from("2027-07-01"))
+    rise = office.approve(contract, users_from("2027-07-01", 25))
+    office.expect_not_to_cancel(undone, rise, "2027-07-01")
+    expect office.acme.get("/changes/{undone}/preview").json_at("ends_on") == "null"
+    expect office.decide(undone, "reject").text_at("status") == "rejected"
+    expect office.decide(undone, "approve").text_at("code") == "already_decided"
+
+    expect invoiced(office.apply(contract, cancel_from("2027-07-01")))
+      == ["credit 1: 20 of 1, 2027-07-01 to 2027-12-31, -368000"]
+  })
+}
+
+test "a later plan or a draft of users doesn't hold up a cancellation, but a change to 0 does" {
+  with_server(() => {
+    office = open_office_in_january()
+    contract = office.with_no_minimum()
+    _ = office.approve(contract, plan_from("2027-09-01", pro))
+    rise = office.draft(contract, users_from("2027-10-01", 25))
+    expect invoiced(office.apply(contract, cancel_from("2027-07-01")))
+      == ["credit 1: 20 of 1, 2027-07-01 to 2027-12-31, -368000"]
+
+    _ = office.decide(rise, "approve")
+    expect office.bill(contract).int_at("invoice.total_cents") == 460_000
+    expect office.ends_on(contract) == "null"
+
+    other = office.with_no_minimum()
+    to_none = office.approve(other, users_from("2027-10-01", 0))
+    july = office.draft(other, cancel_from("2027-07-01"))
+    office.expect_not_to_cancel(july, to_none, "2027-10-01")
+  })
+}
+
+test "a cancellation is refused for the latest return, even if the customer leaves after that" {
+  with_server(() => {
+    office = open_office_in_january()
+    contract = office.with_no_minimum()
+    _ = office.approve(contract, users_from("2027-10-01", 300))
+    october = office.approve(contract, users_from("2027-10-01", 30))
+    august = office.approve(contract, users_from("2027-08-01", 25))
+    _ = office.approve(contract, cancel_from("2027-12-01"))
+
+    july = office.draft(contract, cancel_from("2027-07-01"))
+    office.expect_not_to_cancel(july, october, "2027-10-01")
+    _ = office.approve(contract, cancel_from("2027-10-01"))
+    office.expect_not_to_cancel(july, august, "2027-08-01")
+  })
+}
+
 // ## Against a plain model
 
 type Which = Int where 0 <= it <= 1
