@@ -1716,12 +1716,41 @@ fn Known.draft(edit self, office: Office, request: Request) -> Bool {
   true
 }
 
+// The latest-dated approved change of users that nothing has corrected, and that would undo this
+// draft or bring the customer back, if it's a cancellation.
+fn Known.would_undo(self, draft: KnownChange) -> KnownChange? {
+  if not draft.change.is_cancellation { return none }
+  of_users = @changes.filter(each => {
+    each.change.users is not none and (each.status is :approved | :billed or each.id == draft.id)
+  })
+
+  undoing = of_users.filter(each => {
+    is_corrected = of_users.any(other => other.change.on == each.change.on and other.id > each.id)
+    not each.change.is_cancellation and not is_corrected and each.change.on >= draft.change.on
+  })
+
+  undoing.sorted_by(each => each.change.on).pop()
+}
+
 fn Known.decide(edit self, office: Office, choice: u8, decision: changes.Status) {
   if @changes.is_empty() { return }
-  edit chosen = @changes[@changes.size - 1 - choice % @changes.size]
+  at = @changes.size - 1 - choice % @changes.size
+  chosen = @changes[at]
+  if chosen.status == :draft and decision == :approved and @would_undo(chosen) is some(other) {
+    return office.expect_not_to_cancel(chosen.id, other.id, "{other.change.on}")
+  }
+
   reply = office.decide(chosen.id, if decision == :approved { "approve" } else { "reject" })
   expect reply.status() == if chosen.status == :draft { 200 } else { 409 }
-  if chosen.status == :draft { chosen.status = decision }
+  if chosen.status != :draft { return }
+  @changes[at].status = decision
+
+  // Whatever the rule for refusing is, a customer whose cancellation has just been approved is gone
+  // by the next renewal.
+  if decision == :approved and chosen.change.is_cancellation {
+    renewal = @signed.term_start(@signed.term_on(chosen.change.on) + 1)
+    expect Date.read(office.ends_on(@id)) is some(ends_on) and ends_on <= renewal
+  }
 }
 
 data ShownPeriod is json.Json {
