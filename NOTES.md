@@ -17,6 +17,7 @@
 10. Each day is charged at its contract's price for that day's plan, and a credit is always at the price of the line that it cites.
 11. Once a contract has been billed, its invoices come to nothing for each day from its `ends_on`.
 12. A cancellation never hides a renewal that has something to charge.
+13. A cancellation stands at the moment that it's approved, so the contract then has an `ends_on`.
 
 ## Other rules
 - The minimum counts users, and not money. A switch to a cheaper plan takes effect at once, so one to a free plan can credit the whole year. So does a new price, which also covers the users who are held at the minimum.

@@ -40,7 +40,7 @@ Each takes a bearer token. "Anyone" is any account: staff see every customer's r
 | `POST /customers` | account manager | `name` |
 | `POST /contracts` | account manager | `customer_id`, `starts_on`, `plan_id`, `users`, `minimum_users` and any `prices`. It renews every year |
 | `POST /contracts/:id/changes` | account manager | Drafts a change |
-| `POST /changes/:id/approve`, `/reject` | billing | Decides a draft. A second decision gets 409 |
+| `POST /changes/:id/approve`, `/reject` | billing | Decides a draft. A second decision gets 409, and so does approving a cancellation that wouldn't stand |
 | `POST /contracts/:id/bill` | billing | Invoices the difference, for the first term and every other that has begun. `invoice` is null if there's none. Nothing is billed until this is called |
 | `POST /contracts/:id/preview` | anyone | Takes a change, and shows the invoice that billing would issue today with it, the change's own part of that (`change_cents`), any renewal that it `waits_until`, and the `ends_on` and the history that result. The history goes through the next renewal, and then has any later term that the change is dated in or waits for |
 | `GET /changes/:id/preview` | anyone | The same, for a draft |
@@ -54,6 +54,8 @@ Each takes a bearer token. "Anyone" is any account: staff see every customer's r
 A change has `effective_on`, and either `"cancel": true` or at least one of `plan_id`, `users` and `prices`. `users` is the new total. A number below its term's minimum, even 0, brings the users to that minimum from its date, and only the rest waits until renewal. The change still shows the `users` that were asked for. A date before the contract's start needs `users` and `"earlier_start": true`.
 
 A cancellation leaves a contract no users from its date, which can't be before the start. It shows null for `users` and `plan_id`. **If its term has a minimum, that's still charged until the next renewal**, as with any reduction. `ends_on` is the day on which it takes effect: its own date, or else that renewal. It's null if no approved cancellation stands, as when a change of users for the same day has undone it, or a later-dated one brings the customer back. **Stop every copy of an older build before the first cancellation is drafted**, since one that's still running would ignore it, mark it as billed, and charge for those days.
+
+Approving a cancellation gets 409, with the code `would_not_cancel`, if an approved change of users that nothing has corrected would undo it or bring the customer back. That includes a change to 0. It stays a draft, and the message gives the id and date of the latest-dated such change. Approve a new cancellation from that day first, and then this one.
 
 `prices` are agreed for one contract, as in `[{"plan_id": 1, "price_cents": 29200, "rise_bp": 500}]`, and name each plan once at most. A request's 64 KiB has room for over 1,000. An empty list counts as none. `rise_bp` is the rise at each renewal, in hundredths of a percent from 0 to 10000, and defaults to 0. A plan with no agreed price is charged at its list price. Contracts and changes show their own `prices`, in order of plan. **Stop every copy of an older build before the first price is agreed**, since one that's still running would bill at list prices. It can't start again once the database is migrated.
 

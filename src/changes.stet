@@ -102,7 +102,30 @@ fn draft(manager: AccountManager, edit tx: Tx, id: Int, new: Proposal) -> Create
 }
 
 fn approve(biller: Biller, edit tx: Tx, id: Int) -> SavedChange {
-  decide(biller, edit tx, id, :approved)
+  // A cancellation is only approved if it stands.
+  claim if succeeds and result.cancel {
+    last History.find_return(_, on) returned none and on == result.effective_on
+  }
+
+  change = decide(biller, edit tx, id, :approved)
+  if change.cancel { refuse_unless_it_stands(biller.viewer(), edit tx, change) }
+  change
+}
+
+// It's already among the approved changes here, and failing takes that back.
+fn refuse_unless_it_stands(viewer: Viewer, edit tx: Tx, cancellation: SavedChange) {
+  all = approved(viewer, edit tx, contracts.find(viewer, edit tx, cancellation.contract_id))
+  at = all.history.find_return(cancellation.effective_on) else return
+  (id, on) = (all.ids[at], spelled(all.history.changes[at].on))
+  fail error.conflict(
+    "change {id} sets the users from {on}, so cancel from that day first",
+    code: "would_not_cancel",
+  )
+}
+
+// An error's message takes numbers, but not a Date or other text.
+fn spelled(date: Date) -> error.Sentence {
+  "{date.year}-{date.month / 10}{date.month % 10}-{date.day / 10}{date.day % 10}"
 }
 
 fn reject(biller: Biller, edit tx: Tx, id: Int) -> SavedChange {

@@ -126,11 +126,38 @@ pub fn History.ends_on(self) -> Date? {
   if @minimum_in(term) == 0 { cancelled } else { term.renews_on }
 }
 
+// For one of the history's cancellations, which is dated `on`, returns the position of the
+// latest-dated change that undoes it or brings the customer back. It's none if that stands.
+pub fn History.find_return(self, on: Date) -> Int? {
+  require on >= @starts_on and @changes.any(each => each.is_cancellation and each.on == on)
+  claim (result is none) == @is_cancelled_from(epoch_day(on))
+
+  // Nothing has corrected that change, and only cancellations stand after it.
+  claim if result is some(at) { @is_return(at, on) }
+  claim every other in 0..@changes.size {
+    if result is some(at) and @is_return(other, on) { @changes[other].on <= @changes[at].on }
+  }
+
+  cancelled = @cancelled_from()
+  if cancelled is some(first) and first <= on { return none }
+  last = @last_users_change(cancelled) else panic("the cancellation is a change of users")
+  prove on <= last.on and not last.is_cancellation
+  prove every other, change in @changes {
+    if @is_return(other, on) { change.on <= last.on }
+  } by {
+    a_return_is_not_cancelled(self, other, on)
+  }
+
+  @changes.find_last_where(each => each == last)
+}
+
 // Goes back from the last change of users, for as long as each day's last word is a cancellation.
 fn History.cancelled_from(self) -> Date? {
   claim every day: Int {
     @is_cancelled_from(day) == (result is some(first) and epoch_day(first) <= day)
   }
+
+  claim if @last_users_change(result) is some(change) { not change.is_cancellation }
 
   var from: Date? = none
   while @last_users_change(from) is some(change) and change.is_cancellation {
@@ -522,6 +549,15 @@ pub spec fn History.is_cancelled_from(self, day: Int) -> Bool {
 
 spec fn History.is_cancelled_on(self, day: Int) -> Bool {
   last_word(@changes, @question(:users, 0, day)) is some(change) and change.is_cancellation
+}
+
+// Whether the change at `at` is the last word on the users for its own day, isn't a cancellation,
+// and isn't dated before `since`.
+spec fn History.is_return(self, at: Int, since: Date) -> Bool {
+  @changes.get(at) is some(change)
+    and not change.is_cancellation
+    and change.on >= since
+    and is_last_word(@changes, at, @question(:users, 0, epoch_day(change.on)))
 }
 
 // Whether this is the other history, except that the change at `at` asks for these users. Either's

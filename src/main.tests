@@ -1467,7 +1467,7 @@ test "only an approved cancellation that stands takes a contract off the renewal
       [leaves, june, cancel_from("2027-06-01")],
       [leaves, plan_from("2027-06-01", pro), prices_from("2027-07-01", [quote(pro, 1)])],
       [leaves, cancel_from("2030-01-01")],
-      [june, leaves],
+      [leaves, june],
       [leaves, users_from("2027-03-01", 2)],
       [leaves, users_from("2028-12-31", 1), cancel_from("2029-01-01")],
       [leaves, users_from("2027-06-01", 0)],
@@ -1623,6 +1623,20 @@ test "a cancellation is refused for the latest return, even if the customer leav
     office.expect_not_to_cancel(july, october, "2027-10-01")
     _ = office.approve(contract, cancel_from("2027-10-01"))
     office.expect_not_to_cancel(july, august, "2027-08-01")
+  })
+}
+
+test "a cancellation and later users that are approved at once end up as if one came first" {
+  with_server(() => {
+    office = open_office_in_january()
+    contract = office.with_no_minimum()
+    drafts = [cancel_from("2027-07-01"), users_from("2027-10-01", 25)].map(
+      body => office.draft(contract, body)
+    )
+    statuses = tasks.map(drafts, draft => office.decide(draft, "approve").status())
+    outcome =
+      (statuses, office.status(drafts[0]), office.bill(contract).int_at("invoice.total_cents"))
+    expect outcome == ([200, 200], "billed", -138_000) or outcome == ([409, 200], "draft", 46_000)
   })
 }
 

@@ -126,12 +126,14 @@ def many_cancellations(office):
     days = [str(START + timedelta(day)) for day in range(0, 400, 5)]
     changes = [{"effective_on": day, "cancel": True} for day in days]
     changes[6] = {"effective_on": days[6], "users": MAX_USERS}
-    random.Random(2).shuffle(changes)
 
     contract = office.sign(START, MAX_USERS)
     office.bill(contract)
-    with ThreadPoolExecutor(4) as pool:
-        list(pool.map(lambda change: office.apply(contract, change), changes))
+    # Once the customer has come back, a cancellation that's dated before that is refused.
+    for batch in [changes[:6], changes[6:]]:
+        random.Random(2).shuffle(batch)
+        with ThreadPoolExecutor(4) as pool:
+            list(pool.map(lambda change: office.apply(contract, change), batch))
 
     # The first term has the minimum of 10, but for the five days that the customer came back.
     assert call(office.billing, "GET", f"/contracts/{contract}/history")["ends_on"] == "2025-01-01"

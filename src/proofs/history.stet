@@ -123,6 +123,15 @@ proof fn no_minimum_after_cancelling(history: History, cancelled: Date, day: Dat
   }
 }
 
+proof fn a_return_is_not_cancelled(history: History, at: Int, since: Date) {
+  require history.is_return(at, since)
+
+  spec day = epoch_day(history.changes[at].on)
+  claim not history.is_cancelled_from(day)
+
+  prove not history.is_cancelled_on(day)
+}
+
 proof fn empty_terms_cost_nothing(history: History, first: Int, index: Int) {
   require index < first <= 0
   require every change in history.changes {
