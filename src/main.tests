@@ -1640,6 +1640,72 @@ test "a cancellation and later users that are approved at once end up as if one 
   })
 }
 
+// ## Input that a route doesn't take
+
+// Returns the field that a reply of 400 names.
+fn refused_field(reply: Reply) -> Text {
+  expect reply.status() == 400
+  reply.text_at("field")
+}
+
+test "billing refuses a dry run, and issues no invoice" {
+  with_server(() => {
+    office = open_office_in_january()
+    path = "/contracts/{office.sign(starts_on: "2027-01-01")}/bill"
+    expect refused_field(office.billing.post(path, `{"dry_run": true}`)) == "dry_run"
+    expect office.billing.post(path, "not json").status() == 400
+    expect refused_field(office.billing.post("{path}?dry_run=1", "")) == "dry_run"
+    expect office.finance.get("/contracts/1/invoices").json_at("items") == "[]"
+    expect office.billing.post(path, `{}`).int_at("invoice.total_cents") == 730_000
+  })
+}
+
+test "a decision, a draft or a token that comes with something else is refused" {
+  with_server(() => {
+    office = open_office_in_january()
+    (contract, body) = (office.sign(), users_from("2027-06-01", 30))
+    expect office.manager.post("/contracts/{contract}/changes?dry_run=1", body).status() == 400
+    expect office.manager.get("/changes").json_at("items") == "[]"
+
+    draft = office.draft(contract, body)
+    for verb in ["approve", "reject"] {
+      expect office.billing.post("/changes/{draft}/{verb}", `{"users": 25}`).status() == 400
+      expect office.status(draft) == "draft"
+    }
+
+    expect admin().post("/accounts/2/token", `{"days": 30}`).status() == 400
+    expect office.manager.get("/plans").status() == 200
+  })
+}
+
+test "a read refuses a parameter that it would ignore" {
+  with_server(() => {
+    office = open_office_in_january()
+    _ = office.sign()
+    for (path, field) in [
+      ("/changes?contract=1", "contract"),
+      ("/reports/unbilled-terms?customer_id=9", "customer_id"),
+      ("/contracts/1/prices?date=2028-01-01", "date"),
+      ("/contracts/1/history?limit=5", "limit"),
+      ("/contracts/1?id=2", "id"),
+      ("/changes?limit=5&Status=draft", "Status"),
+      ("/changes?dry%5Frun", "dry_run"),
+    ] {
+      expect refused_field(office.finance.get(path)) == field
+    }
+
+    for path in [
+      "/changes?contract_id=1&status=draft&limit=5",
+      "/contracts/1/prices?on=2028-01-01&limit=5",
+      "/healthz?x=1",
+      "/changes?contract%5Fid=1&",
+      "/contracts/1?",
+    ] {
+      expect office.finance.get(path).status() == 200
+    }
+  })
+}
+
 // ## Against a plain model
 
 type Which = Int where 0 <= it <= 1
