@@ -8,7 +8,7 @@ import server/access_test { Customer }
 import server/db { Schema }
 import server/request_search
 import server/scenarios {
-  Reply, TestClient, anonymous, as_user, day, kill, move_clock, start, wait,
+  Reply, TestClient, anonymous, as_user, day, kill, move_clock, served_routes, start, wait,
 }
 import server/test_db
 import server/two_worlds
@@ -1703,6 +1703,121 @@ test "a read refuses a parameter that it would ignore" {
     ] {
       expect office.finance.get(path).status() == 200
     }
+  })
+}
+
+// This is from README.md. A route that's added later takes none, unless it's listed here.
+table parameters_of(route: Str) -> Str {
+  "GET /changes"              => "after limit contract_id status"
+  "GET /contracts"            => "after limit customer_id"
+  "GET /contracts/:id/prices" => "after limit on"
+  "GET /plans" or "GET /customers" or "GET /contracts/:id/invoices" => "after limit"
+  "GET /reports/unbilled-changes" or "GET /reports/unbilled-terms" => "after limit"
+  else                        => ""
+}
+
+// A body that the route accepts, which is empty if it takes none.
+fn body_for(route: Str) -> Text {
+  match route {
+    "POST /accounts" => `{"name":"Di","role":"finance"}`
+    "POST /plans" => `{"name":"Max","price_cents":1}`
+    "POST /customers" => `{"name":"Bolt"}`
+    "POST /contracts" => with_prices(contract_body(), [quote(basic, 100)])
+    "POST /contracts/:id/changes" | "POST /contracts/:id/preview" =>
+      prices_from("2027-06-01", [quote(basic, 100)])
+    else => ""
+  }
+}
+
+// Gives each kind of record the id 2, with a contract to bill and a draft to decide.
+fn open_office_with_second_records() -> Office {
+  office = open_office()
+  for _ in 0..2 {
+    _ = office.draft(office.sign_and_bill(), users_from("2027-06-01", 25))
+  }
+
+  _ = office.approve(2, users_from("2027-07-01", 30))
+  office
+}
+
+// Sends a request as the first member of staff who isn't refused for their role.
+fn Office.send(self, route: Str, query: Str, body: Str) -> Reply {
+  (method, pattern) = route.cut(' ')
+  path = (pattern else panic("a route has a path")).replace(":id", "2")
+  expect anonymous().call(method, path + query, body).status() == 401
+  for client in [@billing, @manager] {
+    reply = client.call(method, path + query, body)
+    if reply.status() != 403 { return reply }
+  }
+
+  admin().call(method, path + query, body)
+}
+
+// These are found in the server, so they include any that's added later.
+fn all_routes() -> List<Text> {
+  routes = served_routes().filter(route => route.1 != "/healthz")
+  expect routes.size >= 22
+  routes.map(((method, pattern)) => "{method} {pattern}")
+}
+
+test "each route refuses just the query parameters that it doesn't take, and then changes nothing" {
+  with_server(() => {
+    office = open_office_with_second_records()
+    before = test_db.read_rows()
+    for route in all_routes() {
+      for (name, value) in [
+        ("after", ""),
+        ("limit", "1"),
+        ("contract_id", "1"),
+        ("customer_id", "1"),
+        ("status", "draft"),
+        ("on", "2028-01-01"),
+        ("id", "2"),
+        ("unheard_of", ""),
+      ] {
+        reply = office.send(route, "?{name}={value}", body_for(route))
+        if parameters_of(route).words().has(name) {
+          expect reply.status() == 200
+        } else {
+          expect refused_field(reply) == name
+        }
+      }
+
+      expect test_db.read_rows() == before
+    }
+  })
+}
+
+test "each POST refuses a field or a body that it doesn't take, and then changes nothing" {
+  with_server(() => {
+    office = open_office_with_second_records()
+    before = test_db.read_rows()
+    for route in all_routes().filter(route => route.starts_with("POST")) {
+      good = body_for(route)
+      expect refused_field(office.send(route, "", with_extra_field(good))) == "extra"
+      if good.contains("prices") {
+        inside = good.replace(`[{`, `[{"extra":1,`)
+        expect refused_field(office.send(route, "", inside)) == "prices[0].extra"
+      }
+
+      for body in ["not json", " ", "null", "[]", "0", `""`, `{}{}`, "extra=1"] {
+        expect office.send(route, "", body).status() == 400
+      }
+
+      expect test_db.read_rows() == before
+    }
+  })
+}
+
+fn with_extra_field(body: Str) -> Text {
+  if body.is_empty() { `{"extra":null}` } else { body.trim_suffix(`}`) + `,"extra":null}` }
+}
+
+test "a POST that takes no body accepts an empty one, or an empty object" {
+  with_server(() => {
+    office = open_office_with_second_records()
+    route = each(all_routes().filter(each => each.starts_with("POST") and body_for(each) == ""))
+    expect office.send(route, "", each("", `{}`, "\{ }\n")).status() is 200 | 201
   })
 }
 
