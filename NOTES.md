@@ -18,6 +18,7 @@
 11. Once a contract has been billed, its invoices come to nothing for each day from its `ends_on`.
 12. A cancellation never hides a renewal that has something to charge.
 13. A cancellation stands at the moment that it's approved, so the contract then has an `ends_on`.
+14. A request with a field or parameter that its route doesn't take changes nothing.
 
 ## Other rules
 - The minimum counts users, and not money. A switch to a cheaper plan takes effect at once, so one to a free plan can credit the whole year. So does a new price, which also covers the users who are held at the minimum.
@@ -47,6 +48,7 @@
 - "Today" is the date in UTC.
 - A change that takes effect in a later term, even in part, counts as unbilled until that term is billed. So a reduction that waits stays `approved` and on finance's list, even once its credit down to the minimum has been invoiced. A change's `invoice_id` is the invoice that finished billing it, or null if there was no difference.
 - A rise to come, or a price for a plan that isn't in use, doesn't keep a change on finance's list.
+- A missing token or the wrong role is refused before a parameter or a body is, and a record that doesn't exist after. A GET's body is ignored.
 - Accounts can't be listed or closed. To shut someone out, replace their token.
 - Invoice ids rise, but may have gaps.
 - Ids are counted across all customers, so the gaps between a customer's own show roughly how many records others have.

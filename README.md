@@ -63,6 +63,8 @@ A contract that was billed when the whole of such a reduction waited gets the di
 
 Dates are in the years 2000 to 2199, a price is at most 100,000,000 cents, and users are at most 1,000,000. Lists and reports have pages of up to 100, with `limit`, and `after` set to the last page's `next`. A write that's repeated within a day with the same `Idempotency-Key` header gets the first reply, or 409 if that was over 1 MiB. A request for a token always makes a new one. `GET /healthz` needs no token.
 
+Every route but `/healthz` answers 400 to a query parameter that it doesn't take, and names it in `field`. So does a POST to a field that it doesn't take. One that takes no body accepts only an empty one or `{}`.
+
 An invoice is never split, and has to be issued within 30 seconds. In trials, billing saved 4,000 to 6,000 lines a second, so the limit is roughly 100,000 to 180,000 lines, depending on the machine. Past it, billing gets 503 and bills nothing. It takes years of daily plan switches, all billed at once, to get there.
 
 ## What's proved, and what isn't

@@ -8,6 +8,7 @@ import server/http { Created, Staff }
 import server/row
 import server/verbs { Verbs }
 import ./access { Role }
+import ./inputs { NoBody, NoQuery }
 
 pub fn add_routes(edit router: http.Router<Text>) {
   router.change("POST /accounts", add_account)
@@ -21,7 +22,7 @@ pub type Name = Text where 1 <= it.char_count() <= 100
 data NewAccount is Json { name: Name, role: Role, customer_id: Int? = none }
 data Added is Json, Row { id: Int }
 
-fn add_account(admin: Staff<Text>, edit tx: Tx, new: NewAccount) -> Created<Added> {
+fn add_account(admin: Staff<Text>, edit tx: Tx, new: NewAccount, _: NoQuery) -> Created<Added> {
   if (new.role == :customer) != (new.customer_id is not none) {
     fail error.bad_request("only a customer's account has a customer_id, and it needs one")
   }
@@ -42,7 +43,7 @@ fn add_account(admin: Staff<Text>, edit tx: Tx, new: NewAccount) -> Created<Adde
 }
 
 // The account's last token stops working. `must_change` fails with 404 if no row matches.
-fn replace_token(admin: Staff<Text>, edit tx: Tx, id: Int) -> http.Response {
+fn replace_token(admin: Staff<Text>, edit tx: Tx, id: Int, _: NoQuery, _: NoBody) -> http.Response {
   if id == access.admin_id {
     fail error.conflict(
       "this account's token is the setting ADMIN_TOKEN",

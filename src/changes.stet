@@ -5,12 +5,12 @@ import sql { Row }
 import time { Date }
 import server/db { Page, Tx }
 import server/http { Created }
-import server/owned
 import server/row
 import server/verbs { Verbs }
 import ./access { AccountManager, Biller, Viewer }
 import ./contracts { Contract }
 import ./history { Change, History }
+import ./inputs { NoBody, NoQuery, Only, Paging }
 import ./plans
 import ./prices { Agreed, AgreedList }
 import ./proration { Plan, Price, Users }
@@ -21,7 +21,7 @@ pub fn add_routes(edit router: http.Router<Text>) {
   router.change("POST /changes/:id/approve", approve)
   router.change("POST /changes/:id/reject", reject)
   router.query("GET /changes", list_changes)
-  router.query("GET /changes/:id", find)
+  router.query("GET /changes/:id", show_change)
 }
 
 pub type Status = draft | rejected | approved | billed
@@ -89,7 +89,13 @@ pub fn Proposal.checked(self, edit tx: Tx, contract: Contract) -> Change {
   }
 }
 
-fn draft(manager: AccountManager, edit tx: Tx, id: Int, new: Proposal) -> Created<SavedChange> {
+fn draft(
+  manager: AccountManager,
+  edit tx: Tx,
+  id: Int,
+  new: Proposal,
+  _: NoQuery,
+) -> Created<SavedChange> {
   change = new.checked(edit tx, contracts.find(manager.viewer(), edit tx, id))
   Created(row.required(tx.execute_one<SavedChange>("""
     insert into {manager.drafts()} (
@@ -101,7 +107,7 @@ fn draft(manager: AccountManager, edit tx: Tx, id: Int, new: Proposal) -> Create
     """)))
 }
 
-fn approve(biller: Biller, edit tx: Tx, id: Int) -> SavedChange {
+fn approve(biller: Biller, edit tx: Tx, id: Int, _: NoQuery, _: NoBody) -> SavedChange {
   // A cancellation is only approved if it stands.
   claim if succeeds and result.cancel {
     last History.find_return(_, on) returned none and on == result.effective_on
@@ -128,7 +134,7 @@ fn spelled(date: Date) -> error.Sentence {
   "{date.year}-{date.month / 10}{date.month % 10}-{date.day / 10}{date.day % 10}"
 }
 
-fn reject(biller: Biller, edit tx: Tx, id: Int) -> SavedChange {
+fn reject(biller: Biller, edit tx: Tx, id: Int, _: NoQuery, _: NoBody) -> SavedChange {
   decide(biller, edit tx, id, :rejected)
 }
 
@@ -151,12 +157,17 @@ fn list_changes(
   viewer: Viewer,
   edit tx: Tx,
   filter: Filter,
-  paging: owned.Wanted<100>,
+  paging: Paging,
+  _: Only<Filter, Paging>,
 ) -> Page<SavedChange> {
   var rows = viewer.changes()
   if filter.contract_id is some(id) { rows = rows.where("contract_id = {id}") }
   if filter.status is some(status) { rows = rows.where("status = {status}") }
   tx.page<SavedChange>(rows, "id", paging.page())
+}
+
+fn show_change(viewer: Viewer, edit tx: Tx, id: Int, _: NoQuery) -> SavedChange {
+  find(viewer, edit tx, id)
 }
 
 pub fn find(viewer: Viewer, edit tx: Tx, id: Int) -> SavedChange {

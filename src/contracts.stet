@@ -5,11 +5,11 @@ import sql { Row }
 import time { Date, epoch_day }
 import server/db { Page, Tx }
 import server/http { Created }
-import server/owned
 import server/row
 import server/verbs { Verbs }
 import ./access { AccountManager, Viewer }
 import ./history { Change, History }
+import ./inputs { NoQuery, Only, Paging }
 import ./plans
 import ./prices { Agreed, AgreedList }
 import ./proration { Seats, Users }
@@ -18,7 +18,7 @@ import ./terms { Day, Term }
 pub fn add_routes(edit router: http.Router<Text>) {
   router.change("POST /contracts", add_contract)
   router.query("GET /contracts", list_contracts)
-  router.query("GET /contracts/:id", find)
+  router.query("GET /contracts/:id", show_contract)
 }
 
 pub data Contract {
@@ -44,7 +44,12 @@ data NewContract is Json {
   prices: List<Agreed>? = none,
 }
 
-fn add_contract(manager: AccountManager, edit tx: Tx, new: NewContract) -> Created<Contract> {
+fn add_contract(
+  manager: AccountManager,
+  edit tx: Tx,
+  new: NewContract,
+  _: NoQuery,
+) -> Created<Contract> {
   if new.users < new.minimum_users { fail error.bad_request("users is below minimum_users") }
   plan = plans.requested(edit tx, new.plan_id)
   agreed = json.AsText(plans.requested_prices(edit tx, new.prices else []))
@@ -64,11 +69,16 @@ fn list_contracts(
   viewer: Viewer,
   edit tx: Tx,
   filter: Filter,
-  paging: owned.Wanted<100>,
+  paging: Paging,
+  _: Only<Filter, Paging>,
 ) -> Page<Contract> {
   var rows = viewer.contracts()
   if filter.customer_id is some(id) { rows = rows.where("customer_id = {id}") }
   tx.page<Contract>(rows, "id", paging.page())
+}
+
+fn show_contract(viewer: Viewer, edit tx: Tx, id: Int, _: NoQuery) -> Contract {
+  find(viewer, edit tx, id)
 }
 
 // Another customer's contract gets 404, as if it didn't exist.

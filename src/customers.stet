@@ -3,12 +3,12 @@ import json { Json }
 import sql { Row }
 import server/db { Page, Tx }
 import server/http { Created }
-import server/owned
 import server/row
 import server/row_ids { Id }
 import server/verbs { Verbs }
 import ./access { AccountManager, Customers, Viewer }
 import ./accounts { Name }
+import ./inputs { NoQuery, Only, Paging }
 
 pub fn add_routes(edit router: http.Router<Text>) {
   router.change("POST /customers", add_customer)
@@ -18,7 +18,12 @@ pub fn add_routes(edit router: http.Router<Text>) {
 data NewCustomer is Json { name: Name }
 data Customer is Json, Row { id: Id<Customers>, name: Text }
 
-fn add_customer(manager: AccountManager, edit tx: Tx, new: NewCustomer) -> Created<Customer> {
+fn add_customer(
+  manager: AccountManager,
+  edit tx: Tx,
+  new: NewCustomer,
+  _: NoQuery,
+) -> Created<Customer> {
   Created(
     row.required(
       tx.execute_one<Customer>(
@@ -28,6 +33,6 @@ fn add_customer(manager: AccountManager, edit tx: Tx, new: NewCustomer) -> Creat
   )
 }
 
-fn list_customers(viewer: Viewer, edit tx: Tx, paging: owned.Wanted<100>) -> Page<Customer> {
+fn list_customers(viewer: Viewer, edit tx: Tx, paging: Paging, _: Only<Paging>) -> Page<Customer> {
   tx.page<Customer>(viewer.customers(), "id", paging.page())
 }

@@ -5,13 +5,13 @@ import json { Json }
 import sql { Row }
 import server/db { Page, Tx }
 import server/http
-import server/owned
 import server/row
 import server/verbs { Verbs }
 import ./access { Biller, Viewer }
 import ./billing { Issued, Line }
 import ./changes
 import ./contracts { Contract }
+import ./inputs { NoBody, NoQuery, Only, Paging }
 
 pub fn add_routes(edit router: http.Router<Text>) {
   router.change("POST /contracts/:id/bill", bill)
@@ -27,7 +27,7 @@ data Invoice is Json { summary: Flat<Summary>, lines: List<NumberedLine> }
 data Billed { invoice: Invoice?, billed_change_ids: List<Int> }
 Billed is Json { writes_null = true }
 
-fn bill(biller: Biller, edit tx: Tx, id: Int) -> Billed {
+fn bill(biller: Biller, edit tx: Tx, id: Int, _: NoQuery, _: NoBody) -> Billed {
   claim issue.calls.size <= 1
 
   // Whatever is due is invoiced, even if it adds up to nothing.
@@ -61,7 +61,7 @@ fn issue(biller: Biller, edit tx: Tx, contract: Contract, lines: [Line]) -> Invo
     """))
   rows = lines.map(line => NewLine { contract_id: contract.id, invoice_id, line })
   _ = tx.insert_all(biller.lines(), rows)
-  show_invoice(biller.viewer(), edit tx, invoice_id)
+  find(biller.viewer(), edit tx, invoice_id)
 }
 
 // Every line of a contract's invoices, oldest first.
@@ -69,12 +69,22 @@ pub fn issued_lines(viewer: Viewer, edit tx: Tx, contract: Contract) -> List<Iss
   tx.all<Issued>("select * from {viewer.lines()} where contract_id = {contract.id} order by id")
 }
 
-fn list_invoices(viewer: Viewer, edit tx: Tx, id: Int, paging: owned.Wanted<100>) -> Page<Summary> {
+fn list_invoices(
+  viewer: Viewer,
+  edit tx: Tx,
+  id: Int,
+  paging: Paging,
+  _: Only<Paging>,
+) -> Page<Summary> {
   contract = contracts.find(viewer, edit tx, id)
   tx.page<Summary>(viewer.invoices().where("contract_id = {contract.id}"), "id", paging.page())
 }
 
-fn show_invoice(viewer: Viewer, edit tx: Tx, id: Int) -> Invoice {
+fn show_invoice(viewer: Viewer, edit tx: Tx, id: Int, _: NoQuery) -> Invoice {
+  find(viewer, edit tx, id)
+}
+
+fn find(viewer: Viewer, edit tx: Tx, id: Int) -> Invoice {
   summary = error.found(tx.find<Summary>(viewer.invoices(), id))
   lines = tx.all<Issued>("select * from {viewer.lines()} where invoice_id = {id} order by id")
   Invoice {

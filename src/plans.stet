@@ -4,11 +4,11 @@ import json { Json }
 import sql { Row }
 import server/db { Page, Tx }
 import server/http { Created, SignedIn, Staff }
-import server/owned
 import server/row_ids { Id }
 import server/verbs { Verbs }
 import ./access { Plans }
 import ./accounts { Name }
+import ./inputs { NoQuery, Only, Paging }
 import ./prices { Agreed, AgreedList }
 import ./proration { Plan, Price }
 
@@ -20,7 +20,7 @@ pub fn add_routes(edit router: http.Router<Text>) {
 data NewPlan is Json { name: Name, price_cents: Price }
 data Listing is Json, Row { id: Id<Plans>, name: Text, price_cents: Price }
 
-fn add_plan(admin: Staff<Text>, edit tx: Tx, new: NewPlan) -> Created<Listing> {
+fn add_plan(admin: Staff<Text>, edit tx: Tx, new: NewPlan, _: NoQuery) -> Created<Listing> {
   added = tx.execute_one<Listing>("""
     insert into {access.plans_for_admin(admin)} (name, price_cents)
     values ({new.name}, {new.price_cents})
@@ -29,7 +29,7 @@ fn add_plan(admin: Staff<Text>, edit tx: Tx, new: NewPlan) -> Created<Listing> {
   Created(added else fail error.conflict("a plan has that name", code: "name_taken"))
 }
 
-fn list_plans(_: SignedIn<Text>, paging: owned.Wanted<100>) -> Page<Listing> {
+fn list_plans(_: SignedIn<Text>, paging: Paging, _: Only<Paging>) -> Page<Listing> {
   db.page<Listing>(access.plans(), "id", paging.page())
 }
 

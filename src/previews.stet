@@ -3,13 +3,13 @@ import json { Json }
 import time { Date }
 import server/db { Db, Page, Tx }
 import server/http
-import server/owned
 import server/verbs { Verbs }
 import ./access { Viewer }
 import ./billing { Line }
 import ./changes { Proposal }
 import ./contracts { Contract }
 import ./history { Change, History }
+import ./inputs { NoQuery, Only, Paging }
 import ./invoices
 import ./plans
 import ./proration { Price, Users }
@@ -43,7 +43,7 @@ data TermView is Json {
 data HistoryView { ends_on: Date?, terms: List<TermView> }
 HistoryView is Json { writes_null = true }
 
-fn show_history(viewer: Viewer, edit tx: Tx, id: Int) -> HistoryView {
+fn show_history(viewer: Viewer, edit tx: Tx, id: Int, _: NoQuery) -> HistoryView {
   contract = contracts.find(viewer, edit tx, id)
   history = changes.approved(viewer, edit tx, contract).history
   last = contract.last_billable_term(contracts.today())
@@ -86,7 +86,8 @@ fn list_prices(
   edit tx: Tx,
   id: Int,
   when: When,
-  paging: owned.Wanted<100>,
+  paging: Paging,
+  _: Only<When, Paging>,
 ) -> Page<PlanPrice> {
   contract = contracts.find(viewer, edit tx, id)
   history = changes.approved(viewer, edit tx, contract).history
@@ -115,14 +116,20 @@ data Preview {
 
 Preview is Json { writes_null = true }
 
-fn preview_proposal(viewer: Viewer, edit tx: Tx, id: Int, proposal: Proposal) -> Preview {
+fn preview_proposal(
+  viewer: Viewer,
+  edit tx: Tx,
+  id: Int,
+  proposal: Proposal,
+  _: NoQuery,
+) -> Preview {
   contract = contracts.find(viewer, edit tx, id)
   change = proposal.checked(edit tx, contract)
   approved = changes.approved(viewer, edit tx, contract)
   preview(viewer, edit tx, contract, approved.history, change, approved.ids.size)
 }
 
-fn preview_draft(viewer: Viewer, edit tx: Tx, id: Int) -> Preview {
+fn preview_draft(viewer: Viewer, edit tx: Tx, id: Int, _: NoQuery) -> Preview {
   draft = changes.find(viewer, edit tx, id)
   if draft.status != :draft { fail changes.already_decided() }
   contract = contracts.find(viewer, edit tx, draft.contract_id)

@@ -4,12 +4,12 @@ import sql
 import time { Date }
 import server/db { Page, Tx }
 import server/http
-import server/owned
 import server/verbs { Verbs }
 import ./access { Contracts, ReportReader, Viewer }
 import ./billing
 import ./changes { Unbilled }
 import ./contracts { Contract }
+import ./inputs { Only, Paging }
 import ./invoices
 
 pub fn add_routes(edit router: http.Router<Text>) {
@@ -28,9 +28,12 @@ data Entry {
 
 Entry is Json { writes_null = true }
 
-type Paging = owned.Wanted<100>
-
-fn list_unbilled_changes(reader: ReportReader, edit tx: Tx, paging: Paging) -> Page<Entry> {
+fn list_unbilled_changes(
+  reader: ReportReader,
+  edit tx: Tx,
+  paging: Paging,
+  _: Only<Paging>,
+) -> Page<Entry> {
   viewer = reader.viewer()
   rows = viewer.contracts().where("""
     id in (select change.contract_id from {viewer.changes()} change where change.status = 'approved')
@@ -39,7 +42,12 @@ fn list_unbilled_changes(reader: ReportReader, edit tx: Tx, paging: Paging) -> P
 }
 
 // New contracts, and renewals, which are due even if nothing has changed.
-fn list_unbilled_terms(reader: ReportReader, edit tx: Tx, paging: Paging) -> Page<Entry> {
+fn list_unbilled_terms(
+  reader: ReportReader,
+  edit tx: Tx,
+  paging: Paging,
+  _: Only<Paging>,
+) -> Page<Entry> {
   viewer = reader.viewer()
   rows = viewer.contracts().where("billed_until is null or billed_until <= {contracts.today()}")
   report(viewer, edit tx, without_ended(viewer, rows), paging)
