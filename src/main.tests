@@ -1821,6 +1821,25 @@ test "a POST that takes no body accepts an empty one, or an empty object" {
   })
 }
 
+// ## How far ahead a contract may start
+
+test "a new contract starts within 730 days, though its start may be long past and its changes far off" {
+  with_server(() => {
+    office = open_office_in_january()
+    move_clock(day)  // to 2027-01-07
+    for starts_on in ["2072-01-01", "2029-01-07"] {
+      reply = office.manager.post("/contracts", contract_body(1, starts_on))
+      expect refused_field(reply) == "starts_on"
+    }
+
+    expect office.manager.get("/contracts").json_at("items") == "[]"
+    last = office.sign(starts_on: "2029-01-06")
+    expect office.bill(last).int_at("invoice.total_cents") == 730_000
+    expect office.manager.post("/contracts", contract_body(1, "2000-01-01")).status() == 201
+    expect office.status(office.approve(last, users_from("2199-12-31", 25))) == "approved"
+  })
+}
+
 // ## Against a plain model
 
 type Which = Int where 0 <= it <= 1
