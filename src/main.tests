@@ -1840,6 +1840,29 @@ test "a new contract starts within 730 days, though its start may be long past a
   })
 }
 
+type DaysPassed = Int where 0 <= it <= 1_500
+type DaysAhead = Int where -9_000 <= it <= 60_000
+
+test "on any day, a start is refused just if it's too far off, and nothing is invoiced that early" (
+  passed: DaysPassed,
+  ahead: DaysAhead,
+) {
+  with_server(() => {
+    office = open_office()
+    move_clock(day * passed)
+    today = model.days_after(model.date("2027-03-01"), passed)
+    for days in [ahead, 730, 731] {
+      body = contract_body(1, "{model.days_after(today, days)}")
+      expect office.manager.post("/contracts", body).status() == if days <= 730 { 201 } else { 400 }
+    }
+
+    for (contract, _) in office.report("unbilled-terms") {
+      lines = json.decode<List<billing.Line>>(office.bill(contract).json_at("invoice.lines"))
+      expect lines.all(line => time.days_between(today, line.first_day) <= 730)
+    }
+  })
+}
+
 // ## Against a plain model
 
 type Which = Int where 0 <= it <= 1
