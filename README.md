@@ -61,7 +61,7 @@ Approving a cancellation gets 409, with the code `would_not_cancel`, if an appro
 
 A contract that was billed when the whole of such a reduction waited gets the difference at its next billing. Its invoices stand, and a change that's `billed` stays so. **Such a contract may not be on finance's list**, so to give every credit before renewal, bill each contract once.
 
-Dates are in the years 2000 to 2199, a price is at most 100,000,000 cents, and users are at most 1,000,000. Lists and reports have pages of up to 100, with `limit`, and `after` set to the last page's `next`. A write that's repeated within a day with the same `Idempotency-Key` header gets the first reply, or 409 if that was over 1 MiB. A request for a token always makes a new one. `GET /healthz` needs no token.
+A new contract starts at most 730 days after today, or gets 400. Dates are in the years 2000 to 2199, a price is at most 100,000,000 cents, and users are at most 1,000,000. Lists and reports have pages of up to 100, with `limit`, and `after` set to the last page's `next`. A write that's repeated within a day with the same `Idempotency-Key` header gets the first reply, or 409 if that was over 1 MiB. A request for a token always makes a new one. `GET /healthz` needs no token.
 
 Every route but `/healthz` answers 400 to a query parameter that it doesn't take, and names it in `field`. So does a POST to a field that it doesn't take. One that takes no body accepts only an empty one or `{}`.
 

@@ -44,12 +44,23 @@ data NewContract is Json {
   prices: List<Agreed>? = none,
 }
 
+// A new contract needs no approval and its first term can be billed at once, so a mistyped year
+// would be invoiced for good.
+const max_days_to_start = 730
+
 fn add_contract(
   manager: AccountManager,
   edit tx: Tx,
   new: NewContract,
   _: NoQuery,
 ) -> Created<Contract> {
+  if time.days_between(today(), new.starts_on) > max_days_to_start {
+    fail error.with_field(
+      error.bad_request("is more than {max_days_to_start} days after today"),
+      "starts_on",
+    )
+  }
+
   if new.users < new.minimum_users { fail error.bad_request("users is below minimum_users") }
   plan = plans.requested(edit tx, new.plan_id)
   agreed = json.AsText(plans.requested_prices(edit tx, new.prices else []))

@@ -1840,6 +1840,23 @@ test "a new contract starts within 730 days, though its start may be long past a
   })
 }
 
+test "a contract that was stored with a later start is still changed and billed" {
+  with_server(() => {
+    office = open_office()
+    _ = add_plan("Max", 100_000_000)
+    expect refusal("""
+      insert into contract (customer_id, starts_on, plan_id, users, minimum_users)
+      values (1, '2199-12-31', 3, 1000000, 10)
+      """)
+      == ""
+    _ = office.approve(1, `{"effective_on":"2000-01-01","users":1000000,"earlier_start":true}`)
+    expect invoiced(office.bill(1)).size == 201
+
+    terms = json.decode<List<ShownTerm>>(office.acme.get("/contracts/1/history").json_at("terms"))
+    expect office.total(1) == terms[..201].sum(term => term.cost_cents)
+  })
+}
+
 type DaysPassed = Int where 0 <= it <= 1_500
 type DaysAhead = Int where -9_000 <= it <= 60_000
 

@@ -8,7 +8,7 @@ import time
 import urllib.error
 import urllib.request
 from concurrent.futures import ThreadPoolExecutor
-from datetime import date, timedelta
+from datetime import date, datetime, timedelta, timezone
 
 ADMIN = "the-admin-token-for-this-script"
 PORTS = [int(os.environ["PORT"]), int(os.environ["PORT"]) + 1]
@@ -87,9 +87,11 @@ def largest_amounts(office):
     lines = office.bill(contract)["lines"]
     assert len(lines) > 25 and all(line["amount_cents"] == MAX_PRICE * MAX_USERS for line in lines)
 
-    last = office.sign(date(2199, 12, 31), MAX_USERS)
+    starts_on = datetime.now(timezone.utc).date() + timedelta(730)
+    last = office.sign(starts_on, MAX_USERS)
     office.approve(last, {"effective_on": "2000-01-01", "users": MAX_USERS, "earlier_start": True})
-    assert len(office.bill(last)["lines"]) == 201
+    terms_before = starts_on.year - 2000 + ((starts_on.month, starts_on.day) != (1, 1))
+    assert len(office.bill(last)["lines"]) == terms_before + 1
     assert office.invoiced(last) == office.cost(last)
 
 
