@@ -943,6 +943,61 @@ test "a reduction that was marked as billed without its credit gets that at the 
   })
 }
 
+// The change to 7 is billed while the change to 5 has lowered 2027's minimum. The third change
+// puts the minimum back, and is left for the test to bill.
+fn Office.make_a_billed_change_wait(self) -> Int {
+  contract = @sign_and_bill("2026-01-01")
+  _ = @approve(contract, users_from("2026-06-01", 5))
+  both = @apply(contract, users_from("2027-01-03", 7))
+  expect both.int_at("invoice.total_cents") == -688_900
+  expect both.json_at("billed_change_ids") == "[1,2]"
+  _ = @approve(contract, users_from("2026-07-01", 20))
+  contract
+}
+
+const seven_waits: Str = `{"id":2,"effective_on":"2027-01-03","waits_until":"2028-01-01"}`
+
+test "a billed reduction that comes to wait is listed until its renewal is billed" {
+  with_server(() => {
+    office = open_office_in_january()
+    contract = office.make_a_billed_change_wait()
+    billed = office.acme.get("/changes/2")
+    expect billed.text_at("status") == "billed" and billed.int_at("invoice_id") == 2
+    expect office.unbilled()
+      == "[" + seven_waits + `,{"id":3,"effective_on":"2026-07-01","waits_until":null}]`
+
+    third = office.bill(contract)
+    expect third.int_at("invoice.total_cents") == 295_900
+    expect third.json_at("billed_change_ids") == "[3]"
+    expect office.bill(contract).body == `{"invoice":null,"billed_change_ids":[]}`
+    expect office.report("unbilled-changes") == [(contract, 0)]
+    expect office.unbilled() == "[{seven_waits}]"
+
+    move_to_2028()
+    expect office.report("unbilled-changes") == [(contract, 255_500)]
+    expect office.unbilled() == "[{seven_waits}]"
+    renewal = office.bill(contract)
+    expect renewal.int_at("invoice.total_cents") == 255_500
+    expect renewal.json_at("billed_change_ids") == "[]"
+    expect office.report("unbilled-changes").is_empty()
+    expect office.acme.get("/changes/2").body == billed.body
+  })
+}
+
+test "a billed reduction that comes to wait is listed until it's dropped" {
+  with_server(() => {
+    office = open_office_in_january()
+    contract = office.make_a_billed_change_wait()
+    _ = office.bill(contract)
+    expect office.report("unbilled-changes") == [(contract, 0)]
+
+    _ = office.approve(contract, users_from("2027-06-01", 20))
+    expect office.unbilled() == `[{"id":4,"effective_on":"2027-06-01","waits_until":null}]`
+    expect office.bill(contract).int_at("invoice.total_cents") == 214_000
+    expect office.report("unbilled-changes").is_empty()
+  })
+}
+
 // ## Agreed prices
 // These scenes begin on 2027-01-06 too.
 
