@@ -2165,11 +2165,17 @@ fn Known.bill(edit self, office: Office, today: Date) {
 data Listed is json.Json { id: Int, status: changes.Status }
 data Reported is json.Json { contract_id: Int, due_cents: Int, changes: List<changes.Unbilled> }
 
+fn Known.is_listed(self, known: KnownChange) -> Bool {
+  if known.status != :billed { return known.status == :approved }
+  renewal = @waits_until(@agreed(), known.change) else return false
+  @billed_until() is some(until) and renewal >= until
+}
+
 fn Known.entry(self, today: Date) -> Reported {
   Reported {
     contract_id: @id,
     due_cents: @due(@agreed(), today),
-    changes: @changes.filter(each => each.status == :approved).map(each => changes.Unbilled {
+    changes: @changes.filter(each => @is_listed(each)).map(each => changes.Unbilled {
       id: each.id,
       effective_on: each.change.on,
       waits_until: @waits_until(@agreed(), each.change),
@@ -2201,6 +2207,12 @@ fn Office.expect_to_agree(self, all: [Known], today: Date) {
     if not is_renewal_listed {
       expect known.billed_until() is some(until) and owed.all((key, _) => key.0 < until)
     }
+
+    // Nor may one that's off finance's list fall below its minimum at the next renewal.
+    if entry.changes.is_empty() and known.billed_term is some(term) {
+      minimums = known.signed.owed(known.agreed(), term + 1).minimums
+      expect minimums[term + 1] == minimums[term]
+    }
   }
 
   for (name, entries) in [("unbilled-changes", changed), ("unbilled-terms", renewed)] {
@@ -2208,18 +2220,13 @@ fn Office.expect_to_agree(self, all: [Known], today: Date) {
   }
 }
 
-test "the server's invoices, previews and reports agree with the model" (
-  first: Signed,
-  second: Signed,
-  actions: Actions,
-) {
-  set_time_limit(5m)
+fn expect_model_to_agree(signed: [Signed], actions: [(Which, Action)]) {
   with_server(() => {
     for plan in model.plans { _ = add_plan("Plan {plan.id}", plan.price) }
     office = add_people()
-    var all: List<Known> = [office.sign_as(first, 1), office.sign_as(second, 1)]
+    var all = signed.map(each => office.sign_as(each, 1))
     var today = model.date("2027-03-01")
-    for (which, action) in actions + [(0, :bill), (1, :bill)] {
+    for (which, action) in actions {
       edit known = all[which]
       match action {
         :draft(request) => _ = known.draft(office, request)
@@ -2240,6 +2247,38 @@ test "the server's invoices, previews and reports agree with the model" (
       office.expect_to_agree(all, today)
     }
   })
+}
+
+test "the server's invoices, previews and reports agree with the model" (
+  first: Signed,
+  second: Signed,
+  actions: Actions,
+) {
+  set_time_limit(5m)
+  expect_model_to_agree([first, second], actions + [(0, :bill), (1, :bill)])
+}
+
+// A change of users in one of the first two terms. It's a cancellation if it has none.
+type EarlyTerm = Int where 0 <= it <= 1
+data Resize { term: EarlyTerm, place: Place, users: model.FewUsers? }
+
+// The test above seldom changes a contract's users again and again around its minimum.
+test "the reports agree with the model as billed reductions are dropped and come to wait" (
+  calendar: model.CalendarIndex,
+  resizes: [Resize; 8],
+) {
+  set_time_limit(5m)
+  offers: model.Offers = [none; 3]
+  var actions: List<(Which, Action)> = [(0, :set_clock(1, :middle))]
+  for Resize { term, place, users } in resizes {
+    request = Request { term, place, plan: none, users, offers, may_cancel: true }
+    actions += [(0, :draft_and_approve(request)), (0, :bill)]
+  }
+
+  expect_model_to_agree(
+    [Signed { calendar, plan: 0, users: 9, spare: 2, offers }],
+    actions + [(0, :set_clock(2, :first)), (0, :bill)],
+  )
 }
 
 // ## Every route
