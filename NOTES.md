@@ -19,6 +19,7 @@
 12. A cancellation never hides a renewal that has something to charge.
 13. A cancellation stands at the moment that it's approved, so the contract then has an `ends_on`.
 14. A request with a field or parameter that its route doesn't take changes nothing.
+15. Once a contract has been billed, finance's list shows each of its reductions that's still waiting.
 
 ## Other rules
 - The minimum counts users, and not money. A switch to a cheaper plan takes effect at once, so one to a free plan can credit the whole year. So does a new price, which also covers the users who are held at the minimum.
@@ -47,6 +48,7 @@
 - A contract that starts on February 29 renews on February 28 in a year that has none.
 - "Today" is the date in UTC.
 - A change that takes effect in a later term, even in part, counts as unbilled until that term is billed. So a reduction that waits stays `approved` and on finance's list, even once its credit down to the minimum has been invoiced. A change's `invoice_id` is the invoice that finished billing it, or null if there was no difference.
+- A `billed` reduction can come to wait, if a later change raises its term's minimum or undoes what had dropped it. It's then among its contract's `changes` in the reports, until that renewal is billed or it's dropped. It stays `billed`, keeps its `invoice_id`, and isn't among `billed_change_ids` again.
 - A rise to come, or a price for a plan that isn't in use, doesn't keep a change on finance's list.
 - A missing token or the wrong role is refused before a parameter or a body is, and a record that doesn't exist after. A GET's body is ignored.
 - Accounts can't be listed or closed. To shut someone out, replace their token.

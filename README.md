@@ -46,7 +46,7 @@ Each takes a bearer token. "Anyone" is any account: staff see every customer's r
 | `GET /changes/:id/preview` | anyone | The same, for a draft |
 | `GET /contracts/:id/history` | anyone | Any `ends_on`, and each term's plans, prices, users, minimum and cost, including the term that the next renewal begins |
 | `GET /contracts/:id/prices` | anyone | A list of every plan's `list_cents`, and its `price_cents` for this contract on the day `on`, which defaults to today. Only approved changes count |
-| `GET /reports/unbilled-changes` | finance, billing | Contracts with approved changes that haven't been billed, and what's due today |
+| `GET /reports/unbilled-changes` | finance, billing | Contracts with approved changes that haven't been billed, or with a `billed` reduction that now waits for the renewal, and what's due today |
 | `GET /reports/unbilled-terms` | finance, billing | New contracts and renewals that haven't been billed, leaving out a contract whose `billed_until` is on or after its `ends_on` |
 | `GET /plans`, `/customers`, `/contracts`, `/changes`, `/contracts/:id/invoices` | anyone | Lists. Filter contracts by `customer_id`, and changes by `contract_id` and `status` |
 | `GET /contracts/:id`, `/changes/:id`, `/invoices/:id` | anyone | One record. An invoice has its lines |
@@ -59,7 +59,7 @@ Approving a cancellation gets 409, with the code `would_not_cancel`, if an appro
 
 `prices` are agreed for one contract, as in `[{"plan_id": 1, "price_cents": 29200, "rise_bp": 500}]`, and name each plan once at most. A request's 64 KiB has room for over 1,000. An empty list counts as none. `rise_bp` is the rise at each renewal, in hundredths of a percent from 0 to 10000, and defaults to 0. A plan with no agreed price is charged at its list price. Contracts and changes show their own `prices`, in order of plan. **Stop every copy of an older build before the first price is agreed**, since one that's still running would bill at list prices. It can't start again once the database is migrated.
 
-A contract that was billed when the whole of such a reduction waited gets the difference at its next billing. Its invoices stand, and a change that's `billed` stays so. **Such a contract may not be on finance's list**, so to give every credit before renewal, bill each contract once.
+A contract that was billed when the whole of such a reduction waited gets the difference at its next billing. Its invoices stand, and a change that's `billed` stays so. **Such a contract may not be on finance's list**, so to give every credit before renewal, bill each contract once. That also lists any `billed` reduction that came to wait under an older build.
 
 A new contract starts at most 730 days after today, or gets 400. Dates are in the years 2000 to 2199, a price is at most 100,000,000 cents, and users are at most 1,000,000. Lists and reports have pages of up to 100, with `limit`, and `after` set to the last page's `next`. A write that's repeated within a day with the same `Idempotency-Key` header gets the first reply, or 409 if that was over 1 MiB. A request for a token always makes a new one. `GET /healthz` needs no token.
 

@@ -205,6 +205,18 @@ pub fn Unbilled.is_billed_through(self, last: Term) -> Bool {
 // The ids are those of the history's changes, in the same order.
 pub data Approved { history: History, ids: List<Int>, unbilled: List<Unbilled> }
 
+// The changes on finance's list, in order. One that's `billed` can come to wait for the renewal
+// after the last billed term, if a later change raises that term's minimum or undoes its drop.
+pub fn Approved.listed(self, billed_until: Date?) -> List<Unbilled> {
+  renewal = billed_until else return @unbilled
+  var all = copy @unbilled
+  for at in @history.find_waiting(@history.term_on(renewal).index - 1) {
+    all.push_unique(Unbilled.of(@ids[at], @history.changes[at], @history))
+  }
+
+  all.sorted_by(each => each.id)
+}
+
 data PricedChange is Row {
   id: Int,
   status: Status,

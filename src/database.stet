@@ -255,5 +255,17 @@ pub Migrations is db.Schema {
         or new.effective_on >= (select starts_on from contract where id = new.contract_id)
         """,
     ),
+    // It's as of the contract's last billing.
+    db.step(
+      "add_has_waiting_reduction",
+      "alter table contract add has_waiting_reduction boolean not null default false",
+    ),
+    db.step(
+      "index_waiting_contracts",
+      """
+        create index concurrently if not exists contract_with_waiting_reduction on contract (id)
+        where has_waiting_reduction
+        """,
+    ),
   ]
 }

@@ -99,6 +99,25 @@ pub fn History.waits_until(self, change: Change) -> Date? {
   if users == @users_asked_on(renewed, renewed.starts_on) { renewed.starts_on } else { none }
 }
 
+// Returns the positions of the changes that wait for the end of the term with this index. They ask
+// for what the minimum then falls to, so there's no need to search the history for each.
+pub fn History.find_waiting(self, index: Int) -> List<Int> {
+  claim every at, change in @changes {
+    result.has(at)
+      == (is_in_term(@starts_on, index, epoch_day(change.on)) and @is_waiting(change, index))
+  }
+
+  term = Term.of(@starts_on, index)
+  renewed = @minimum_in(Term.of(@starts_on, index + 1))
+  var waiting = List<Int>()
+  if renewed >= @minimum_in(term) { return waiting }
+  for at, change in @changes {
+    if change.users == renewed and term.starts_on <= change.on < term.renews_on { waiting.push(at) }
+  }
+
+  waiting
+}
+
 // The day on which the customer's cancellation takes effect. Like any reduction, it waits for the
 // renewal if its term has a minimum.
 pub fn History.ends_on(self) -> Date? {

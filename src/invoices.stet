@@ -48,7 +48,11 @@ fn bill(biller: Biller, edit tx: Tx, id: Int, _: NoQuery, _: NoBody) -> Billed {
     update {biller.changes()} set status = 'billed', invoice_id = {invoice?.summary.value.id}
     where id = any({billed_change_ids})
     """)
-  tx.must_change("update {biller.contracts()} set billed_until = {last.renews_on} where id = {id}")
+  is_waiting = not approved.history.find_waiting(last.index).is_empty()
+  tx.must_change("""
+    update {biller.contracts()}
+    set billed_until = {last.renews_on}, has_waiting_reduction = {is_waiting} where id = {id}
+    """)
   Billed { invoice, billed_change_ids }
 }
 

@@ -998,6 +998,19 @@ test "a billed reduction that comes to wait is listed until it's dropped" {
   })
 }
 
+test "a reduction that was waiting unlisted before the upgrade is listed from the next billing" {
+  with_server(() => {
+    office = open_office_in_january()
+    contract = office.make_a_billed_change_wait()
+    _ = office.bill(contract)
+
+    // This is how the migration leaves such a contract.
+    expect refusal("update contract set has_waiting_reduction = default") == ""
+    expect office.bill(contract).body == `{"invoice":null,"billed_change_ids":[]}`
+    expect office.unbilled() == "[{seven_waits}]"
+  })
+}
+
 // ## Agreed prices
 // These scenes begin on 2027-01-06 too.
 

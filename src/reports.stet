@@ -28,6 +28,8 @@ data Entry {
 
 Entry is Json { writes_null = true }
 
+// Billing records whether a reduction still waits. Only an approved change can alter that, and such
+// a change keeps its contract on the list until the next billing.
 fn list_unbilled_changes(
   reader: ReportReader,
   edit tx: Tx,
@@ -36,7 +38,10 @@ fn list_unbilled_changes(
 ) -> Page<Entry> {
   viewer = reader.viewer()
   rows = viewer.contracts().where("""
-    id in (select change.contract_id from {viewer.changes()} change where change.status = 'approved')
+    id in (
+      select change.contract_id from {viewer.changes()} change where change.status = 'approved'
+      union all
+      select waiting.id from {viewer.contracts()} waiting where waiting.has_waiting_reduction)
     """)
   report(viewer, edit tx, rows, paging)
 }
@@ -86,6 +91,6 @@ fn entry(viewer: Viewer, edit tx: Tx, contract: Contract) -> Entry {
     customer_id: contract.customer_id,
     billed_until: contract.billed_until,
     due_cents: billing.total(billing.lines_due(approved.history, issued, last)),
-    changes: approved.unbilled,
+    changes: approved.listed(contract.billed_until),
   }
 }
