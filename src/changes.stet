@@ -18,7 +18,10 @@ import ./terms { Day, Term }
 
 pub fn add_routes(edit router: http.Router<Text>) {
   router.change("POST /contracts/:id/changes", draft)
-  router.change("POST /changes/:id/approve", approve)
+
+  // For a cancellation, this goes through all of the contract's changes.
+  router.with(http.Options { cpu: 5s }, group => group.change("POST /changes/:id/approve", approve))
+
   router.change("POST /changes/:id/reject", reject)
   router.query("GET /changes", list_changes)
   router.query("GET /changes/:id", show_change)

@@ -166,6 +166,10 @@ def the_longest_lists_of_prices(office):
     preview = call(office.billing, "POST", f"/contracts/{contract}/preview", {"effective_on": "2199-12-31", "prices": all_at(5)})
     assert office.bill(contract)["total_cents"] == preview["total_cents"] == office.cost(contract)
 
+    # Approving a cancellation reads all of those lists.
+    office.approve(contract, {"effective_on": "2001-01-01", "cancel": True})
+    assert call(office.billing, "GET", f"/contracts/{contract}/history")["ends_on"] == "2001-01-01"
+
 
 def main():
     servers = [
