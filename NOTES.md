@@ -1,8 +1,7 @@
 # Notes
 
 ## Open questions
-- Should a cancellation free a customer from its minimum before the renewal? The ticket says that nothing is charged from its date, but none of its cases has a minimum, and SPEC.md and rule 3 say that a reduction below the minimum waits. So the minimum is charged until the next renewal, which is then the `ends_on`. The other choice lets a customer out of its commitment on any day.
-- Should a change to 0 users that's dated after a cancellation bring the customer back? It does, as any change of users does, so the contract is on the list of renewals again with nothing due.
+None.
 
 ## What must always hold
 1. The same final history of plans, users and prices costs the same total, whatever order the changes were entered, approved and billed in.
@@ -25,6 +24,7 @@
 - The minimum counts users, and not money. A switch to a cheaper plan takes effect at once, so one to a free plan can credit the whole year. So does a new price, which also covers the users who are held at the minimum.
 - After a renewal, the minimum is the old one, or the number of users asked for on the renewal day if that's lower. It never rises.
 - The days before the contract's start have no minimum. So an earlier start that was a mistake can be undone, by a change to 0 users on the same day.
+- Undoing an earlier start leaves its plan. So another earlier start that's dated on or after it is on that plan, unless it names one.
 - A change may be dated any distance in the past, in an earlier term or before the contract's start. The renewal date never moves. The part of a reduction that's below the minimum takes effect at the renewal after its date, which may have passed.
 - Of two changes for the same day, the one drafted later stands, as a correction.
 - An approved change is corrected, and never withdrawn. The correction is a change like any other, so after a mistaken 300 users in June is corrected back to 20, a rise to 25 from March lasts only until June. A change with a mistyped year stays on finance's list until that year.
@@ -32,9 +32,10 @@
 - If a change has both a plan and a reduction that waits, the plan still switches on the change's date.
 - A reduction that's waiting is dropped if a correction, or a later-dated change up to the renewal day, leaves another number of users asked for. It then has no `waits_until`, and counts as billed with its own term. The days between it and a later-dated change are still at the minimum.
 - An earlier start's plan and users hold until the contract's start, when the signed ones take over. Its days are priced as part of the year before that start.
-- A cancellation takes effect on its date if that term has no minimum, or else at the next renewal. Until then it's a reduction that waits. One that's dated on a renewal day never waits.
-- A later-dated change of users brings a cancelled customer back, and one for the same day that's drafted later undoes the cancellation. A change of plan or prices does neither, but applies if the customer comes back. The renewal date never moves.
+- A cancellation doesn't free a customer from its minimum before the renewal. It takes effect on its date if that term has no minimum, or else at the next renewal. Until then it's a reduction that waits. One that's dated on a renewal day never waits.
+- A later-dated change of users, even to 0, brings a cancelled customer back, and one for the same day that's drafted later undoes the cancellation. Such a change can be approved after the cancellation, with no warning. A change of plan or prices does neither, but applies if the customer comes back. The renewal date never moves.
 - A cancellation corrects a change of users that was drafted earlier for the same day, which then brings nobody back. Of several cancellations that stand, the earliest counts.
+- A cancellation isn't approved if the customer would come back after it, even if they'd then leave again.
 - A customer who comes back after a renewal that had no users has no minimum.
 - A cancellation leaves an earlier start's days as they are, even if it's dated on the contract's first day.
 - A contract leaves the list of renewals once its `billed_until` is on or after its `ends_on`. So one that's never been billed stays there, even with nothing due. A change to 0 users isn't a cancellation, and doesn't take it off.
@@ -54,6 +55,7 @@
 - Accounts can't be listed or closed. To shut someone out, replace their token.
 - Invoice ids rise, but may have gaps.
 - Ids are counted across all customers, so the gaps between a customer's own show roughly how many records others have.
+- A customer sees its own drafts and rejected changes, including a discount that was turned down.
 - Every customer sees every plan, with its name and list price. So a discount is only private if it's an agreed price, and not a plan of its own.
 - There's no rate limit, so a caller who floods the previews slows down everyone else.
 - A very large invoice isn't split. README.md gives the limit.

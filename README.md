@@ -82,22 +82,24 @@ A *term* is one year of a contract. Its *history* is the plan, price and users f
 - Terms run from one anniversary to the next, with no gap or overlap.
 - A change holds from its date until another replaces it. An earlier start holds only until the contract begins.
 - A day has the users that were last asked for, or its term's minimum if that's more. The minimum starts as the contracted one. A renewal never raises it, and only lowers it to the users that the new term begins with.
-- A reduction below the minimum goes down to the minimum on its date, and the rest of the way at the next renewal, unless it's been replaced. It has a `waits_until` exactly when the next term begins with the users that it asked for.
+- A reduction below the minimum goes down to the minimum on its date, and the rest of the way at the next renewal, unless it's been replaced. It has a `waits_until` exactly when the next term begins with the users that it asked for. The search for a term's waiting reductions finds just those.
 - A day's price is the one last agreed for its plan, with any agreed rise at each renewal since, or else the list price. A rise is rounded to the nearest cent, stops at 100,000,000 and never lowers a price.
 - Each day's plan, price and users, and so the total, are the same whatever order the changes were entered in. The exception is two changes that set the same thing for the same day, where the later draft stands.
 - Asking for fewer users in a change, with all else the same, never costs more, even counting later terms.
 - A cancellation stands unless a change of users has undone it or brings the customer back. `ends_on` is the date of the earliest that stands, or the next renewal if that term has a minimum. It's null if none stands.
+- The search for a change that undoes a cancellation or brings the customer back finds none exactly when the cancellation stands. Otherwise it finds the latest-dated one that nothing has corrected.
 - No day from `ends_on` has any users, and no term that begins on or after it costs anything.
 
 **Billing** (src/main.stet, src/contracts.stet and src/changes.stet):
 - Billing invoices exactly the lines that are due, as worked out from that contract's changes and lines in the same transaction. If any are due, it doesn't succeed without an invoice. Nothing else writes an invoice, and a preview writes nothing.
 - An invoice goes through today's term, the first term or the last one that's been billed, whichever is latest. That it's given the right date for today is only tested.
 - A change is ready to be marked `billed` exactly when the term in which it takes effect is billed. For a reduction that's been dropped, that's the term of its date. That billing marks just those changes is only tested.
+- A cancellation is only approved if that search found nothing for its date. That the search is given the contract's approved changes, and that a refusal leaves a draft, is only tested.
 
 **Where the proofs stop.** They cover the calculation. What goes into it and comes out is only tested:
 - reading a request, and loading the signed contract, its approved changes in the order they were drafted, and all of its lines;
 - saving the invoice, and putting together every reply, including previews and histories;
-- which contracts are in each report, so also that a cancellation never hides a renewal with something to charge.
+- which contracts are in each report, so also that a cancellation never hides a renewal with something to charge, and that each waiting reduction is on finance's list.
 
 Nor do they show that billing always finishes. It can run out of time, or stop at one of the checks below.
 
@@ -109,8 +111,10 @@ Nor do they show that billing always finishes. It can run out of time, or stop a
 - Whenever a difference is worked out, each stored line has to lie in one of the terms being billed, have the amount that its days cost, and if it's a credit, fit inside the charge that it cites. Otherwise the request gets 500, and nothing is billed.
 
 ### Only tested
-- That only approved changes are billed, that one stays on finance's list until it's billed, the totals in previews and reports, and the history that's shown. Generated drafts, decisions, previews, bills and dates are sent through the routes for two contracts, and compared with a plain day-by-day model (src/model.tests). Their start dates, plans, users, minimums, agreed prices, rises and cancellations vary.
+- That only approved changes are billed, that one stays on finance's list until it's billed and whenever it waits, that a cancellation is refused just if it wouldn't stand and has an `ends_on` once it's approved, the totals in previews and reports, and the history that's shown. Generated drafts, decisions, previews, bills and dates are sent through the routes for two contracts, and compared with a plain day-by-day model (src/model.tests). Their start dates, plans, users, minimums, agreed prices, rises and cancellations vary.
 - That the list of renewals leaves out just the contracts that are billed to their `ends_on`, and none with a renewal to charge. A SQL condition decides that (src/reports.stet), and it's compared with the same model.
 - That of several lines that charged for a day, the oldest is credited first, and none for more users than it charged. That's on generated histories, and through the routes.
+- That every route refuses a query parameter or a body that it doesn't take, and then changes nothing. The test gets the routes from the server.
+- That a new contract starts within 730 days, on generated days and starts.
 - That customers are kept apart, on every route, and that no reply or refusal depends on another customer's contracts, prices, changes or invoices, apart from the ids that they use up.
 - On examples: roles, which `prices` and cancellations are refused, the list of a contract's prices, rows stored before there were agreed prices or cancellations, replacing tokens, that a preview's lines match the invoice, that a `billed` change stays so when its credit comes later, lost replies, and several people billing at once, including on two real servers (test/busy_contract.py).
