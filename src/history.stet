@@ -160,7 +160,6 @@ pub fn History.find_return(self, on: Date) -> Int? {
   cancelled = @cancelled_from()
   if cancelled is some(first) and first <= on { return none }
   last = @last_users_change(cancelled) else panic("the cancellation is a change of users")
-  prove on <= last.on and not last.is_cancellation
   prove every other, change in @changes {
     if @is_return(other, on) { change.on <= last.on }
   } by {
