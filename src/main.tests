@@ -15,6 +15,10 @@ import server/two_worlds
 import ./billing
 import ./history { Change }
 import ./model { Place, Request, Signed, TermIndex }
+import ./scenes/bodies {
+  Quote, basic, cancel_from, change_from, contract_from, earlier_start, plan_from, prices_from, pro,
+  quote, users_from, with_field,
+}
 
 with scenarios
 
@@ -128,9 +132,6 @@ test "a customer's account belongs to one customer, and sees only that" {
 // A scene begins on 2027-03-01, and a term that starts then has 366 days. So Basic costs a dollar a
 // day for each user, and Pro costs two.
 
-const basic = 1
-const pro = 2
-
 data Office { manager: TestClient, billing: TestClient, finance: TestClient, acme: TestClient }
 
 fn add_plans() {
@@ -149,25 +150,15 @@ fn add_people() -> Office {
   Office { manager, billing: add_staff("billing"), finance: add_staff("finance"), acme }
 }
 
-fn contract_body(customer_id: Int = 1, starts_on: Str = "2027-03-01") -> Text {
-  json.object()
-    .int("customer_id", customer_id)
-    .text("starts_on", starts_on)
-    .int("plan_id", basic)
-    .int("users", 20)
-    .int("minimum_users", 10)
-    .finish()
-}
-
-// Signs a contract for 20 users of Basic, with a minimum of 10.
-fn Office.sign(self, customer_id: Int = 1, starts_on: Str = "2027-03-01") -> Int {
-  @manager.post("/contracts", contract_body(customer_id, starts_on)).int_at("id")
-}
+fn Office.sign(self, body: Str) -> Int { @manager.post("/contracts", body).int_at("id") }
 
 test "a customer sees its own contracts, and staff see them all" {
   with_server(() => {
     office = open_office()
-    (own, other) = (office.sign(), office.sign(add_customer(office.manager, "Bolt")))
+    (own, other) = (
+      office.sign(contract_from("2027-03-01")),
+      office.sign(contract_from("2027-03-01", add_customer(office.manager, "Bolt"))),
+    )
     expect office.acme.get("/contracts/{own}").int_at("minimum_users") == 10
     expect office.acme.get("/contracts/{other}").status() == 404
     expect office.acme.get("/contracts").int_at("items.size") == 1
@@ -180,16 +171,16 @@ test "a customer sees its own contracts, and staff see them all" {
 test "a contract that makes no sense is refused" {
   with_server(() => {
     office = open_office()
-    for (good, bad) in [
-      (`"customer_id":1`, `"customer_id":9`),
-      (`"plan_id":1`, `"plan_id":9`),
-      (`"users":20`, `"users":9`),
-      (`"users":20`, `"users":1000001`),
-      (`"minimum_users":10`, `"minimum_users":-1`),
-      ("2027-03-01", "2027-02-29"),
-      ("2027-03-01", "9999-03-01"),
+    for body in [
+      contract_from("2027-03-01", customer_id: 9),
+      contract_from("2027-03-01", plan_id: 9),
+      contract_from("2027-03-01", users: 9),
+      contract_from("2027-03-01", users: 1_000_001),
+      contract_from("2027-03-01", minimum: -1),
+      contract_from("2027-02-29"),
+      contract_from("9999-03-01"),
     ] {
-      expect office.manager.post("/contracts", contract_body().replace(good, bad)).status() == 400
+      expect office.manager.post("/contracts", body).status() == 400
     }
   })
 }
@@ -225,7 +216,7 @@ fn skip_days(days: Int) {
 test "the first term is billed once, even before it begins" {
   with_server(() => {
     office = open_office()
-    contract = office.sign(starts_on: "2027-06-01")
+    contract = office.sign(contract_from("2027-06-01"))
     first = office.bill(contract)
     expect invoiced(first) == ["charge: 20 of 1, 2027-06-01 to 2028-05-31, 732000"]
     expect office.acme.get("/invoices/1").json_at("lines") == first.json_at("invoice.lines")
@@ -238,7 +229,7 @@ test "the first term is billed once, even before it begins" {
 test "a renewal is billed from its first day" {
   with_server(() => {
     office = open_office()
-    contract = office.sign()
+    contract = office.sign(contract_from("2027-03-01"))
     _ = office.bill(contract)
     skip_days(365)
     expect office.bill(contract).json_at("invoice") == "null"
@@ -251,7 +242,7 @@ test "a renewal is billed from its first day" {
 test "when several bill a contract at once, it's charged once" {
   with_server(() => {
     office = open_office()
-    contract = office.sign()
+    contract = office.sign(contract_from("2027-03-01"))
     expect tasks.map_index(4, _ => office.bill(contract).status()).all(status => status == 200)
     expect office.finance.get("/contracts/{contract}/invoices").int_at("items.size") == 1
     expect office.total(contract) == 732_000
@@ -297,7 +288,7 @@ fn charge_on(date: Str) -> sql.Statement {
 test "the database itself refuses a credit beyond its line, and any edit of an invoice" {
   with_server(() => {
     office = open_office()
-    _ = office.bill(office.sign())
+    _ = office.bill(office.sign(contract_from("2027-03-01")))
     expect refusal(credit(1, "2027-03-01", 700_000, 700_000)) == ""
     expect refusal(credit(1, "2027-03-01", 32_001, 32_001)).contains("credits_within_charge")
     expect refusal(credit(1, "2027-02-28", 1, 1)).contains("credit_cites_its_charge")
@@ -319,7 +310,7 @@ test "the database itself refuses a credit beyond its line, and any edit of an i
 test "the database itself refuses a line for an old invoice, or for a term that isn't billed" {
   with_server(() => {
     office = open_office()
-    _ = office.bill(office.sign())
+    _ = office.bill(office.sign(contract_from("2027-03-01")))
     expect refusal("""
       insert into invoice_line (
         contract_id, invoice_id, plan_id, price_cents, users, first_day, last_day, amount_cents)
@@ -337,14 +328,6 @@ test "the database itself refuses a line for an old invoice, or for a term that 
 
 // ## Changes
 
-fn users_from(on: Str, users: Int) -> Text {
-  json.object().text("effective_on", on).int("users", users).finish()
-}
-
-fn plan_from(on: Str, plan_id: Int) -> Text {
-  json.object().text("effective_on", on).int("plan_id", plan_id).finish()
-}
-
 fn Office.draft(self, contract: Int, body: Str) -> Int {
   @manager.post("/contracts/{contract}/changes", body).int_at("id")
 }
@@ -356,7 +339,7 @@ fn Office.decide(self, change: Int, verb: Str) -> Reply {
 test "an account manager drafts a change, and billing staff decide it once" {
   with_server(() => {
     office = open_office()
-    (contract, body) = (office.sign(), users_from("2027-06-01", 25))
+    (contract, body) = (office.sign(contract_from("2027-03-01")), users_from("2027-06-01", 25))
     for other in [office.acme, office.billing, office.finance, admin()] {
       expect other.post("/contracts/{contract}/changes", body).status() == 403
     }
@@ -388,7 +371,7 @@ test "an account manager drafts a change, and billing staff decide it once" {
 test "when a draft is approved and rejected at once, only one of those stands" {
   with_server(() => {
     office = open_office()
-    change = office.draft(office.sign(), users_from("2027-06-01", 25))
+    change = office.draft(office.sign(contract_from("2027-03-01")), users_from("2027-06-01", 25))
     replies = tasks.map_index(2, at => office.decide(change, ["approve", "reject"][at]))
     expect replies.map(reply => Int(reply.status())).sorted() == [200, 409]
     expect replies.any(reply => reply.body == office.acme.get("/changes/{change}").body)
@@ -398,15 +381,15 @@ test "when a draft is approved and rejected at once, only one of those stands" {
 test "a change that makes no sense is refused" {
   with_server(() => {
     office = open_office()
-    contract = office.sign()
+    contract = office.sign(contract_from("2027-03-01"))
     for body in [
-      `{"effective_on":"2027-06-01"}`,
-      `{"effective_on":"2027-06-01","plan_id":9}`,
-      `{"effective_on":"2027-06-01","users":-1}`,
-      `{"effective_on":"2200-01-01","users":25}`,
-      `{"effective_on":"2027-02-28","users":25}`,
-      `{"effective_on":"2027-03-01","users":25,"earlier_start":true}`,
-      `{"effective_on":"2027-02-28","plan_id":2,"earlier_start":true}`,
+      change_from("2027-06-01"),
+      change_from("2027-06-01", plan_id: 9),
+      change_from("2027-06-01", users: -1),
+      change_from("2200-01-01", users: 25),
+      change_from("2027-02-28", users: 25),
+      change_from("2027-03-01", users: 25, earlier_start: true),
+      change_from("2027-02-28", plan_id: pro, earlier_start: true),
     ] {
       expect office.manager.post("/contracts/{contract}/changes", body).status() == 400
     }
@@ -425,7 +408,7 @@ fn change_row(status: Str, drafted_by: Int, decided_by: Int?) -> sql.Statement {
 test "the database itself refuses a change that skips a step, or that the wrong role takes on" {
   with_server(() => {
     office = open_office()
-    _ = office.bill(office.sign())
+    _ = office.bill(office.sign(contract_from("2027-03-01")))
     (manager, biller, finance) = (2, 4, 5)
     expect refusal(change_row("approved", manager, biller)).contains("change_begins_as_a_draft")
     expect refusal(change_row("draft", finance, none)).contains("change_begins_as_a_draft")
@@ -457,18 +440,16 @@ fn Office.apply(self, contract: Int, body: Str) -> Reply {
   @bill(contract)
 }
 
-fn Office.sign_and_bill(self, starts_on: Str = "2027-03-01") -> Int {
-  contract = @sign(starts_on: starts_on)
+fn Office.sign_and_bill(self, body: Str) -> Int {
+  contract = @sign(body)
   _ = @bill(contract)
   contract
 }
 
-const earlier_start: Str = `{"effective_on":"2027-02-01","users":20,"earlier_start":true}`
-
 test "each invoice has only the difference, and credits cite the lines that charged" {
   with_server(() => {
     office = open_office()
-    contract = office.sign_and_bill()
+    contract = office.sign_and_bill(contract_from("2027-03-01"))
     expect invoiced(office.apply(contract, users_from("2028-01-01", 25)))
       == ["charge: 5 of 1, 2028-01-01 to 2028-02-29, 30000"]
     expect invoiced(office.apply(contract, plan_from("2028-02-01", pro))) == [
@@ -488,7 +469,7 @@ test "each invoice has only the difference, and credits cite the lines that char
 test "drafts and rejected changes aren't billed" {
   with_server(() => {
     office = open_office()
-    contract = office.sign_and_bill()
+    contract = office.sign_and_bill(contract_from("2027-03-01"))
     _ = office.draft(contract, users_from("2027-06-01", 30))
     _ = office.decide(office.draft(contract, plan_from("2027-06-01", pro)), "reject")
     expect office.bill(contract).body == `{"invoice":null,"billed_change_ids":[]}`
@@ -498,7 +479,7 @@ test "drafts and rejected changes aren't billed" {
 test "the part of a reduction that's below the minimum is billed with the renewal" {
   with_server(() => {
     office = open_office()
-    contract = office.sign_and_bill()
+    contract = office.sign_and_bill(contract_from("2027-03-01"))
     reduction = office.apply(contract, users_from("2027-06-01", 9))
     expect invoiced(reduction) == ["credit 1: 10 of 1, 2027-06-01 to 2028-02-29, -274000"]
     expect reduction.json_at("billed_change_ids") == "[]"
@@ -512,12 +493,12 @@ test "the part of a reduction that's below the minimum is billed with the renewa
 test "an earlier start is charged for its days, and can be undone" {
   with_server(() => {
     office = open_office()
-    contract = office.sign_and_bill()
+    contract = office.sign_and_bill(contract_from("2027-03-01"))
 
     // 28 of the year before's 365 days are $28.08 of $366.
-    expect invoiced(office.apply(contract, earlier_start))
+    expect invoiced(office.apply(contract, earlier_start("2027-02-01", 20)))
       == ["charge: 20 of 1, 2027-02-01 to 2027-02-28, 56160"]
-    expect invoiced(office.apply(contract, earlier_start.replace(":20,", ":0,")))
+    expect invoiced(office.apply(contract, earlier_start("2027-02-01", 0)))
       == ["credit 2: 20 of 1, 2027-02-01 to 2027-02-28, -56160"]
   })
 }
@@ -525,7 +506,7 @@ test "an earlier start is charged for its days, and can be undone" {
 test "of two changes for one day the later draft stands, whichever is approved last" {
   with_server(() => {
     office = open_office()
-    contract = office.sign_and_bill()
+    contract = office.sign_and_bill(contract_from("2027-03-01"))
     mistake = office.draft(contract, users_from("2027-06-01", 300))
     _ = office.apply(contract, users_from("2027-06-01", 30))
     _ = office.decide(mistake, "approve")
@@ -536,7 +517,7 @@ test "of two changes for one day the later draft stands, whichever is approved l
 test "a correction below the minimum leaves the minimum, whatever it corrects" {
   with_server(() => {
     office = open_office()
-    contract = office.sign_and_bill()
+    contract = office.sign_and_bill(contract_from("2027-03-01"))
     for users in [300, 5] { _ = office.apply(contract, users_from("2028-02-01", users)) }
     expect office.total(contract) == 732_000 - 10 * 2_900
 
@@ -551,7 +532,7 @@ fn four_changes() -> List<Text> {
     users_from("2027-05-01", 30),
     plan_from("2027-08-01", pro),
     users_from("2027-11-01", 11),
-    earlier_start,
+    earlier_start("2027-02-01", 20),
   ]
 }
 
@@ -560,10 +541,10 @@ const cost_of_four_changes = 56_160 + (61 * 20 + 92 * 30) * 100 + (92 * 30 + 121
 
 test "the same changes cost the same in whatever order they're entered and billed" {
   with_server(() => {
-    (office, bodies) = (open_office(), four_changes())
+    (office, four) = (open_office(), four_changes())
     for order in [[0, 1, 2, 3], [3, 2, 1, 0], [2, 0, 3, 1], [1, 2, 0, 3]] {
-      contract = office.sign_and_bill()
-      for at in order { _ = office.apply(contract, bodies[at]) }
+      contract = office.sign_and_bill(contract_from("2027-03-01"))
+      for at in order { _ = office.apply(contract, four[at]) }
       expect office.total(contract) == cost_of_four_changes
     }
   })
@@ -571,9 +552,9 @@ test "the same changes cost the same in whatever order they're entered and bille
 
 test "changes that are approved and billed at the same time cost the same too" {
   with_server(() => {
-    (office, bodies) = (open_office(), four_changes())
-    contract = office.sign()
-    expect tasks.map(bodies, body => office.apply(contract, body).status()).all(each => each == 200)
+    (office, four) = (open_office(), four_changes())
+    contract = office.sign(contract_from("2027-03-01"))
+    expect tasks.map(four, body => office.apply(contract, body).status()).all(each => each == 200)
     expect office.total(contract) == cost_of_four_changes
     expect office.finance.get("/changes?status=billed").int_at("items.size") == 4
   })
@@ -583,7 +564,7 @@ test "a change is billed once, even if replies are lost" {
   set_time_limit(120s)
   with_server(() => {
     office = open_office()
-    contract = office.sign_and_bill()
+    contract = office.sign_and_bill(contract_from("2027-03-01"))
     _ = office.approve(contract, plan_from("2028-02-01", pro))
     _ = simulate(only: [:lost_reply], () => office.bill(contract))
     expect office.bill(contract).status() == 200
@@ -599,7 +580,7 @@ test "a change is billed once, even if replies are lost" {
 test "a request that's repeated with its idempotency key gets the first reply" {
   with_server(() => {
     office = open_office()
-    contract = office.sign()
+    contract = office.sign(contract_from("2027-03-01"))
     biller = office.billing.with_header("idempotency-key", "k")
     first = biller.post("/contracts/{contract}/bill", "")
     expect invoiced(first).size == 1
@@ -616,7 +597,7 @@ fn Office.preview(self, contract: Int, body: Str) -> Reply {
 test "a preview saves nothing, and has the lines that are then invoiced" {
   with_server(() => {
     office = open_office()
-    contract = office.sign_and_bill()
+    contract = office.sign_and_bill(contract_from("2027-03-01"))
     for body in four_changes() {
       before = test_db.read_rows()
       preview = office.preview(contract, body)
@@ -638,16 +619,17 @@ test "a preview saves nothing, and has the lines that are then invoiced" {
 test "a preview tells its own cost apart from what else is due" {
   with_server(() => {
     office = open_office()
-    preview = office.preview(office.sign(), users_from("2028-02-01", 21))
+    preview = office.preview(office.sign(contract_from("2027-03-01")), users_from("2028-02-01", 21))
     expect preview.int_at("change_cents") == 2_900 and preview.int_at("total_cents") == 734_900
-    expect office.preview(1, `{"effective_on":"2027-06-01"}`).status() == 400
+    expect office.preview(1, change_from("2027-06-01")).status() == 400
   })
 }
 
 test "a preview shows a reduction to the minimum, and the rest waiting for the renewal" {
   with_server(() => {
     office = open_office()
-    preview = office.preview(office.sign_and_bill(), users_from("2027-06-01", 9))
+    preview =
+      office.preview(office.sign_and_bill(contract_from("2027-03-01")), users_from("2027-06-01", 9))
     expect preview.text_at("waits_until") == "2028-03-01"
     expect lines_at(preview, "lines") == ["credit 1: 10 of 1, 2027-06-01 to 2028-02-29, -274000"]
     expect preview.int_at("terms.0.cost_cents") == 458_000
@@ -661,7 +643,7 @@ test "a preview shows a reduction to the minimum, and the rest waiting for the r
 test "a preview shows a change that takes effect after the next renewal" {
   with_server(() => {
     office = open_office()
-    contract = office.sign_and_bill()
+    contract = office.sign_and_bill(contract_from("2027-03-01"))
     reduction = office.preview(contract, users_from("2028-06-01", 5))
     expect reduction.text_at("waits_until") == "2029-03-01"
     expect reduction.int_at("terms.size") == 3 and reduction.int_at("terms.2.cost_cents") == 183_000
@@ -675,7 +657,7 @@ test "a preview shows a change that takes effect after the next renewal" {
 test "the preview of a draft that a later one has corrected costs nothing" {
   with_server(() => {
     office = open_office()
-    contract = office.sign_and_bill()
+    contract = office.sign_and_bill(contract_from("2027-03-01"))
     mistake = office.draft(contract, users_from("2027-06-01", 300))
     _ = office.apply(contract, users_from("2027-06-01", 30))
     expect office.billing.get("/changes/{mistake}/preview").int_at("change_cents") == 0
@@ -695,7 +677,10 @@ fn Office.report(self, name: Str) -> List<(Int, Int)> {
 test "a contract is listed from a change's approval until it's billed" {
   with_server(() => {
     office = open_office()
-    (first, second) = (office.sign_and_bill(), office.sign_and_bill())
+    (first, second) = (
+      office.sign_and_bill(contract_from("2027-03-01")),
+      office.sign_and_bill(contract_from("2027-03-01")),
+    )
     draft = office.draft(first, users_from("2028-02-01", 21))
     expect office.report("unbilled-changes").is_empty()
 
@@ -722,8 +707,8 @@ test "a contract is listed from a change's approval until it's billed" {
 test "a change stays listed while any of it waits for the renewal" {
   with_server(() => {
     office = open_office()
-    contract = office.sign_and_bill()
-    _ = office.approve(contract, `{"effective_on":"2028-02-01","plan_id":2,"users":5}`)
+    contract = office.sign_and_bill(contract_from("2027-03-01"))
+    _ = office.approve(contract, change_from("2028-02-01", plan_id: pro, users: 5))
 
     // 10 of Pro cost what 20 of Basic do.
     expect office.report("unbilled-changes") == [(contract, 0)]
@@ -746,7 +731,7 @@ test "a change stays listed while any of it waits for the renewal" {
 test "a reduction that another change has dropped is no longer said to wait" {
   with_server(() => {
     office = open_office()
-    contract = office.sign_and_bill()
+    contract = office.sign_and_bill(contract_from("2027-03-01"))
     reduction = users_from("2027-06-01", 5)
     _ = office.apply(contract, reduction)
     _ = office.apply(contract, users_from("2027-09-01", 30))
@@ -761,7 +746,7 @@ test "a reduction that another change has dropped is no longer said to wait" {
 test "a new contract and a renewal are listed until they're billed" {
   with_server(() => {
     office = open_office()
-    contract = office.sign()
+    contract = office.sign(contract_from("2027-03-01"))
     expect office.report("unbilled-terms") == [(contract, 732_000)]
     _ = office.bill(contract)
     skip_days(365)
@@ -794,7 +779,7 @@ fn Office.unbilled(self) -> Text {
 test "a correction below the minimum is credited down to the minimum" {
   with_server(() => {
     office = open_office_in_january()
-    contract = office.sign_and_bill("2027-01-01")
+    contract = office.sign_and_bill(contract_from("2027-01-01"))
     expect invoiced(office.apply(contract, users_from("2027-06-01", 300)))
       == ["charge: 280 of 1, 2027-06-01 to 2027-12-31, 5992000"]
 
@@ -813,7 +798,8 @@ test "a correction below the minimum is credited down to the minimum" {
 test "a reduction is credited down to the minimum, and stays listed until the rest is billed" {
   with_server(() => {
     office = open_office_in_january()
-    (contract, body) = (office.sign_and_bill("2027-01-01"), users_from("2027-02-01", 9))
+    (contract, body) =
+      (office.sign_and_bill(contract_from("2027-01-01")), users_from("2027-02-01", 9))
     preview = office.preview(contract, body)
     expect preview.int_at("change_cents") == -334_000
     expect preview.text_at("waits_until") == "2028-01-01"
@@ -839,7 +825,7 @@ test "a reduction is credited down to the minimum, and stays listed until the re
 test "the days before a reduction is dropped are at the minimum, whichever is billed first" {
   with_server(() => {
     office = open_office_in_january()
-    contract = office.sign_and_bill("2027-01-01")
+    contract = office.sign_and_bill(contract_from("2027-01-01"))
     (reduction, rise) = (users_from("2027-06-01", 5), users_from("2027-09-01", 30))
     if each(true, false) {
       expect invoiced(office.apply(contract, reduction))
@@ -861,8 +847,8 @@ test "the days before a reduction is dropped are at the minimum, whichever is bi
 test "a switch of plan with no users is charged for the minimum on the new plan" {
   with_server(() => {
     office = open_office_in_january()
-    contract = office.sign_and_bill("2027-01-01")
-    switch = office.apply(contract, `{"effective_on":"2027-12-01","plan_id":2,"users":0}`)
+    contract = office.sign_and_bill(contract_from("2027-01-01"))
+    switch = office.apply(contract, change_from("2027-12-01", plan_id: pro, users: 0))
     expect switch.int_at("invoice.total_cents") == 0 and office.status(1) == "approved"
     expect invoiced(switch) == [
       "credit 1: 20 of 1, 2027-12-01 to 2027-12-31, -62000",
@@ -878,7 +864,7 @@ test "a switch of plan with no users is charged for the minimum on the new plan"
 test "a correction from the minimum to below it costs nothing until the renewal" {
   with_server(() => {
     office = open_office_in_january()
-    contract = office.sign_and_bill("2027-01-01")
+    contract = office.sign_and_bill(contract_from("2027-01-01"))
     expect invoiced(office.apply(contract, users_from("2027-06-01", 10)))
       == ["credit 1: 10 of 1, 2027-06-01 to 2027-12-31, -214000"]
     expect office.apply(contract, users_from("2027-06-01", 5)).body
@@ -893,7 +879,7 @@ test "a correction from the minimum to below it costs nothing until the renewal"
 test "a reduction that's backdated into an earlier term lowers this term's minimum" {
   with_server(() => {
     office = open_office_in_january()
-    contract = office.sign_and_bill("2026-01-01")
+    contract = office.sign_and_bill(contract_from("2026-01-01"))
     expect invoiced(office.apply(contract, users_from("2026-06-01", 5))) == [
       "credit 1: 10 of 1, 2026-06-01 to 2026-12-31, -214000",
       "credit 2: 15 of 1, 2027-01-01 to 2027-12-31, -547500",
@@ -911,8 +897,8 @@ test "a reduction that's backdated into an earlier term lowers this term's minim
 test "an earlier start isn't raised to the minimum" {
   with_server(() => {
     office = open_office_in_january()
-    body = `{"effective_on":"2026-12-01","users":3,"earlier_start":true}`
-    expect invoiced(office.apply(office.sign_and_bill("2027-01-01"), body))
+    body = earlier_start("2026-12-01", 3)
+    expect invoiced(office.apply(office.sign_and_bill(contract_from("2027-01-01")), body))
       == ["charge: 3 of 1, 2026-12-01 to 2026-12-31, 9300"]
   })
 }
@@ -920,7 +906,7 @@ test "an earlier start isn't raised to the minimum" {
 test "a reduction that was marked as billed without its credit gets that at the next billing" {
   with_server(() => {
     office = open_office_in_january()
-    contract = office.sign_and_bill("2027-01-01")
+    contract = office.sign_and_bill(contract_from("2027-01-01"))
 
     // These are the rows that billing left when the whole of a reduction waited.
     reduction = office.draft(contract, users_from("2027-06-01", 5))
@@ -946,7 +932,7 @@ test "a reduction that was marked as billed without its credit gets that at the 
 // The change to 7 is billed while the change to 5 has lowered 2027's minimum. The third change
 // puts the minimum back, and is left for the test to bill.
 fn Office.make_a_billed_change_wait(self) -> Int {
-  contract = @sign_and_bill("2026-01-01")
+  contract = @sign_and_bill(contract_from("2026-01-01"))
   _ = @approve(contract, users_from("2026-06-01", 5))
   both = @apply(contract, users_from("2027-01-03", 7))
   expect both.int_at("invoice.total_cents") == -688_900
@@ -1014,21 +1000,6 @@ test "a reduction that was waiting unlisted before the upgrade is listed from th
 // ## Agreed prices
 // These scenes begin on 2027-01-06 too.
 
-// It has no limits, so that a test can send what's refused.
-data Quote is json.Json { plan_id: Int, price_cents: Int, rise_bp: Int? }
-
-fn quote(plan_id: Int, price_cents: Int, rise_bp: Int? = none) -> Quote {
-  Quote { plan_id, price_cents, rise_bp }
-}
-
-fn with_prices(body: Str, quotes: List<Quote>) -> Text {
-  body.trim_suffix(`}`) + `,"prices":` + json.encode(quotes) + `}`
-}
-
-fn Office.sign_at(self, quotes: List<Quote>, starts_on: Str = "2027-01-01") -> Int {
-  @manager.post("/contracts", with_prices(contract_body(1, starts_on), quotes)).int_at("id")
-}
-
 // Each line of a reply in words, with its price.
 fn priced(reply: Reply, path: Str = "invoice.lines") -> List<Text> {
   lines = lines_at(reply, path)
@@ -1045,7 +1016,10 @@ test "a contract is charged the prices that it was signed with, and they rise at
   with_server(() => {
     office = open_office_in_january()
     price_list = office.acme.get("/plans").body
-    contract = office.sign_at([quote(pro, 58_400), quote(basic, 29_200, 500)])
+    contract = office.sign(contract_from("2027-01-01", prices: [
+      quote(pro, 58_400),
+      quote(basic, 29_200, 500),
+    ]))
     expect office.acme.get("/contracts/{contract}").json_at("prices")
       == `[{"plan_id":1,"price_cents":29200,"rise_bp":500},{"plan_id":2,"price_cents":58400,"rise_bp":0}]`
     expect priced(office.bill(contract))
@@ -1063,7 +1037,7 @@ test "a contract is charged the prices that it was signed with, and they rise at
     expect shown.int_at("terms.1.cost_cents") == 613_200
     expect office.prices_on(contract, "2029-01-01") == [32_193, 58_400]
 
-    second = office.sign_and_bill("2027-01-01")
+    second = office.sign_and_bill(contract_from("2027-01-01"))
     expect office.acme.get("/contracts/{second}").json_at("prices") == "[]"
     expect office.prices_on(second, "2029-01-01") == [36_500, 73_000]
     expect office.acme.get("/plans").body == price_list
@@ -1076,23 +1050,23 @@ test "a contract is charged the prices that it was signed with, and they rise at
   })
 }
 
-// The body, with each kind of `prices` that's refused.
-fn with_bad_prices(body: Str) -> List<Text> {
+fn bad_prices() -> List<List<Quote>> {
   [
-    with_prices(body, [quote(basic, 100), quote(pro, 100), quote(basic, 100)]),
-    with_prices(body, [quote(basic, 100), quote(9, 100)]),
-    with_prices(body, [quote(basic, 100)]).replace(`,"price_cents":100`, ""),
-    with_prices(body, [quote(basic, -1)]),
-    with_prices(body, [quote(basic, 100_000_001)]),
-    with_prices(body, [quote(basic, 100, -1)]),
-    with_prices(body, [quote(basic, 100, 10_001)]),
+    [quote(basic, 100), quote(pro, 100), quote(basic, 100)],
+    [quote(basic, 100), quote(9, 100)],
+    [quote(basic, none)],
+    [quote(basic, -1)],
+    [quote(basic, 100_000_001)],
+    [quote(basic, 100, -1)],
+    [quote(basic, 100, 10_001)],
   ]
 }
 
 test "a contract with prices that make no sense is refused" {
   with_server(() => {
     office = open_office_in_january()
-    for body in with_bad_prices(contract_body()) {
+    for prices in bad_prices() {
+      body = contract_from("2027-03-01", prices: prices)
       expect office.manager.post("/contracts", body).status() == 400
     }
 
@@ -1100,17 +1074,13 @@ test "a contract with prices that make no sense is refused" {
   })
 }
 
-fn dated(on: Str) -> Text { json.object().text("effective_on", on).finish() }
-
-fn prices_from(on: Str, quotes: List<Quote>) -> Text { with_prices(dated(on), quotes) }
-
 test "a change or a preview with prices that make no sense is refused" {
   with_server(() => {
     office = open_office_in_january()
-    contract = office.sign_at([])
-    for body in with_bad_prices(dated("2027-07-01")) + [
+    contract = office.sign(contract_from("2027-01-01"))
+    for body in bad_prices().map(prices => prices_from("2027-07-01", prices)) + [
       prices_from("2027-07-01", []),
-      with_prices(`{"effective_on":"2026-12-01","earlier_start":true}`, [quote(basic, 100)]),
+      change_from("2026-12-01", prices: [quote(basic, 100)], earlier_start: true),
     ] {
       expect office.manager.post("/contracts/{contract}/changes", body).status() == 400
       expect office.preview(contract, body).status() == 400
@@ -1123,13 +1093,12 @@ test "a change or a preview with prices that make no sense is refused" {
 test "an empty list of prices counts as none, and so does a null" {
   with_server(() => {
     office = open_office_in_january()
-    for nothing in ["[]", "null"] {
+    for nothing in [json.Tree.list([]), :null] {
       for (path, body) in [
-        ("/contracts", contract_body()),
+        ("/contracts", contract_from("2027-03-01")),
         ("/contracts/1/changes", users_from("2027-07-01", 25)),
       ] {
-        expect office.manager.post(path, with_prices(body, []).replace("[]", nothing))
-            .json_at("prices")
+        expect office.manager.post(path, with_field(body, "prices", nothing)).json_at("prices")
           == "[]"
       }
     }
@@ -1139,7 +1108,7 @@ test "an empty list of prices counts as none, and so does a null" {
 test "a change of prices is previewed, reported and kept like any other" {
   with_server(() => {
     office = open_office_in_january()
-    contract = office.sign_and_bill("2027-01-01")
+    contract = office.sign_and_bill(contract_from("2027-01-01"))
     body = prices_from("2027-07-01", [quote(pro, 100_000_000, 10_000), quote(basic, 0)])
     (preview, draft) = (office.preview(contract, body), office.draft(contract, body))
     expect office.acme.get("/changes/{draft}").json_at("prices")
@@ -1162,7 +1131,7 @@ test "a change of prices is previewed, reported and kept like any other" {
 test "a new price and a reduction cost the same in either order" {
   with_server(() => {
     office = open_office_in_january()
-    contract = office.sign_and_bill("2027-01-01")
+    contract = office.sign_and_bill(contract_from("2027-01-01"))
     discount = prices_from("2027-07-01", [quote(basic, 29_200)])
     reduction = users_from("2027-06-01", 15)
     if each(true, false) {
@@ -1190,7 +1159,7 @@ test "a new price and a reduction cost the same in either order" {
 test "a price never switches the plan, and a switch never ends a price" {
   with_server(() => {
     office = open_office_in_january()
-    contract = office.sign_and_bill("2027-01-01")
+    contract = office.sign_and_bill(contract_from("2027-01-01"))
     expect priced(office.apply(contract, prices_from("2027-09-01", [quote(basic, 29_200)]))) == [
       "credit 1: 20 of 1, 2027-09-01 to 2027-12-31, -244000 at 36500",
       "charge: 20 of 1, 2027-09-01 to 2027-12-31, 195200 at 29200",
@@ -1210,7 +1179,7 @@ test "a price never switches the plan, and a switch never ends a price" {
 test "a backdated price reaches later terms with its rise, and one on a renewal day isn't raised" {
   with_server(() => {
     office = open_office_in_january()
-    contract = office.sign_at([quote(basic, 29_200, 500)], "2026-01-01")
+    contract = office.sign(contract_from("2026-01-01", prices: [quote(basic, 29_200, 500)]))
     expect priced(office.bill(contract)) == [
       "charge: 20 of 1, 2026-01-01 to 2026-12-31, 584000 at 29200",
       "charge: 20 of 1, 2027-01-01 to 2027-12-31, 613200 at 30660",
@@ -1239,8 +1208,8 @@ test "a backdated price reaches later terms with its rise, and one on a renewal 
 test "a new price covers the users who are held at the minimum" {
   with_server(() => {
     office = open_office_in_january()
-    contract = office.sign_and_bill("2027-01-01")
-    body = with_prices(users_from("2027-12-01", 5), [quote(basic, 43_800)])
+    contract = office.sign_and_bill(contract_from("2027-01-01"))
+    body = change_from("2027-12-01", users: 5, prices: [quote(basic, 43_800)])
     expect priced(office.apply(contract, body)) == [
       "credit 1: 20 of 1, 2027-12-01 to 2027-12-31, -62000 at 36500",
       "charge: 10 of 1, 2027-12-01 to 2027-12-31, 37200 at 43800",
@@ -1257,12 +1226,13 @@ test "a new price covers the users who are held at the minimum" {
 test "an earlier start has the signed prices, or its own until the contract starts" {
   with_server(() => {
     office = open_office_in_january()
-    contract = office.sign_at([quote(basic, 29_200, 500)])
+    contract = office.sign(contract_from("2027-01-01", prices: [quote(basic, 29_200, 500)]))
     _ = office.bill(contract)
-    body = `{"effective_on":"2026-12-01","users":3,"earlier_start":true}`
-    expect priced(office.apply(contract, body))
+    expect priced(office.apply(contract, earlier_start("2026-12-01", 3)))
       == ["charge: 3 of 1, 2026-12-01 to 2026-12-31, 7440 at 29200"]
-    expect priced(office.apply(contract, with_prices(body, [quote(basic, 14_600, 500)]))) == [
+
+    with_its_own = earlier_start("2026-12-01", 3, prices: [quote(basic, 14_600, 500)])
+    expect priced(office.apply(contract, with_its_own)) == [
       "credit 2: 3 of 1, 2026-12-01 to 2026-12-31, -7440 at 29200",
       "charge: 3 of 1, 2026-12-01 to 2026-12-31, 3720 at 14600",
     ]
@@ -1275,7 +1245,7 @@ test "an earlier start has the signed prices, or its own until the contract star
 test "a correction replaces only the prices that it names, and an unused price isn't invoiced" {
   with_server(() => {
     office = open_office_in_january()
-    contract = office.sign_and_bill("2027-01-01")
+    contract = office.sign_and_bill(contract_from("2027-01-01"))
     _ = office.approve(contract, prices_from("2027-03-01", [
       quote(basic, 1_010, 500),
       quote(pro, 1_010, 500),
@@ -1301,7 +1271,7 @@ test "a correction replaces only the prices that it names, and an unused price i
 test "the prices of a draft or a rejected change don't count" {
   with_server(() => {
     office = open_office_in_january()
-    contract = office.sign_and_bill("2027-01-01")
+    contract = office.sign_and_bill(contract_from("2027-01-01"))
     body = prices_from("2027-07-01", [quote(basic, 100)])
     _ = office.draft(contract, body)
     _ = office.decide(office.draft(contract, body), "reject")
@@ -1313,7 +1283,7 @@ test "the prices of a draft or a rejected change don't count" {
 test "a contract's prices come in pages, and are today's unless a good date is given" {
   with_server(() => {
     office = open_office_in_january()
-    contract = office.sign_at([])
+    contract = office.sign(contract_from("2027-01-01"))
     _ = office.approve(contract, prices_from("2027-01-06", [quote(basic, 600)]))
     _ = office.approve(contract, prices_from("2027-01-07", [quote(basic, 700)]))
 
@@ -1353,18 +1323,6 @@ test "contracts and changes that were stored before prices could be agreed have 
 // ## Cancellations
 // These scenes begin on 2027-01-06 too.
 
-fn cancel_from(on: Str) -> Text {
-  json.object().text("effective_on", on).put("cancel", true).finish()
-}
-
-// Signs and bills a contract for 20 users of Basic.
-fn Office.with_no_minimum(self, starts_on: Str = "2027-01-01", quotes: List<Quote> = []) -> Int {
-  body = contract_body(1, starts_on).replace(`"minimum_users":10`, `"minimum_users":0`)
-  contract = @manager.post("/contracts", with_prices(body, quotes)).int_at("id")
-  _ = @bill(contract)
-  contract
-}
-
 fn Office.ends_on(self, contract: Int) -> Text {
   @acme.get("/contracts/{contract}/history").json_at("ends_on").trim_chars(`"`)
 }
@@ -1372,7 +1330,8 @@ fn Office.ends_on(self, contract: Int) -> Text {
 test "a cancellation is previewed, drafted, reported and billed like any change" {
   with_server(() => {
     office = open_office_in_january()
-    (contract, body) = (office.with_no_minimum(), cancel_from("2027-07-01"))
+    (contract, body) =
+      (office.sign_and_bill(contract_from("2027-01-01", minimum: 0)), cancel_from("2027-07-01"))
     preview = office.preview(contract, body)
     expect preview.int_at("change_cents") == -368_000 and preview.json_at("waits_until") == "null"
     expect preview.text_at("ends_on") == "2027-07-01"
@@ -1403,7 +1362,8 @@ test "a cancellation is previewed, drafted, reported and billed like any change"
 test "a cancellation credits each line for its days, at the price that it charged" {
   with_server(() => {
     office = open_office_in_january()
-    contract = office.with_no_minimum(quotes: [quote(basic, 29_200)])
+    contract =
+      office.sign_and_bill(contract_from("2027-01-01", minimum: 0, prices: [quote(basic, 29_200)]))
     expect office.total(contract) == 584_000
     expect invoiced(office.apply(contract, users_from("2027-03-01", 25)))
       == ["charge: 5 of 1, 2027-03-01 to 2027-12-31, 122400"]
@@ -1417,7 +1377,7 @@ test "a cancellation credits each line for its days, at the price that it charge
 test "a cancellation can be backdated past a renewal, and a later one adds nothing" {
   with_server(() => {
     office = open_office_in_january()
-    contract = office.with_no_minimum("2026-01-01")
+    contract = office.sign_and_bill(contract_from("2026-01-01", minimum: 0))
     expect invoiced(office.apply(contract, cancel_from("2026-12-01"))) == [
       "credit 1: 20 of 1, 2026-12-01 to 2026-12-31, -62000",
       "credit 2: 20 of 1, 2027-01-01 to 2027-12-31, -730000",
@@ -1430,7 +1390,7 @@ test "a cancellation can be backdated past a renewal, and a later one adds nothi
 test "a switch of plan doesn't bring a customer back, but applies once later users do" {
   with_server(() => {
     office = open_office_in_january()
-    contract = office.with_no_minimum()
+    contract = office.sign_and_bill(contract_from("2027-01-01", minimum: 0))
     _ = office.apply(contract, cancel_from("2027-07-01"))
     expect office.preview(contract, plan_from("2027-09-01", pro)).text_at("ends_on") == "2027-07-01"
     expect office.apply(contract, plan_from("2027-09-01", pro)).json_at("invoice") == "null"
@@ -1449,7 +1409,7 @@ test "a switch of plan doesn't bring a customer back, but applies once later use
 test "earlier users leave a cancellation standing, and users for its own day undo it" {
   with_server(() => {
     office = open_office_in_january()
-    contract = office.with_no_minimum()
+    contract = office.sign_and_bill(contract_from("2027-01-01", minimum: 0))
     _ = office.apply(contract, cancel_from("2027-07-01"))
     expect invoiced(office.apply(contract, users_from("2027-06-01", 25)))
       == ["charge: 5 of 1, 2027-06-01 to 2027-06-30, 15000"]
@@ -1463,7 +1423,7 @@ test "earlier users leave a cancellation standing, and users for its own day und
 test "neither a rejected cancellation nor a change to 0 users ends a contract" {
   with_server(() => {
     office = open_office_in_january()
-    contract = office.with_no_minimum()
+    contract = office.sign_and_bill(contract_from("2027-01-01", minimum: 0))
     _ = office.decide(office.draft(contract, cancel_from("2027-07-01")), "reject")
     expect office.ends_on(contract) == "null"
     _ = office.apply(contract, users_from("2027-07-01", 0))
@@ -1477,7 +1437,8 @@ test "neither a rejected cancellation nor a change to 0 users ends a contract" {
 test "a cancellation is credited down to the minimum, and ends the contract at its renewal" {
   with_server(() => {
     office = open_office_in_january()
-    (contract, body) = (office.sign_and_bill("2027-01-01"), cancel_from("2027-07-01"))
+    (contract, body) =
+      (office.sign_and_bill(contract_from("2027-01-01")), cancel_from("2027-07-01"))
     preview = office.preview(contract, body)
     expect preview.int_at("change_cents") == -184_000
     expect preview.text_at("waits_until") == "2028-01-01"
@@ -1498,7 +1459,7 @@ test "a cancellation is credited down to the minimum, and ends the contract at i
 test "a contract that's cancelled from its renewal isn't listed for that, though the change is" {
   with_server(() => {
     office = open_office_in_january()
-    contract = office.with_no_minimum()
+    contract = office.sign_and_bill(contract_from("2027-01-01", minimum: 0))
     expect office.apply(contract, cancel_from("2028-01-01")).json_at("invoice") == "null"
     expect office.status(1) == "approved"
 
@@ -1512,7 +1473,10 @@ test "a contract that's cancelled from its renewal isn't listed for that, though
 test "a contract that's cancelled after its renewal is listed for that one, and not the next" {
   with_server(() => {
     office = open_office_in_january()
-    (free, bound) = (office.with_no_minimum(), office.sign_and_bill("2027-01-01"))
+    (free, bound) = (
+      office.sign_and_bill(contract_from("2027-01-01", minimum: 0)),
+      office.sign_and_bill(contract_from("2027-01-01")),
+    )
     for contract in [free, bound] {
       expect office.apply(contract, cancel_from("2028-03-01")).json_at("invoice") == "null"
     }
@@ -1542,15 +1506,15 @@ test "only an approved cancellation that stands takes a contract off the renewal
       [],
     ]
 
-    for bodies in histories {
-      contract = office.with_no_minimum()
-      for body in bodies { _ = office.apply(contract, body) }
+    for each in histories {
+      contract = office.sign_and_bill(contract_from("2027-01-01", minimum: 0))
+      for body in each { _ = office.apply(contract, body) }
     }
 
     _ = office.draft(1, users_from("2027-09-01", 5))
     _ = office.draft(8, leaves)
     _ = office.decide(office.draft(8, leaves), "reject")
-    never_billed = office.sign(starts_on: "2028-01-01")
+    never_billed = office.sign(contract_from("2028-01-01"))
     _ = office.approve(never_billed, cancel_from("2028-01-01"))
 
     move_to_2028()
@@ -1565,26 +1529,27 @@ test "only an approved cancellation that stands takes a contract off the renewal
 test "a cancellation that sets anything else, or is dated before the start, is refused" {
   with_server(() => {
     office = open_office_in_january()
-    (contract, good) = (office.with_no_minimum(), cancel_from("2027-07-01"))
+    (contract, good) =
+      (office.sign_and_bill(contract_from("2027-01-01", minimum: 0)), cancel_from("2027-07-01"))
     for body in [
-      `{"effective_on":"2027-07-01","cancel":true,"users":0}`,
-      `{"effective_on":"2027-07-01","cancel":true,"plan_id":1}`,
-      `{"effective_on":"2027-07-01","cancel":true,"earlier_start":true}`,
-      with_prices(good, [quote(basic, 100)]),
-      `{"effective_on":"2026-12-01","cancel":true}`,
-      `{"effective_on":"2026-12-01","cancel":true,"earlier_start":true}`,
-      `{"effective_on":"2026-12-01","cancel":true,"earlier_start":true,"users":0}`,
-      `{"effective_on":"2027-07-01","cancel":false}`,
+      change_from("2027-07-01", users: 0, cancel: true),
+      change_from("2027-07-01", plan_id: basic, cancel: true),
+      change_from("2027-07-01", cancel: true, earlier_start: true),
+      change_from("2027-07-01", prices: [quote(basic, 100)], cancel: true),
+      change_from("2026-12-01", cancel: true),
+      change_from("2026-12-01", cancel: true, earlier_start: true),
+      change_from("2026-12-01", users: 0, cancel: true, earlier_start: true),
+      change_from("2027-07-01", cancel: false),
     ] {
       expect office.manager.post("/contracts/{contract}/changes", body).status() == 400
       expect office.preview(contract, body).status() == 400
     }
 
     expect office.manager.get("/changes").json_at("items") == "[]"
-    expect office.preview(contract, with_prices(good, [])).body
+    expect office.preview(contract, change_from("2027-07-01", prices: [], cancel: true)).body
       == office.preview(contract, good).body
 
-    plain = office.draft(contract, `{"effective_on":"2027-07-01","cancel":false,"users":5}`)
+    plain = office.draft(contract, change_from("2027-07-01", users: 5, cancel: false))
     expect office.acme.get("/changes/{plain}").json_at("cancel") == "false"
   })
 }
@@ -1598,7 +1563,7 @@ fn cancellation_row(on: Str, users: Int? = none, cancel: Bool = true) -> sql.Sta
 
 test "the database itself refuses such a cancellation, and any edit of one" {
   with_server(() => {
-    _ = open_office_in_january().with_no_minimum()
+    _ = open_office_in_january().sign_and_bill(contract_from("2027-01-01", minimum: 0))
     expect refusal(cancellation_row("2027-07-01", 0)).contains("changes_something_or_cancels")
     expect refusal(cancellation_row("2027-07-01", cancel: false))
       .contains("changes_something_or_cancels")
@@ -1623,7 +1588,7 @@ fn Office.expect_not_to_cancel(self, draft: Int, undone_by: Int, on: Str) {
 test "a cancellation isn't approved until the users that are dated after it are cancelled too" {
   with_server(() => {
     office = open_office_in_january()
-    contract = office.with_no_minimum()
+    contract = office.sign_and_bill(contract_from("2027-01-01", minimum: 0))
     rise = office.approve(contract, users_from("2027-10-01", 25))
     expect office.bill(contract).int_at("invoice.total_cents") == 46_000
 
@@ -1645,7 +1610,7 @@ test "a cancellation isn't approved until the users that are dated after it are 
 test "a cancellation that a later draft has undone isn't approved, but a new one is" {
   with_server(() => {
     office = open_office_in_january()
-    contract = office.with_no_minimum()
+    contract = office.sign_and_bill(contract_from("2027-01-01", minimum: 0))
     undone = office.draft(contract, cancel_from("2027-07-01"))
     rise = office.approve(contract, users_from("2027-07-01", 25))
     office.expect_not_to_cancel(undone, rise, "2027-07-01")
@@ -1661,7 +1626,7 @@ test "a cancellation that a later draft has undone isn't approved, but a new one
 test "a later plan or a draft of users doesn't hold up a cancellation, but a change to 0 does" {
   with_server(() => {
     office = open_office_in_january()
-    contract = office.with_no_minimum()
+    contract = office.sign_and_bill(contract_from("2027-01-01", minimum: 0))
     _ = office.approve(contract, plan_from("2027-09-01", pro))
     rise = office.draft(contract, users_from("2027-10-01", 25))
     expect invoiced(office.apply(contract, cancel_from("2027-07-01")))
@@ -1671,7 +1636,7 @@ test "a later plan or a draft of users doesn't hold up a cancellation, but a cha
     expect office.bill(contract).int_at("invoice.total_cents") == 460_000
     expect office.ends_on(contract) == "null"
 
-    other = office.with_no_minimum()
+    other = office.sign_and_bill(contract_from("2027-01-01", minimum: 0))
     to_none = office.approve(other, users_from("2027-10-01", 0))
     july = office.draft(other, cancel_from("2027-07-01"))
     office.expect_not_to_cancel(july, to_none, "2027-10-01")
@@ -1681,7 +1646,7 @@ test "a later plan or a draft of users doesn't hold up a cancellation, but a cha
 test "a cancellation is refused for the latest return, even if the customer leaves after that" {
   with_server(() => {
     office = open_office_in_january()
-    contract = office.with_no_minimum()
+    contract = office.sign_and_bill(contract_from("2027-01-01", minimum: 0))
     _ = office.approve(contract, users_from("2027-10-01", 300))
     october = office.approve(contract, users_from("2027-10-01", 30))
     august = office.approve(contract, users_from("2027-08-01", 25))
@@ -1697,7 +1662,7 @@ test "a cancellation is refused for the latest return, even if the customer leav
 test "a cancellation and later users that are approved at once end up as if one came first" {
   with_server(() => {
     office = open_office_in_january()
-    contract = office.with_no_minimum()
+    contract = office.sign_and_bill(contract_from("2027-01-01", minimum: 0))
     drafts = [cancel_from("2027-07-01"), users_from("2027-10-01", 25)].map(
       body => office.draft(contract, body)
     )
@@ -1719,7 +1684,7 @@ fn refused_field(reply: Reply) -> Text {
 test "billing refuses a dry run, and issues no invoice" {
   with_server(() => {
     office = open_office_in_january()
-    path = "/contracts/{office.sign(starts_on: "2027-01-01")}/bill"
+    path = "/contracts/{office.sign(contract_from("2027-01-01"))}/bill"
     expect refused_field(office.billing.post(path, `{"dry_run": true}`)) == "dry_run"
     expect office.billing.post(path, "not json").status() == 400
     expect refused_field(office.billing.post("{path}?dry_run=1", "")) == "dry_run"
@@ -1731,7 +1696,7 @@ test "billing refuses a dry run, and issues no invoice" {
 test "a decision, a draft or a token that comes with something else is refused" {
   with_server(() => {
     office = open_office_in_january()
-    (contract, body) = (office.sign(), users_from("2027-06-01", 30))
+    (contract, body) = (office.sign(contract_from("2027-03-01")), users_from("2027-06-01", 30))
     expect office.manager.post("/contracts/{contract}/changes?dry_run=1", body).status() == 400
     expect office.manager.get("/changes").json_at("items") == "[]"
 
@@ -1749,7 +1714,7 @@ test "a decision, a draft or a token that comes with something else is refused" 
 test "a read refuses a parameter that it would ignore" {
   with_server(() => {
     office = open_office_in_january()
-    _ = office.sign()
+    _ = office.sign(contract_from("2027-03-01"))
     for (path, field) in [
       ("/changes?contract=1", "contract"),
       ("/reports/unbilled-terms?customer_id=9", "customer_id"),
@@ -1790,7 +1755,7 @@ fn body_for(route: Str) -> Text {
     "POST /accounts" => `{"name":"Di","role":"finance"}`
     "POST /plans" => `{"name":"Max","price_cents":1}`
     "POST /customers" => `{"name":"Bolt"}`
-    "POST /contracts" => with_prices(contract_body(), [quote(basic, 100)])
+    "POST /contracts" => contract_from("2027-03-01", prices: [quote(basic, 100)])
     "POST /contracts/:id/changes" | "POST /contracts/:id/preview" =>
       prices_from("2027-06-01", [quote(basic, 100)])
     else => ""
@@ -1801,7 +1766,10 @@ fn body_for(route: Str) -> Text {
 fn open_office_with_second_records() -> Office {
   office = open_office()
   for _ in 0..2 {
-    _ = office.draft(office.sign_and_bill(), users_from("2027-06-01", 25))
+    _ = office.draft(
+      office.sign_and_bill(contract_from("2027-03-01")),
+      users_from("2027-06-01", 25),
+    )
   }
 
   _ = office.approve(2, users_from("2027-07-01", 30))
@@ -1862,9 +1830,10 @@ test "each POST refuses a field or a body that it doesn't take, and then changes
     before = test_db.read_rows()
     for route in all_routes().filter(route => route.starts_with("POST")) {
       good = body_for(route)
-      expect refused_field(office.send(route, "", with_extra_field(good))) == "extra"
+      outside = with_field(if good.is_empty() { `{}` } else { good }, "extra", :null)
+      expect refused_field(office.send(route, "", outside)) == "extra"
       if good.contains("prices") {
-        inside = good.replace(`[{`, `[{"extra":1,`)
+        inside = with_field(good, "prices.0.extra", :bool(true))
         expect refused_field(office.send(route, "", inside)) == "prices[0].extra"
       }
 
@@ -1875,10 +1844,6 @@ test "each POST refuses a field or a body that it doesn't take, and then changes
       expect test_db.read_rows() == before
     }
   })
-}
-
-fn with_extra_field(body: Str) -> Text {
-  if body.is_empty() { `{"extra":null}` } else { body.trim_suffix(`}`) + `,"extra":null}` }
 }
 
 test "a POST that takes no body accepts an empty one, or an empty object" {
@@ -1896,14 +1861,14 @@ test "a new contract starts within 730 days, though its start may be long past a
     office = open_office_in_january()
     move_clock(day)  // to 2027-01-07
     for starts_on in ["2072-01-01", "2029-01-07"] {
-      reply = office.manager.post("/contracts", contract_body(1, starts_on))
+      reply = office.manager.post("/contracts", contract_from(starts_on))
       expect refused_field(reply) == "starts_on"
     }
 
     expect office.manager.get("/contracts").json_at("items") == "[]"
-    last = office.sign(starts_on: "2029-01-06")
+    last = office.sign(contract_from("2029-01-06"))
     expect office.bill(last).int_at("invoice.total_cents") == 730_000
-    expect office.manager.post("/contracts", contract_body(1, "2000-01-01")).status() == 201
+    expect office.manager.post("/contracts", contract_from("2000-01-01")).status() == 201
     expect office.status(office.approve(last, users_from("2199-12-31", 25))) == "approved"
   })
 }
@@ -1917,7 +1882,7 @@ test "a contract that was stored with a later start is still changed and billed"
       values (1, '2199-12-31', 3, 1000000, 10)
       """)
       == ""
-    _ = office.approve(1, `{"effective_on":"2000-01-01","users":1000000,"earlier_start":true}`)
+    _ = office.approve(1, earlier_start("2000-01-01", 1_000_000))
     expect invoiced(office.bill(1)).size == 201
 
     terms = json.decode<List<ShownTerm>>(office.acme.get("/contracts/1/history").json_at("terms"))
@@ -1937,7 +1902,7 @@ test "on any day, a start is refused just if it's too far off, and nothing is in
     move_clock(day * passed)
     today = model.days_after(model.date("2027-03-01"), passed)
     for days in [ahead, 730, 731] {
-      body = contract_body(1, "{model.days_after(today, days)}")
+      body = contract_from("{model.days_after(today, days)}")
       expect office.manager.post("/contracts", body).status() == if days <= 730 { 201 } else { 400 }
     }
 
@@ -2009,7 +1974,7 @@ fn Office.sign_as(self, signed: Signed, customer_id: Int) -> Known {
     .int("users", signed.users)
     .int("minimum_users", signed.minimum())
     .put("prices", model.agreed(signed.offers))
-  Known { id: @manager.post("/contracts", body.finish()).int_at("id"), signed }
+  Known { id: @sign(body.finish()), signed }
 }
 
 // Sends a change to one of a contract's routes. It returns none if the change is rightly refused.
@@ -2299,7 +2264,10 @@ test "the reports agree with the model as billed reductions are dropped and come
 test "another customer's records look as if they didn't exist" {
   with_server(() => {
     office = open_office()
-    _ = office.draft(office.sign_and_bill(), users_from("2027-06-01", 25))
+    _ = office.draft(
+      office.sign_and_bill(contract_from("2027-03-01")),
+      users_from("2027-06-01", 25),
+    )
     bolt = add_account("bolt", "customer", add_customer(office.manager, "Bolt"))
     for path in [
       "/contracts/1", "/contracts/1/history", "/contracts/1/invoices", "/invoices/1", "/changes/1",
@@ -2317,7 +2285,10 @@ test "another customer's records look as if they didn't exist" {
 test "a refused preview doesn't give away another customer's contract or change" {
   with_server(() => {
     office = open_office()
-    _ = office.approve(office.sign_and_bill(), users_from("2027-06-01", 25))
+    _ = office.approve(
+      office.sign_and_bill(contract_from("2027-03-01")),
+      users_from("2027-06-01", 25),
+    )
     bolt = add_account("bolt", "customer", add_customer(office.manager, "Bolt"))
     expect office.acme.get("/changes/1/preview").status() == 409
     expect bolt.get("/changes/1/preview").body == bolt.get("/changes/9/preview").body
@@ -2348,21 +2319,17 @@ fn set_up_customer(name: Str) -> Customer {
     quote(basic, 81_000_000 + name.size, 500),
     quote(pro, 91_000_000 + name.size),
   ]
-  contract =
-    manager.post("/contracts", with_prices(contract_body(customer_id), discounts)).int_at("id")
-  _ = office.bill(contract)
+  contract = office.sign_and_bill(contract_from("2027-03-01", customer_id, prices: discounts))
   _ = office.apply(contract, plan_from("2027-08-01", pro))
 
   // A preview has no text, so it's the numbers that show whose it is.
   _ = office.apply(contract, users_from("2027-10-01", 700_000 + name.size))
   _ = office.decide(office.draft(contract, users_from("2027-06-01", 5)), "reject")
-  _ = acme.get("/changes/{office.draft(contract, earlier_start)}/preview")
+  _ = acme.get("/changes/{office.draft(contract, earlier_start("2027-02-01", 20))}/preview")
   _ = office.preview(contract, users_from("2027-06-01", 25))
-  _ = office.preview(contract, earlier_start)
-  in_term = with_prices(
-    `{"effective_on":"2027-09-01","users":25,"earlier_start":false,"cancel":false}`,
-    discounts,
-  )
+  _ = office.preview(contract, earlier_start("2027-02-01", 20))
+  in_term =
+    change_from("2027-09-01", users: 25, prices: discounts, cancel: false, earlier_start: false)
   _ = office.preview(contract, in_term)
   _ = office.draft(contract, in_term)
   _ = office.preview(contract, cancel_from("2027-12-01"))
@@ -2415,11 +2382,11 @@ test "nothing that a customer is sent depends on another's contracts, prices, ch
     office = add_people()
     bolt = add_account("bolt", "customer", add_customer(office.manager, "Bolt"))
     change = users_from("2027-03-01", 10)
-    _ = office.draft(office.sign(2), change)
+    _ = office.draft(office.sign(contract_from("2027-03-01", customer_id: 2)), change)
 
     _ = worlds.secretly(owner: office.acme, outsiders: [bolt, anonymous()], () => {
-      contract = office.sign_at([quote(basic, 20)], "2027-03-01")
-      _ = office.apply(contract, with_prices(change, [quote(basic, 10)]))
+      contract = office.sign(contract_from("2027-03-01", prices: [quote(basic, 20)]))
+      _ = office.apply(contract, change_from("2027-03-01", users: 10, prices: [quote(basic, 10)]))
       office.manager.post("/contracts/{contract}/changes", change)
     })
   })
