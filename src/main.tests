@@ -1,17 +1,13 @@
-// These tests run the real server beside an empty database, on a simulated network and clock.
+// Scenes that have no file in scenes/ yet.
 import json
-import keys { FakeKeys }
 import sql
 import tasks
 import time { Date }
-import server/access_test { Customer }
 import server/db { Schema }
-import server/request_search
 import server/scenarios {
   Reply, TestClient, anonymous, as_user, day, kill, move_clock, served_routes, start, wait,
 }
 import server/test_db
-import server/two_worlds
 import ./billing
 import ./history { Change }
 import ./model { Place, Request, Signed, TermIndex }
@@ -19,38 +15,13 @@ import ./scenes/bodies {
   Quote, basic, cancel_from, change_from, contract_from, earlier_start, plan_from, prices_from, pro,
   quote, users_from, with_field,
 }
-
-with scenarios
-
-const admin_token: Str = "the admin's token for tests"
-
-// The test database accepts any client, so its password is empty.
-with Keys, KeyChecks =
-  FakeKeys.with_keys([("DATABASE_URL", "".bytes), ("ADMIN_TOKEN", admin_token.bytes)])
-
-fn with_server(scene: fn()) { test_db.run(main, database.Migrations.steps, scene) }
-
-fn with_token(name: Str, token: Str) -> TestClient {
-  as_user(name).with_header("authorization", "Bearer {token}")
+import ./scenes/steps {
+  Office, ShownTerm, add_account, add_customer, add_people, add_plan, add_plans, add_staff, admin,
+  invoiced, lines_at, move_to_2028, open_office, open_office_in_january, priced, skip_days,
+  with_token,
 }
 
-fn admin() -> TestClient { with_token("admin", admin_token) }
-
-fn add_account(name: Str, role: Str, customer_id: Int? = none) -> TestClient {
-  body = json.object().text("name", name).text("role", role).put("customer_id", customer_id)
-  id = admin().post("/accounts", body.finish()).int_at("id")
-  with_token(name, admin().post("/accounts/{id}/token", "").text_at("token"))
-}
-
-fn add_staff(role: Str) -> TestClient { add_account(role, role) }
-
-fn add_plan(name: Str, price_cents: Int) -> Reply {
-  admin().post("/plans", json.object().text("name", name).int("price_cents", price_cents).finish())
-}
-
-fn add_customer(manager: TestClient, name: Str) -> Int {
-  manager.post("/customers", json.object().text("name", name).finish()).int_at("id")
-}
+with main
 
 test "only an admin hands out tokens, and a new token ends the last one" {
   with_server(() => {
@@ -92,7 +63,7 @@ test "the first admin isn't given a token, since that couldn't end ADMIN_TOKEN" 
 test "a token that was once stored for the first admin is removed, and can't be put back" {
   older = database.Migrations.steps[..25]  // up to first_admin_has_no_stored_token
   stored: Sql = "update account set token_hash = 'old'"
-  test_db.run(main, older, inserts: [stored], () => {
+  with_upgraded_server(older, [stored], () => {
     expect test_db.rows("select id from account where token_hash is not null").is_empty()
     expect refusal("update account set token_hash = 'new'").contains("first_admin_has_no_stored")
   })
@@ -129,28 +100,6 @@ test "a customer's account belongs to one customer, and sees only that" {
 }
 
 // ## Contracts
-// A scene begins on 2027-03-01, and a term that starts then has 366 days. So Basic costs a dollar a
-// day for each user, and Pro costs two.
-
-data Office { manager: TestClient, billing: TestClient, finance: TestClient, acme: TestClient }
-
-fn add_plans() {
-  _ = add_plan("Basic", 36_600)
-  _ = add_plan("Pro", 73_200)
-}
-
-fn open_office() -> Office {
-  add_plans()
-  add_people()
-}
-
-fn add_people() -> Office {
-  manager = add_staff("account_manager")
-  acme = add_account("acme", "customer", add_customer(manager, "Acme"))
-  Office { manager, billing: add_staff("billing"), finance: add_staff("finance"), acme }
-}
-
-fn Office.sign(self, body: Str) -> Int { @manager.post("/contracts", body).int_at("id") }
 
 test "a customer sees its own contracts, and staff see them all" {
   with_server(() => {
@@ -186,32 +135,6 @@ test "a contract that makes no sense is refused" {
 }
 
 // ## Invoices
-
-fn Office.bill(self, contract: Int) -> Reply { @billing.post("/contracts/{contract}/bill", "") }
-
-// Each line of a reply, in words.
-fn lines_at(reply: Reply, path: Str) -> List<Text> {
-  json.decode<List<billing.Line>>(reply.json_at(path)).map(line => {
-    kind = if line.cites_line_id is some(id) { "credit {id}" } else { "charge" }
-    "{kind}: {line.users} of {line.plan_id}, {line.first_day} to {line.last_day}, {line.amount_cents}"
-  })
-}
-
-fn invoiced(reply: Reply) -> List<Text> { lines_at(reply, "invoice.lines") }
-
-fn Office.total(self, contract: Int) -> Int {
-  invoices = @finance.get("/contracts/{contract}/invoices")
-  var total = 0
-  for at in 0..invoices.int_at("items.size") { total += invoices.int_at("items.{at}.total_cents") }
-  total
-}
-
-// Time passes quickest while the server is off.
-fn skip_days(days: Int) {
-  kill()
-  wait(day * days)
-  start([])
-}
 
 test "the first term is billed once, even before it begins" {
   with_server(() => {
@@ -328,14 +251,6 @@ test "the database itself refuses a line for an old invoice, or for a term that 
 
 // ## Changes
 
-fn Office.draft(self, contract: Int, body: Str) -> Int {
-  @manager.post("/contracts/{contract}/changes", body).int_at("id")
-}
-
-fn Office.decide(self, change: Int, verb: Str) -> Reply {
-  @billing.post("/changes/{change}/{verb}", "")
-}
-
 test "an account manager drafts a change, and billing staff decide it once" {
   with_server(() => {
     office = open_office()
@@ -430,21 +345,6 @@ test "the database itself refuses a change that skips a step, or that the wrong 
 }
 
 // ## Billing changes
-
-fn Office.approve(self, contract: Int, body: Str) -> Int {
-  @decide(@draft(contract, body), "approve").int_at("id")
-}
-
-fn Office.apply(self, contract: Int, body: Str) -> Reply {
-  _ = @approve(contract, body)
-  @bill(contract)
-}
-
-fn Office.sign_and_bill(self, body: Str) -> Int {
-  contract = @sign(body)
-  _ = @bill(contract)
-  contract
-}
 
 test "each invoice has only the difference, and credits cite the lines that charged" {
   with_server(() => {
@@ -590,10 +490,6 @@ test "a request that's repeated with its idempotency key gets the first reply" {
 
 // ## Previews
 
-fn Office.preview(self, contract: Int, body: Str) -> Reply {
-  @acme.post("/contracts/{contract}/preview", body)
-}
-
 test "a preview saves nothing, and has the lines that are then invoiced" {
   with_server(() => {
     office = open_office()
@@ -665,14 +561,6 @@ test "the preview of a draft that a later one has corrected costs nothing" {
 }
 
 // ## Reports
-
-// Each entry as its contract and what's due.
-fn Office.report(self, name: Str) -> List<(Int, Int)> {
-  reply = @finance.get("/reports/{name}")
-  List.filled_by(reply.int_at("items.size"), at => {
-    (reply.int_at("items.{at}.contract_id"), reply.int_at("items.{at}.due_cents"))
-  })
-}
 
 test "a contract is listed from a change's approval until it's billed" {
   with_server(() => {
@@ -757,24 +645,6 @@ test "a new contract and a renewal are listed until they're billed" {
 }
 
 // ## Below the minimum
-// These scenes begin on 2027-01-06, and their terms are calendar years. In 2026 and 2027, Basic
-// again costs a dollar a day for each user, and Pro costs two.
-
-fn open_office_in_january() -> Office {
-  move_clock(day * -54)
-  _ = add_plan("Basic", 36_500)
-  _ = add_plan("Pro", 73_000)
-  add_people()
-}
-
-fn move_to_2028() { move_clock(day * 360) }
-
-fn Office.status(self, change: Int) -> Text { @acme.get("/changes/{change}").text_at("status") }
-
-// The changes of the first contract on finance's list.
-fn Office.unbilled(self) -> Text {
-  @finance.get("/reports/unbilled-changes").json_at("items.0.changes")
-}
 
 test "a correction below the minimum is credited down to the minimum" {
   with_server(() => {
@@ -998,19 +868,6 @@ test "a reduction that was waiting unlisted before the upgrade is listed from th
 }
 
 // ## Agreed prices
-// These scenes begin on 2027-01-06 too.
-
-// Each line of a reply in words, with its price.
-fn priced(reply: Reply, path: Str = "invoice.lines") -> List<Text> {
-  lines = lines_at(reply, path)
-  List.filled_by(lines.size, at => "{lines[at]} at {reply.int_at("{path}.{at}.price_cents")}")
-}
-
-// The contract's price for each plan, as its customer is told.
-fn Office.prices_on(self, contract: Int, on: Str) -> List<Int> {
-  reply = @acme.get("/contracts/{contract}/prices?on={on}")
-  List.filled_by(reply.int_at("items.size"), at => reply.int_at("items.{at}.price_cents"))
-}
 
 test "a contract is charged the prices that it was signed with, and they rise at its renewal" {
   with_server(() => {
@@ -1311,7 +1168,7 @@ test "contracts and changes that were stored before prices could be agreed have 
     insert into contract_change (contract_id, effective_on, users, status, drafted_by)
       values (1, '2028-02-01', 21, 'draft', 2)
     """
-  test_db.run(main, older, inserts: [stored], () => {
+  with_upgraded_server(older, [stored], () => {
     office = add_people()
     expect office.finance.get("/contracts/1").json_at("prices") == "[]"
     expect office.finance.get("/changes/1").json_at("cancel") == "false"
@@ -1321,11 +1178,6 @@ test "contracts and changes that were stored before prices could be agreed have 
 }
 
 // ## Cancellations
-// These scenes begin on 2027-01-06 too.
-
-fn Office.ends_on(self, contract: Int) -> Text {
-  @acme.get("/contracts/{contract}/history").json_at("ends_on").trim_chars(`"`)
-}
 
 test "a cancellation is previewed, drafted, reported and billed like any change" {
   with_server(() => {
@@ -1575,15 +1427,6 @@ test "the database itself refuses such a cancellation, and any edit of one" {
 }
 
 // ## Approving a cancellation
-
-// The approval has to be refused because of the change `undone_by`, which is dated `on`.
-fn Office.expect_not_to_cancel(self, draft: Int, undone_by: Int, on: Str) {
-  reply = @decide(draft, "approve")
-  expect reply.status() == 409 and reply.text_at("code") == "would_not_cancel"
-  expect reply.text_at("error")
-    == "change {undone_by} sets the users from {on}, so cancel from that day first"
-  expect @status(draft) == "draft"
-}
 
 test "a cancellation isn't approved until the users that are dated after it are cancelled too" {
   with_server(() => {
@@ -2040,22 +1883,6 @@ fn Known.decide(edit self, office: Office, choice: u8, decision: changes.Status)
   }
 }
 
-data ShownPeriod is json.Json {
-  first_day: Date,
-  last_day: Date,
-  plan_id: Int,
-  price_cents: Int,
-  users: Int,
-}
-
-data ShownTerm is json.Json {
-  starts_on: Date,
-  renews_on: Date,
-  minimum_users: Int,
-  cost_cents: Int,
-  periods: List<ShownPeriod>,
-}
-
 // The reply has to show the history of these changes through the term `next`, and in those of
 // `also`.
 fn Known.expect_terms(self, reply: Reply, changes: [Change], next: Int, also: [Int]) {
@@ -2257,142 +2084,4 @@ test "the reports agree with the model as billed reductions are dropped and come
     [Signed { calendar, plan: 0, users: 9, spare: 2, offers }],
     actions + [(0, :set_clock(2, :first)), (0, :bill)],
   )
-}
-
-// ## Every route
-
-test "another customer's records look as if they didn't exist" {
-  with_server(() => {
-    office = open_office()
-    _ = office.draft(
-      office.sign_and_bill(contract_from("2027-03-01")),
-      users_from("2027-06-01", 25),
-    )
-    bolt = add_account("bolt", "customer", add_customer(office.manager, "Bolt"))
-    for path in [
-      "/contracts/1", "/contracts/1/history", "/contracts/1/invoices", "/invoices/1", "/changes/1",
-      "/changes/1/preview", "/contracts/1/prices",
-    ] {
-      expect office.acme.get(path).status() == 200 and bolt.get(path).status() == 404
-      expect bolt.get(path).body == bolt.get(path.replace("1", "9")).body
-    }
-
-    expect bolt.post("/contracts/1/preview", users_from("2027-06-01", 25)).status() == 404
-    expect bolt.get("/changes?contract_id=1").json_at("items") == "[]"
-  })
-}
-
-test "a refused preview doesn't give away another customer's contract or change" {
-  with_server(() => {
-    office = open_office()
-    _ = office.approve(
-      office.sign_and_bill(contract_from("2027-03-01")),
-      users_from("2027-06-01", 25),
-    )
-    bolt = add_account("bolt", "customer", add_customer(office.manager, "Bolt"))
-    expect office.acme.get("/changes/1/preview").status() == 409
-    expect bolt.get("/changes/1/preview").body == bolt.get("/changes/9/preview").body
-
-    for body in [users_from("2027-02-28", 25), plan_from("2027-06-01", 9)] {
-      expect office.preview(1, body).status() == 400
-      expect bolt.post("/contracts/1/preview", body).status() == 404
-      expect bolt.post("/contracts/1/preview", body).body
-        == bolt.post("/contracts/9/preview", body).body
-    }
-  })
-}
-
-fn with_plans(scene: fn()) {
-  with_server(() => {
-    add_plans()
-    scene()
-  })
-}
-
-fn set_up_customer(name: Str) -> Customer {
-  manager = add_staff("account_manager")
-  customer_id = add_customer(manager, name)
-  acme = add_account(name, "customer", customer_id)
-  office = Office { manager, billing: add_staff("billing"), finance: add_staff("finance"), acme }
-
-  discounts: List<Quote> = [
-    quote(basic, 81_000_000 + name.size, 500),
-    quote(pro, 91_000_000 + name.size),
-  ]
-  contract = office.sign_and_bill(contract_from("2027-03-01", customer_id, prices: discounts))
-  _ = office.apply(contract, plan_from("2027-08-01", pro))
-
-  // A preview has no text, so it's the numbers that show whose it is.
-  _ = office.apply(contract, users_from("2027-10-01", 700_000 + name.size))
-  _ = office.decide(office.draft(contract, users_from("2027-06-01", 5)), "reject")
-  _ = acme.get("/changes/{office.draft(contract, earlier_start("2027-02-01", 20))}/preview")
-  _ = office.preview(contract, users_from("2027-06-01", 25))
-  _ = office.preview(contract, earlier_start("2027-02-01", 20))
-  in_term =
-    change_from("2027-09-01", users: 25, prices: discounts, cancel: false, earlier_start: false)
-  _ = office.preview(contract, in_term)
-  _ = office.draft(contract, in_term)
-  _ = office.preview(contract, cancel_from("2027-12-01"))
-  _ = office.draft(contract, cancel_from("2027-12-01"))
-
-  // Every customer is sent the same `next`, a place in the list of plans, so it's nobody's secret.
-  _ = acme.get("/contracts/{contract}/prices?limit=1")
-  Customer {
-    people: [acme],
-    staff: [office.manager, office.billing, office.finance, admin()],
-    staff_only: [
-      "/accounts/*",
-      "/reports/*",
-      "POST /plans",
-      "POST /customers",
-      "POST /contracts",
-      "POST /contracts/:id/changes",
-      "POST /contracts/:id/bill",
-      "POST /changes/:id/approve",
-      "POST /changes/:id/reject",
-    ],
-    never_changes: [
-      ([acme, office.finance, office.manager, admin()], "select * from invoice_line"),
-      (
-        [acme, office.finance, office.manager, admin()],
-        "select * from contract_change where status <> 'draft'",
-      ),
-      ([acme, office.finance, office.billing, admin()], "select id from contract_change"),
-    ],
-  }
-}
-
-// This finds each route by itself, including any that's added later.
-test "each route keeps customers apart" {
-  set_time_limit(5m)
-  access_test.run(
-    with_plans,
-    set_up_customer,
-    [:shared("GET /plans"), :shared_input("POST /contracts/:id/preview", "plan_id")],
-    read_rows: test_db.rows,
-  )
-}
-
-// Acme's records are made last, since the ids of any that came after them would differ. Previews
-// are tried with every mix of the scene's dates and numbers, so it has as few of those as it can.
-test "nothing that a customer is sent depends on another's contracts, prices, changes or invoices" {
-  set_time_limit(5m)
-  two_worlds.run(with_server, worlds => {
-    _ = add_plan("Free", 0)
-    office = add_people()
-    bolt = add_account("bolt", "customer", add_customer(office.manager, "Bolt"))
-    change = users_from("2027-03-01", 10)
-    _ = office.draft(office.sign(contract_from("2027-03-01", customer_id: 2)), change)
-
-    _ = worlds.secretly(owner: office.acme, outsiders: [bolt, anonymous()], () => {
-      contract = office.sign(contract_from("2027-03-01", prices: [quote(basic, 20)]))
-      _ = office.apply(contract, change_from("2027-03-01", users: 10, prices: [quote(basic, 10)]))
-      office.manager.post("/contracts/{contract}/changes", change)
-    })
-  })
-}
-
-test "no sequence of requests breaks a rule or gets a 500" (seed: request_search.Seed) {
-  set_time_limit(5m)
-  request_search.run(with_plans, seed, set_up_customer)
 }
