@@ -1,9 +1,7 @@
 // Scenes that have no file in scenes/ yet.
 import json
-import sql
 import tasks
 import time
-import server/db { Db }
 import server/scenarios { Reply, anonymous, day, move_clock, served_routes }
 import server/test_db
 import ./billing
@@ -12,9 +10,10 @@ import ./scenes/bodies {
   Quote, basic, cancel_from, change_from, contract_from, earlier_start, plan_from, prices_from, pro,
   quote, users_from, with_field,
 }
+import ./scenes/direct_sql { store }
 import ./scenes/steps {
-  Office, ShownTerm, add_account, add_customer, add_people, add_plan, add_staff, admin, invoiced,
-  lines_at, move_to_2028, open_office, open_office_in_january, priced, skip_days, with_token,
+  Office, add_account, add_customer, add_people, add_plan, add_staff, admin, invoiced, lines_at,
+  move_to_2028, open_office, open_office_in_january, priced, skip_days, with_token,
 }
 
 with main
@@ -53,15 +52,6 @@ test "the first admin isn't given a token, since that couldn't end ADMIN_TOKEN" 
   with_server(() => {
     expect admin().post("/accounts/1/token", "").status() == 409
     expect admin().get("/plans").status() == 200
-  })
-}
-
-test "a token that was once stored for the first admin is removed, and can't be put back" {
-  older = database.Migrations.steps[..25]  // up to first_admin_has_no_stored_token
-  stored: Sql = "update account set token_hash = 'old'"
-  with_upgraded_server(older, [stored], () => {
-    expect test_db.rows("select id from account where token_hash is not null").is_empty()
-    expect refusal("update account set token_hash = 'new'").contains("first_admin_has_no_stored")
   })
 }
 
@@ -168,83 +158,6 @@ test "when several bill a contract at once, it's charged once" {
   })
 }
 
-// Sends a statement as another program might, and returns why the database refused it, if it did.
-fn refusal(statement: sql.Statement) -> Text {
-  with db.Pool = db.new_pool(), Db = test_db.of_scene() {
-    db.transaction(tx => tx.execute(statement)) catch e { return "{e.detail()}" }
-  }
-
-  ""
-}
-
-fn credit(
-  cites: Int,
-  first_day: Str,
-  cents: Int,
-  total: Int,
-  price: Int = 36_600,
-) -> sql.Statement {
-  """
-    with added as (
-      insert into invoice (contract_id, issued_by, total_cents) values (1, 1, {-total}) returning id)
-    insert into invoice_line (
-      contract_id, invoice_id, cites_line_id, plan_id, price_cents, users, first_day, last_day,
-      amount_cents)
-    select 1, id, {cites}, 1, {price}, 1, {first_day}::text::date, '2028-02-29', {-cents} from added
-    """
-}
-
-fn charge_on(date: Str) -> sql.Statement {
-  """
-    with added as (
-      insert into invoice (contract_id, issued_by, total_cents) values (1, 1, 100) returning id)
-    insert into invoice_line (
-      contract_id, invoice_id, plan_id, price_cents, users, first_day, last_day, amount_cents)
-    select 1, id, 1, 36600, 1, {date}::text::date, {date}::text::date, 100 from added
-    """
-}
-
-test "the database itself refuses a credit beyond its line, and any edit of an invoice" {
-  with_server(() => {
-    office = open_office()
-    _ = office.bill(office.sign(contract_from("2027-03-01")))
-    expect refusal(credit(1, "2027-03-01", 700_000, 700_000)) == ""
-    expect refusal(credit(1, "2027-03-01", 32_001, 32_001)).contains("credits_within_charge")
-    expect refusal(credit(1, "2027-02-28", 1, 1)).contains("credit_cites_its_charge")
-    expect refusal(credit(2, "2027-03-01", 1, 1)).contains("credit_cites_its_charge")
-    expect refusal(credit(1, "2027-03-01", 1, 1, price: 29_200))
-      .contains("credit_is_at_the_price_charged")
-    expect refusal(credit(1, "2027-03-01", 1, 2)).contains("invoice_adds_up")
-    expect refusal(credit(1, "2027-03-01", 32_000, 32_000)) == ""
-
-    expect refusal("update invoice_line set users = 21 where id = 1").contains("line_is_final")
-    expect refusal("update invoice set issued_by = 2").contains("invoice_is_final")
-    expect refusal("with gone as (delete from invoice_line) delete from invoice")
-      .contains("_is_kept")
-    expect refusal("update plan set price_cents = 1").contains("price_is_final")
-    expect refusal("update contract set minimum_users = 1").contains("signed_terms_are_final")
-  })
-}
-
-test "the database itself refuses a line for an old invoice, or for a term that isn't billed" {
-  with_server(() => {
-    office = open_office()
-    _ = office.bill(office.sign(contract_from("2027-03-01")))
-    expect refusal("""
-      insert into invoice_line (
-        contract_id, invoice_id, plan_id, price_cents, users, first_day, last_day, amount_cents)
-      values (1, 1, 1, 36600, 1, '2027-03-01', '2027-03-01', 0)
-      """)
-      .contains("line_comes_with_its_invoice")
-
-    expect refusal(charge_on("2028-03-01")).contains("line_is_in_a_billed_term")
-    expect refusal(charge_on("2028-02-29")) == ""
-    expect refusal("update contract set billed_until = null").contains("billed_terms_stay_billed")
-    expect refusal("update contract set billed_until = '2028-02-29'")
-      .contains("billed_terms_stay_billed")
-  })
-}
-
 // ## Changes
 
 test "an account manager drafts a change, and billing staff decide it once" {
@@ -269,13 +182,6 @@ test "an account manager drafts a change, and billing staff decide it once" {
     expect office.decide(second, "approve").status() == 409
     expect office.decide(99, "approve").status() == 404
     expect office.acme.get("/changes/{first}").text_at("status") == "approved"
-
-    for edit_of_change in [
-      refusal("update contract_change set status = 'approved' where id = {second}"),
-      refusal("update contract_change set status = 'billed', users = 1 where id = {first}"),
-    ] {
-      expect edit_of_change.contains("change_only_moves_on")
-    }
   })
 }
 
@@ -306,37 +212,6 @@ test "a change that makes no sense is refused" {
     }
 
     expect office.manager.post("/contracts/9/changes", users_from("2027-06-01", 25)).status() == 404
-  })
-}
-
-fn change_row(status: Str, drafted_by: Int, decided_by: Int?) -> sql.Statement {
-  """
-    insert into contract_change (contract_id, effective_on, users, status, drafted_by, decided_by)
-    values (1, '2028-03-01', 25, {status}, {drafted_by}, {decided_by})
-    """
-}
-
-test "the database itself refuses a change that skips a step, or that the wrong role takes on" {
-  with_server(() => {
-    office = open_office()
-    _ = office.bill(office.sign(contract_from("2027-03-01")))
-    (manager, biller, finance) = (2, 4, 5)
-    expect refusal(change_row("approved", manager, biller)).contains("change_begins_as_a_draft")
-    expect refusal(change_row("draft", finance, none)).contains("change_begins_as_a_draft")
-    expect refusal(change_row("draft", manager, none)) == ""
-
-    expect refusal("update contract_change set status = 'approved', decided_by = {finance}")
-      .contains("billing_staff_decide")
-    expect refusal("update contract_change set status = 'approved', decided_by = {biller}") == ""
-
-    // It's dated in the second term, which hasn't been billed.
-    expect refusal("update contract_change set status = 'billed'")
-      .contains("change_is_billed_with_its_term")
-    expect refusal("update contract set billed_until = '2029-03-01'") == ""
-    expect refusal("update contract_change set status = 'billed', decided_by = {finance}")
-      .contains("billing_staff_decide")
-    expect refusal("update contract_change set status = 'billed'") == ""
-    expect refusal("delete from contract_change").contains("change_is_kept")
   })
 }
 
@@ -769,32 +644,6 @@ test "an earlier start isn't raised to the minimum" {
   })
 }
 
-test "a reduction that was marked as billed without its credit gets that at the next billing" {
-  with_server(() => {
-    office = open_office_in_january()
-    contract = office.sign_and_bill(contract_from("2027-01-01"))
-
-    // These are the rows that billing left when the whole of a reduction waited.
-    reduction = office.draft(contract, users_from("2027-06-01", 5))
-    _ = office.apply(contract, users_from("2027-09-01", 30))
-    _ = office.decide(reduction, "approve")
-    expect refusal("update contract_change set status = 'billed', invoice_id = 2 where id = 1")
-      == ""
-
-    issued = [1, 2].map(id => office.acme.get("/invoices/{id}"))
-    expect issued.map(invoice => invoice.int_at("total_cents")) == [730_000, 122_000]
-    expect office.report("unbilled-changes").is_empty()
-    billed_changes = office.acme.get("/changes").body
-
-    expect invoiced(office.bill(contract))
-      == ["credit 1: 10 of 1, 2027-06-01 to 2027-08-31, -92000"]
-    expect office.acme.get("/changes?status=billed").body == billed_changes
-    for at, invoice in issued {
-      expect office.acme.get("/invoices/{at + 1}").body == invoice.body
-    }
-  })
-}
-
 // The change to 7 is billed while the change to 5 has lowered 2027's minimum. The third change
 // puts the minimum back, and is left for the test to bill.
 fn Office.make_a_billed_change_wait(self) -> Int {
@@ -857,7 +706,7 @@ test "a reduction that was waiting unlisted before the upgrade is listed from th
     _ = office.bill(contract)
 
     // This is how the migration leaves such a contract.
-    expect refusal("update contract set has_waiting_reduction = default") == ""
+    store("update contract set has_waiting_reduction = default")
     expect office.bill(contract).body == `{"invoice":null,"billed_change_ids":[]}`
     expect office.unbilled() == "[{seven_waits}]"
   })
@@ -899,7 +748,6 @@ test "a contract is charged the prices that it was signed with, and they rise at
     expect office.report("unbilled-terms") == [(contract, 613_200), (second, 730_000)]
     expect priced(office.bill(contract))
       == ["charge: 20 of 1, 2028-01-01 to 2028-12-31, 613200 at 30660"]
-    expect refusal("update contract set prices = '[]'").contains("signed_prices_are_final")
   })
 }
 
@@ -973,8 +821,6 @@ test "a change of prices is previewed, reported and kept like any other" {
     ]
 
     _ = office.decide(draft, "approve")
-    expect refusal("update contract_change set status = 'billed', prices = prices - 0")
-      .contains("drafted_prices_are_final")
     expect office.report("unbilled-changes") == [(contract, -368_000)]
     expect priced(office.bill(contract)) == priced(preview, "lines")
     expect office.report("unbilled-changes").is_empty()
@@ -1150,26 +996,6 @@ test "a contract's prices come in pages, and are today's unless a good date is g
     for on in ["soon", "2027-02-29", "1999-12-31", "2200-01-01"] {
       expect office.acme.get("/contracts/{contract}/prices?on={on}").status() == 400
     }
-  })
-}
-
-test "contracts and changes that were stored before prices could be agreed have none" {
-  older = database.Migrations.steps[..26]  // up to add_contract_prices
-  stored: Sql = """
-    insert into account (name, role) values ('Ann', 'account_manager');
-    insert into plan (name, price_cents) values ('Basic', 36600);
-    insert into customer (name) values ('Old');
-    insert into contract (customer_id, starts_on, plan_id, users, minimum_users)
-      values (1, '2027-03-01', 1, 20, 10);
-    insert into contract_change (contract_id, effective_on, users, status, drafted_by)
-      values (1, '2028-02-01', 21, 'draft', 2)
-    """
-  with_upgraded_server(older, [stored], () => {
-    office = add_people()
-    expect office.finance.get("/contracts/1").json_at("prices") == "[]"
-    expect office.finance.get("/changes/1").json_at("cancel") == "false"
-    expect office.decide(1, "approve").json_at("prices") == "[]"
-    expect office.bill(1).int_at("invoice.total_cents") == 734_900
   })
 }
 
@@ -1399,26 +1225,6 @@ test "a cancellation that sets anything else, or is dated before the start, is r
 
     plain = office.draft(contract, change_from("2027-07-01", users: 5, cancel: false))
     expect office.acme.get("/changes/{plain}").json_at("cancel") == "false"
-  })
-}
-
-fn cancellation_row(on: Str, users: Int? = none, cancel: Bool = true) -> sql.Statement {
-  """
-    insert into contract_change (contract_id, effective_on, users, cancel, status, drafted_by)
-    values (1, {on}::text::date, {users}, {cancel}, 'draft', 2)
-    """
-}
-
-test "the database itself refuses such a cancellation, and any edit of one" {
-  with_server(() => {
-    _ = open_office_in_january().sign_and_bill(contract_from("2027-01-01", minimum: 0))
-    expect refusal(cancellation_row("2027-07-01", 0)).contains("changes_something_or_cancels")
-    expect refusal(cancellation_row("2027-07-01", cancel: false))
-      .contains("changes_something_or_cancels")
-    expect refusal(cancellation_row("2026-12-31")).contains("cancellation_follows_the_start")
-    expect refusal(cancellation_row("2027-01-01")) == ""
-    expect refusal("update contract_change set status = 'approved', decided_by = 4, cancel = false")
-      .contains("changes_something_or_cancels")
   })
 }
 
@@ -1709,23 +1515,6 @@ test "a new contract starts within 730 days, though its start may be long past a
     expect office.bill(last).int_at("invoice.total_cents") == 730_000
     expect office.manager.post("/contracts", contract_from("2000-01-01")).status() == 201
     expect office.status(office.approve(last, users_from("2199-12-31", 25))) == "approved"
-  })
-}
-
-test "a contract that was stored with a later start is still changed and billed" {
-  with_server(() => {
-    office = open_office()
-    _ = add_plan("Max", 100_000_000)
-    expect refusal("""
-      insert into contract (customer_id, starts_on, plan_id, users, minimum_users)
-      values (1, '2199-12-31', 3, 1000000, 10)
-      """)
-      == ""
-    _ = office.approve(1, earlier_start("2000-01-01", 1_000_000))
-    expect invoiced(office.bill(1)).size == 201
-
-    terms = json.decode<List<ShownTerm>>(office.acme.get("/contracts/1/history").json_at("terms"))
-    expect office.total(1) == terms[..201].sum(term => term.cost_cents)
   })
 }
 
