@@ -1,15 +1,11 @@
 // Scenes that have no file in scenes/ yet.
-import json
 import tasks
 import server/scenarios { anonymous }
 import server/test_db
-import ./scenes/bodies {
-  basic, cancel_from, change_from, contract_from, earlier_start, plan_from, prices_from, pro, quote,
-  users_from,
-}
+import ./scenes/bodies { change_from, contract_from, earlier_start, plan_from, pro, users_from }
 import ./scenes/steps {
   add_account, add_customer, add_people, add_plan, add_staff, admin, invoiced, lines_at,
-  move_to_2028, open_office, open_office_in_january, priced, skip_days, with_token,
+  open_office, skip_days, with_token,
 }
 
 with main
@@ -206,20 +202,6 @@ test "drafts and rejected changes aren't billed" {
   })
 }
 
-test "the part of a reduction that's below the minimum is billed with the renewal" {
-  with_server(() => {
-    office = open_office()
-    contract = office.sign_and_bill(contract_from("2027-03-01"))
-    reduction = office.apply(contract, users_from("2027-06-01", 9))
-    expect invoiced(reduction) == ["credit 1: 10 of 1, 2027-06-01 to 2028-02-29, -274000"]
-    expect reduction.json_at("billed_change_ids") == "[]"
-    skip_days(366)
-    renewal = office.bill(contract)
-    expect invoiced(renewal) == ["charge: 9 of 1, 2028-03-01 to 2029-02-28, 329400"]
-    expect renewal.json_at("billed_change_ids") == "[1]"
-  })
-}
-
 test "an earlier start is charged for its days, and can be undone" {
   with_server(() => {
     office = open_office()
@@ -241,19 +223,6 @@ test "of two changes for one day the later draft stands, whichever is approved l
     _ = office.apply(contract, users_from("2027-06-01", 30))
     _ = office.decide(mistake, "approve")
     expect office.bill(contract).body == `{"invoice":null,"billed_change_ids":[1]}`
-  })
-}
-
-test "a correction below the minimum leaves the minimum, whatever it corrects" {
-  with_server(() => {
-    office = open_office()
-    contract = office.sign_and_bill(contract_from("2027-03-01"))
-    for users in [300, 5] { _ = office.apply(contract, users_from("2028-02-01", users)) }
-    expect office.total(contract) == 732_000 - 10 * 2_900
-
-    for users in [20, 5] { _ = office.apply(contract, users_from("2028-02-01", users)) }
-    expect office.total(contract) == 732_000 - 10 * 2_900
-    expect office.acme.get("/contracts/{contract}/history").int_at("terms.1.periods.0.users") == 5
   })
 }
 
@@ -387,587 +356,5 @@ test "the preview of a draft that a later one has corrected costs nothing" {
     mistake = office.draft(contract, users_from("2027-06-01", 300))
     _ = office.apply(contract, users_from("2027-06-01", 30))
     expect office.billing.get("/changes/{mistake}/preview").int_at("change_cents") == 0
-  })
-}
-
-// ## Below the minimum
-
-test "a correction below the minimum is credited down to the minimum" {
-  with_server(() => {
-    office = open_office_in_january()
-    contract = office.sign_and_bill(contract_from("2027-01-01"))
-    expect invoiced(office.apply(contract, users_from("2027-06-01", 300)))
-      == ["charge: 280 of 1, 2027-06-01 to 2027-12-31, 5992000"]
-
-    correction = office.apply(contract, users_from("2027-06-01", 5))
-    expect office.total(contract) == 516_000
-    expect invoiced(correction) == [
-      "credit 1: 20 of 1, 2027-06-01 to 2027-12-31, -428000",
-      "credit 2: 270 of 1, 2027-06-01 to 2027-12-31, -5778000",
-    ]
-
-    expect office.unbilled() == `[{"id":2,"effective_on":"2027-06-01","waits_until":"2028-01-01"}]`
-    expect office.status(1) == "billed" and office.status(2) == "approved"
-  })
-}
-
-test "a reduction is credited down to the minimum, and stays listed until the rest is billed" {
-  with_server(() => {
-    office = open_office_in_january()
-    (contract, body) =
-      (office.sign_and_bill(contract_from("2027-01-01")), users_from("2027-02-01", 9))
-    preview = office.preview(contract, body)
-    expect preview.int_at("change_cents") == -334_000
-    expect preview.text_at("waits_until") == "2028-01-01"
-
-    change = office.approve(contract, body)
-    expect office.report("unbilled-changes") == [(contract, -334_000)]
-    expect invoiced(office.bill(contract))
-      == ["credit 1: 10 of 1, 2027-02-01 to 2027-12-31, -334000"]
-    expect office.acme.get("/contracts/{contract}/history").json_at("terms.0.periods.1")
-      == `{"first_day":"2027-02-01","last_day":"2027-12-31","plan_id":1,"price_cents":36500,"users":10}`
-    expect office.acme.get("/changes/{change}").int_at("users") == 9
-    expect office.status(change) == "approved"
-    expect office.report("unbilled-changes") == [(contract, 0)]
-    expect office.bill(contract).body == `{"invoice":null,"billed_change_ids":[]}`
-
-    move_to_2028()
-    expect invoiced(office.bill(contract)) == ["charge: 9 of 1, 2028-01-01 to 2028-12-31, 328500"]
-    expect office.acme.get("/contracts/{contract}/history").int_at("terms.1.minimum_users") == 9
-    expect office.status(change) == "billed"
-  })
-}
-
-test "the days before a reduction is dropped are at the minimum, whichever is billed first" {
-  with_server(() => {
-    office = open_office_in_january()
-    contract = office.sign_and_bill(contract_from("2027-01-01"))
-    (reduction, rise) = (users_from("2027-06-01", 5), users_from("2027-09-01", 30))
-    if each(true, false) {
-      expect invoiced(office.apply(contract, reduction))
-        == ["credit 1: 10 of 1, 2027-06-01 to 2027-12-31, -214000"]
-      expect invoiced(office.apply(contract, rise))
-        == ["charge: 20 of 1, 2027-09-01 to 2027-12-31, 244000"]
-    } else {
-      expect invoiced(office.apply(contract, rise))
-        == ["charge: 10 of 1, 2027-09-01 to 2027-12-31, 122000"]
-      expect invoiced(office.apply(contract, reduction))
-        == ["credit 1: 10 of 1, 2027-06-01 to 2027-08-31, -92000"]
-    }
-
-    expect office.total(contract) == 760_000
-    expect office.status(1) == "billed" and office.status(2) == "billed"
-  })
-}
-
-test "a switch of plan with no users is charged for the minimum on the new plan" {
-  with_server(() => {
-    office = open_office_in_january()
-    contract = office.sign_and_bill(contract_from("2027-01-01"))
-    switch = office.apply(contract, change_from("2027-12-01", plan_id: pro, users: 0))
-    expect switch.int_at("invoice.total_cents") == 0 and office.status(1) == "approved"
-    expect invoiced(switch) == [
-      "credit 1: 20 of 1, 2027-12-01 to 2027-12-31, -62000",
-      "charge: 10 of 2, 2027-12-01 to 2027-12-31, 62000",
-    ]
-
-    move_to_2028()
-    expect office.bill(contract).body == `{"invoice":null,"billed_change_ids":[1]}`
-    expect office.status(1) == "billed"
-  })
-}
-
-test "a correction from the minimum to below it costs nothing until the renewal" {
-  with_server(() => {
-    office = open_office_in_january()
-    contract = office.sign_and_bill(contract_from("2027-01-01"))
-    expect invoiced(office.apply(contract, users_from("2027-06-01", 10)))
-      == ["credit 1: 10 of 1, 2027-06-01 to 2027-12-31, -214000"]
-    expect office.apply(contract, users_from("2027-06-01", 5)).body
-      == `{"invoice":null,"billed_change_ids":[]}`
-    expect office.unbilled() == `[{"id":2,"effective_on":"2027-06-01","waits_until":"2028-01-01"}]`
-
-    move_to_2028()
-    expect invoiced(office.bill(contract)) == ["charge: 5 of 1, 2028-01-01 to 2028-12-31, 182500"]
-  })
-}
-
-test "a reduction that's backdated into an earlier term lowers this term's minimum" {
-  with_server(() => {
-    office = open_office_in_january()
-    contract = office.sign_and_bill(contract_from("2026-01-01"))
-    expect invoiced(office.apply(contract, users_from("2026-06-01", 5))) == [
-      "credit 1: 10 of 1, 2026-06-01 to 2026-12-31, -214000",
-      "credit 2: 15 of 1, 2027-01-01 to 2027-12-31, -547500",
-    ]
-
-    expect office.acme.get("/contracts/{contract}/history").int_at("terms.1.minimum_users") == 5
-
-    _ = office.approve(contract, users_from("2027-02-01", 8))
-    expect invoiced(office.apply(contract, users_from("2027-03-01", 2)))
-      == ["charge: 3 of 1, 2027-02-01 to 2027-02-28, 8400"]
-    expect office.unbilled() == `[{"id":3,"effective_on":"2027-03-01","waits_until":"2028-01-01"}]`
-  })
-}
-
-test "an earlier start isn't raised to the minimum" {
-  with_server(() => {
-    office = open_office_in_january()
-    body = earlier_start("2026-12-01", 3)
-    expect invoiced(office.apply(office.sign_and_bill(contract_from("2027-01-01")), body))
-      == ["charge: 3 of 1, 2026-12-01 to 2026-12-31, 9300"]
-  })
-}
-
-// ## Agreed prices
-
-test "a contract is charged the prices that it was signed with, and they rise at its renewal" {
-  with_server(() => {
-    office = open_office_in_january()
-    price_list = office.acme.get("/plans").body
-    contract = office.sign(contract_from("2027-01-01", prices: [
-      quote(pro, 58_400),
-      quote(basic, 29_200, 500),
-    ]))
-    expect office.acme.get("/contracts/{contract}").json_at("prices")
-      == `[{"plan_id":1,"price_cents":29200,"rise_bp":500},{"plan_id":2,"price_cents":58400,"rise_bp":0}]`
-    expect priced(office.bill(contract))
-      == ["charge: 20 of 1, 2027-01-01 to 2027-12-31, 584000 at 29200"]
-
-    upgrade = office.preview(contract, plan_from("2027-07-01", pro))
-    expect upgrade.int_at("change_cents") == 294_400
-    expect priced(upgrade, "lines") == [
-      "credit 1: 20 of 1, 2027-07-01 to 2027-12-31, -294400 at 29200",
-      "charge: 20 of 2, 2027-07-01 to 2027-12-31, 588800 at 58400",
-    ]
-
-    shown = office.acme.get("/contracts/{contract}/history")
-    expect shown.int_at("terms.1.periods.0.price_cents") == 30_660
-    expect shown.int_at("terms.1.cost_cents") == 613_200
-    expect office.prices_on(contract, "2029-01-01") == [32_193, 58_400]
-
-    second = office.sign_and_bill(contract_from("2027-01-01"))
-    expect office.acme.get("/contracts/{second}").json_at("prices") == "[]"
-    expect office.prices_on(second, "2029-01-01") == [36_500, 73_000]
-    expect office.acme.get("/plans").body == price_list
-
-    move_to_2028()
-    expect office.report("unbilled-terms") == [(contract, 613_200), (second, 730_000)]
-    expect priced(office.bill(contract))
-      == ["charge: 20 of 1, 2028-01-01 to 2028-12-31, 613200 at 30660"]
-  })
-}
-
-test "a change of prices is previewed, reported and kept like any other" {
-  with_server(() => {
-    office = open_office_in_january()
-    contract = office.sign_and_bill(contract_from("2027-01-01"))
-    body = prices_from("2027-07-01", [quote(pro, 100_000_000, 10_000), quote(basic, 0)])
-    (preview, draft) = (office.preview(contract, body), office.draft(contract, body))
-    expect office.acme.get("/changes/{draft}").json_at("prices")
-      == json.encode([quote(basic, 0, 0), quote(pro, 100_000_000, 10_000)])
-    expect office.acme.get("/changes/{draft}/preview").body == preview.body
-    expect [0, 1].map(at => preview.json_at("terms.0.periods.{at}")) == [
-      `{"first_day":"2027-01-01","last_day":"2027-06-30","plan_id":1,"price_cents":36500,"users":20}`,
-      `{"first_day":"2027-07-01","last_day":"2027-12-31","plan_id":1,"price_cents":0,"users":20}`,
-    ]
-
-    _ = office.decide(draft, "approve")
-    expect office.report("unbilled-changes") == [(contract, -368_000)]
-    expect priced(office.bill(contract)) == priced(preview, "lines")
-    expect office.report("unbilled-changes").is_empty()
-  })
-}
-
-test "a new price and a reduction cost the same in either order" {
-  with_server(() => {
-    office = open_office_in_january()
-    contract = office.sign_and_bill(contract_from("2027-01-01"))
-    discount = prices_from("2027-07-01", [quote(basic, 29_200)])
-    reduction = users_from("2027-06-01", 15)
-    if each(true, false) {
-      expect priced(office.apply(contract, discount)) == [
-        "credit 1: 20 of 1, 2027-07-01 to 2027-12-31, -368000 at 36500",
-        "charge: 20 of 1, 2027-07-01 to 2027-12-31, 294400 at 29200",
-      ]
-      expect priced(office.apply(contract, reduction)) == [
-        "credit 1: 5 of 1, 2027-06-01 to 2027-06-30, -15000 at 36500",
-        "credit 3: 5 of 1, 2027-07-01 to 2027-12-31, -73600 at 29200",
-      ]
-    } else {
-      expect priced(office.apply(contract, reduction))
-        == ["credit 1: 5 of 1, 2027-06-01 to 2027-12-31, -107000 at 36500"]
-      expect priced(office.apply(contract, discount)) == [
-        "credit 1: 15 of 1, 2027-07-01 to 2027-12-31, -276000 at 36500",
-        "charge: 15 of 1, 2027-07-01 to 2027-12-31, 220800 at 29200",
-      ]
-    }
-
-    expect office.total(contract) == 567_800
-  })
-}
-
-test "a price never switches the plan, and a switch never ends a price" {
-  with_server(() => {
-    office = open_office_in_january()
-    contract = office.sign_and_bill(contract_from("2027-01-01"))
-    expect priced(office.apply(contract, prices_from("2027-09-01", [quote(basic, 29_200)]))) == [
-      "credit 1: 20 of 1, 2027-09-01 to 2027-12-31, -244000 at 36500",
-      "charge: 20 of 1, 2027-09-01 to 2027-12-31, 195200 at 29200",
-    ]
-    expect priced(office.apply(contract, plan_from("2027-03-01", pro))) == [
-      "credit 1: 20 of 1, 2027-03-01 to 2027-08-31, -368000 at 36500",
-      "charge: 20 of 2, 2027-03-01 to 2027-12-31, 1224000 at 73000",
-      "credit 3: 20 of 1, 2027-09-01 to 2027-12-31, -195200 at 29200",
-    ]
-    expect priced(office.apply(contract, plan_from("2027-11-01", basic))) == [
-      "credit 5: 20 of 2, 2027-11-01 to 2027-12-31, -244000 at 73000",
-      "charge: 20 of 1, 2027-11-01 to 2027-12-31, 97600 at 29200",
-    ]
-  })
-}
-
-test "a backdated price reaches later terms with its rise, and one on a renewal day isn't raised" {
-  with_server(() => {
-    office = open_office_in_january()
-    contract = office.sign(contract_from("2026-01-01", prices: [quote(basic, 29_200, 500)]))
-    expect priced(office.bill(contract)) == [
-      "charge: 20 of 1, 2026-01-01 to 2026-12-31, 584000 at 29200",
-      "charge: 20 of 1, 2027-01-01 to 2027-12-31, 613200 at 30660",
-    ]
-
-    backdated = office.apply(contract, prices_from("2026-12-01", [quote(basic, 21_900, 1_000)]))
-    expect backdated.int_at("invoice.total_cents") == -143_800
-    expect priced(backdated) == [
-      "credit 1: 20 of 1, 2026-12-01 to 2026-12-31, -49600 at 29200",
-      "charge: 20 of 1, 2026-12-01 to 2026-12-31, 37200 at 21900",
-      "credit 2: 20 of 1, 2027-01-01 to 2027-12-31, -613200 at 30660",
-      "charge: 20 of 1, 2027-01-01 to 2027-12-31, 481800 at 24090",
-    ]
-
-    at_renewal = office.apply(contract, prices_from("2027-01-01", [quote(basic, 25_000, 1_000)]))
-    expect priced(at_renewal) == [
-      "credit 6: 20 of 1, 2027-01-01 to 2027-12-31, -481800 at 24090",
-      "charge: 20 of 1, 2027-01-01 to 2027-12-31, 500000 at 25000",
-    ]
-
-    expect office.prices_on(contract, "2028-01-01") == [27_500, 73_000]
-    expect office.status(1) == "billed" and office.status(2) == "billed"
-  })
-}
-
-test "a new price covers the users who are held at the minimum" {
-  with_server(() => {
-    office = open_office_in_january()
-    contract = office.sign_and_bill(contract_from("2027-01-01"))
-    body = change_from("2027-12-01", users: 5, prices: [quote(basic, 43_800)])
-    expect priced(office.apply(contract, body)) == [
-      "credit 1: 20 of 1, 2027-12-01 to 2027-12-31, -62000 at 36500",
-      "charge: 10 of 1, 2027-12-01 to 2027-12-31, 37200 at 43800",
-    ]
-    expect office.unbilled() == `[{"id":1,"effective_on":"2027-12-01","waits_until":"2028-01-01"}]`
-
-    move_to_2028()
-    expect priced(office.bill(contract))
-      == ["charge: 5 of 1, 2028-01-01 to 2028-12-31, 219000 at 43800"]
-    expect office.status(1) == "billed"
-  })
-}
-
-test "an earlier start has the signed prices, or its own until the contract starts" {
-  with_server(() => {
-    office = open_office_in_january()
-    contract = office.sign(contract_from("2027-01-01", prices: [quote(basic, 29_200, 500)]))
-    _ = office.bill(contract)
-    expect priced(office.apply(contract, earlier_start("2026-12-01", 3)))
-      == ["charge: 3 of 1, 2026-12-01 to 2026-12-31, 7440 at 29200"]
-
-    with_its_own = earlier_start("2026-12-01", 3, prices: [quote(basic, 14_600, 500)])
-    expect priced(office.apply(contract, with_its_own)) == [
-      "credit 2: 3 of 1, 2026-12-01 to 2026-12-31, -7440 at 29200",
-      "charge: 3 of 1, 2026-12-01 to 2026-12-31, 3720 at 14600",
-    ]
-
-    expect ["2026-11-30", "2026-12-31", "2027-01-01"].map(on => office.prices_on(contract, on)[0])
-      == [29_200, 14_600, 29_200]
-  })
-}
-
-test "a correction replaces only the prices that it names, and an unused price isn't invoiced" {
-  with_server(() => {
-    office = open_office_in_january()
-    contract = office.sign_and_bill(contract_from("2027-01-01"))
-    _ = office.approve(contract, prices_from("2027-03-01", [
-      quote(basic, 1_010, 500),
-      quote(pro, 1_010, 500),
-    ]))
-    expect office.apply(contract, prices_from("2027-03-01", [quote(basic, 36_500)])).body
-      == `{"invoice":null,"billed_change_ids":[1,2]}`
-    for (on, cents) in [
-      ("2027-02-28", 73_000),
-      ("2027-03-01", 1_010),
-      ("2028-01-01", 1_061),
-      ("2029-01-01", 1_114),
-    ] {
-      expect office.prices_on(contract, on) == [36_500, cents]
-    }
-
-    _ = office.apply(contract, prices_from("2027-04-01", [quote(pro, 60_000_000, 10_000)]))
-    for on in ["2028-01-01", "2199-12-31"] {
-      expect office.prices_on(contract, on) == [36_500, 100_000_000]
-    }
-  })
-}
-
-test "the prices of a draft or a rejected change don't count" {
-  with_server(() => {
-    office = open_office_in_january()
-    contract = office.sign_and_bill(contract_from("2027-01-01"))
-    body = prices_from("2027-07-01", [quote(basic, 100)])
-    _ = office.draft(contract, body)
-    _ = office.decide(office.draft(contract, body), "reject")
-    expect office.prices_on(contract, "2027-07-01") == [36_500, 73_000]
-    expect office.bill(contract).body == `{"invoice":null,"billed_change_ids":[]}`
-  })
-}
-
-test "a contract's prices come in pages, and are today's unless a good date is given" {
-  with_server(() => {
-    office = open_office_in_january()
-    contract = office.sign(contract_from("2027-01-01"))
-    _ = office.approve(contract, prices_from("2027-01-06", [quote(basic, 600)]))
-    _ = office.approve(contract, prices_from("2027-01-07", [quote(basic, 700)]))
-
-    first = office.acme.get("/contracts/{contract}/prices?limit=1")
-    expect first.json_at("items") == `[{"plan_id":1,"list_cents":36500,"price_cents":600}]`
-    expect first.text_at("next") == office.acme.get("/plans?limit=1").text_at("next")
-    expect office.finance.get("/contracts/{contract}/prices?after={first.text_at("next")}")
-        .json_at("items")
-      == `[{"plan_id":2,"list_cents":73000,"price_cents":73000}]`
-
-    for on in ["soon", "2027-02-29", "1999-12-31", "2200-01-01"] {
-      expect office.acme.get("/contracts/{contract}/prices?on={on}").status() == 400
-    }
-  })
-}
-
-// ## Cancellations
-
-test "a cancellation is previewed, drafted, reported and billed like any change" {
-  with_server(() => {
-    office = open_office_in_january()
-    (contract, body) =
-      (office.sign_and_bill(contract_from("2027-01-01", minimum: 0)), cancel_from("2027-07-01"))
-    preview = office.preview(contract, body)
-    expect preview.int_at("change_cents") == -368_000 and preview.json_at("waits_until") == "null"
-    expect preview.text_at("ends_on") == "2027-07-01"
-
-    draft = office.draft(contract, body)
-    shown = office.acme.get("/changes/{draft}")
-    expect ["cancel", "users", "plan_id", "prices"].map(field => shown.json_at(field))
-      == ["true", "null", "null", "[]"]
-    expect office.acme.get("/changes/{draft}/preview").body == preview.body
-    expect office.ends_on(contract) == "null"
-
-    _ = office.decide(draft, "approve")
-    expect office.ends_on(contract) == "2027-07-01"
-    expect office.report("unbilled-changes") == [(contract, -368_000)]
-    expect invoiced(office.bill(contract))
-      == ["credit 1: 20 of 1, 2027-07-01 to 2027-12-31, -368000"]
-    expect office.status(draft) == "billed"
-
-    after = office.acme.get("/contracts/{contract}/history")
-    expect after.int_at("terms.0.cost_cents") == 362_000 and after.int_at("terms.1.cost_cents") == 0
-
-    move_to_2028()
-    expect office.report("unbilled-terms").is_empty()
-    expect office.bill(contract).json_at("invoice") == "null"
-  })
-}
-
-test "a cancellation credits each line for its days, at the price that it charged" {
-  with_server(() => {
-    office = open_office_in_january()
-    contract =
-      office.sign_and_bill(contract_from("2027-01-01", minimum: 0, prices: [quote(basic, 29_200)]))
-    expect office.total(contract) == 584_000
-    expect invoiced(office.apply(contract, users_from("2027-03-01", 25)))
-      == ["charge: 5 of 1, 2027-03-01 to 2027-12-31, 122400"]
-    expect priced(office.apply(contract, cancel_from("2027-12-01"))) == [
-      "credit 1: 20 of 1, 2027-12-01 to 2027-12-31, -49600 at 29200",
-      "credit 2: 5 of 1, 2027-12-01 to 2027-12-31, -12400 at 29200",
-    ]
-  })
-}
-
-test "a cancellation can be backdated past a renewal, and a later one adds nothing" {
-  with_server(() => {
-    office = open_office_in_january()
-    contract = office.sign_and_bill(contract_from("2026-01-01", minimum: 0))
-    expect invoiced(office.apply(contract, cancel_from("2026-12-01"))) == [
-      "credit 1: 20 of 1, 2026-12-01 to 2026-12-31, -62000",
-      "credit 2: 20 of 1, 2027-01-01 to 2027-12-31, -730000",
-    ]
-    expect office.apply(contract, cancel_from("2027-03-01")).json_at("invoice") == "null"
-    expect office.ends_on(contract) == "2026-12-01"
-  })
-}
-
-test "a switch of plan doesn't bring a customer back, but applies once later users do" {
-  with_server(() => {
-    office = open_office_in_january()
-    contract = office.sign_and_bill(contract_from("2027-01-01", minimum: 0))
-    _ = office.apply(contract, cancel_from("2027-07-01"))
-    expect office.preview(contract, plan_from("2027-09-01", pro)).text_at("ends_on") == "2027-07-01"
-    expect office.apply(contract, plan_from("2027-09-01", pro)).json_at("invoice") == "null"
-    expect office.ends_on(contract) == "2027-07-01"
-
-    expect office.preview(contract, users_from("2027-12-01", 5)).json_at("ends_on") == "null"
-    expect priced(office.apply(contract, users_from("2027-12-01", 5)))
-      == ["charge: 5 of 2, 2027-12-01 to 2027-12-31, 31000 at 73000"]
-    expect office.ends_on(contract) == "null"
-
-    move_to_2028()
-    expect office.report("unbilled-terms") == [(contract, 365_000)]
-  })
-}
-
-test "earlier users leave a cancellation standing, and users for its own day undo it" {
-  with_server(() => {
-    office = open_office_in_january()
-    contract = office.sign_and_bill(contract_from("2027-01-01", minimum: 0))
-    _ = office.apply(contract, cancel_from("2027-07-01"))
-    expect invoiced(office.apply(contract, users_from("2027-06-01", 25)))
-      == ["charge: 5 of 1, 2027-06-01 to 2027-06-30, 15000"]
-    expect office.ends_on(contract) == "2027-07-01"
-    expect invoiced(office.apply(contract, users_from("2027-07-01", 20)))
-      == ["charge: 20 of 1, 2027-07-01 to 2027-12-31, 368000"]
-    expect office.ends_on(contract) == "null"
-  })
-}
-
-test "neither a rejected cancellation nor a change to 0 users ends a contract" {
-  with_server(() => {
-    office = open_office_in_january()
-    contract = office.sign_and_bill(contract_from("2027-01-01", minimum: 0))
-    _ = office.decide(office.draft(contract, cancel_from("2027-07-01")), "reject")
-    expect office.ends_on(contract) == "null"
-    _ = office.apply(contract, users_from("2027-07-01", 0))
-    expect office.ends_on(contract) == "null"
-
-    move_to_2028()
-    expect office.report("unbilled-terms") == [(contract, 0)]
-  })
-}
-
-test "a cancellation is credited down to the minimum, and ends the contract at its renewal" {
-  with_server(() => {
-    office = open_office_in_january()
-    (contract, body) =
-      (office.sign_and_bill(contract_from("2027-01-01")), cancel_from("2027-07-01"))
-    preview = office.preview(contract, body)
-    expect preview.int_at("change_cents") == -184_000
-    expect preview.text_at("waits_until") == "2028-01-01"
-    expect preview.text_at("ends_on") == "2028-01-01"
-
-    expect invoiced(office.apply(contract, body))
-      == ["credit 1: 10 of 1, 2027-07-01 to 2027-12-31, -184000"]
-    expect office.ends_on(contract) == "2028-01-01" and office.status(1) == "approved"
-    expect office.unbilled() == `[{"id":1,"effective_on":"2027-07-01","waits_until":"2028-01-01"}]`
-
-    move_to_2028()
-    expect office.report("unbilled-terms").is_empty()
-    expect office.report("unbilled-changes") == [(contract, 0)]
-    expect office.bill(contract).body == `{"invoice":null,"billed_change_ids":[1]}`
-  })
-}
-
-// ## Approving a cancellation
-
-test "a cancellation isn't approved until the users that are dated after it are cancelled too" {
-  with_server(() => {
-    office = open_office_in_january()
-    contract = office.sign_and_bill(contract_from("2027-01-01", minimum: 0))
-    rise = office.approve(contract, users_from("2027-10-01", 25))
-    expect office.bill(contract).int_at("invoice.total_cents") == 46_000
-
-    july = office.draft(contract, cancel_from("2027-07-01"))
-    office.expect_not_to_cancel(july, rise, "2027-10-01")
-    expect office.bill(contract).json_at("invoice") == "null"
-
-    _ = office.approve(contract, cancel_from("2027-10-01"))
-    expect office.decide(july, "approve").text_at("status") == "approved"
-    expect invoiced(office.bill(contract)) == [
-      "credit 1: 20 of 1, 2027-07-01 to 2027-12-31, -368000",
-      "credit 2: 5 of 1, 2027-10-01 to 2027-12-31, -46000",
-    ]
-    expect office.ends_on(contract) == "2027-07-01"
-    expect office.acme.get("/contracts/{contract}/history").int_at("terms.1.cost_cents") == 0
-  })
-}
-
-test "a cancellation that a later draft has undone isn't approved, but a new one is" {
-  with_server(() => {
-    office = open_office_in_january()
-    contract = office.sign_and_bill(contract_from("2027-01-01", minimum: 0))
-    undone = office.draft(contract, cancel_from("2027-07-01"))
-    rise = office.approve(contract, users_from("2027-07-01", 25))
-    office.expect_not_to_cancel(undone, rise, "2027-07-01")
-    expect office.acme.get("/changes/{undone}/preview").json_at("ends_on") == "null"
-    expect office.decide(undone, "reject").text_at("status") == "rejected"
-    expect office.decide(undone, "approve").text_at("code") == "already_decided"
-
-    expect invoiced(office.apply(contract, cancel_from("2027-07-01")))
-      == ["credit 1: 20 of 1, 2027-07-01 to 2027-12-31, -368000"]
-  })
-}
-
-test "a later plan or a draft of users doesn't hold up a cancellation, but a change to 0 does" {
-  with_server(() => {
-    office = open_office_in_january()
-    contract = office.sign_and_bill(contract_from("2027-01-01", minimum: 0))
-    _ = office.approve(contract, plan_from("2027-09-01", pro))
-    rise = office.draft(contract, users_from("2027-10-01", 25))
-    expect invoiced(office.apply(contract, cancel_from("2027-07-01")))
-      == ["credit 1: 20 of 1, 2027-07-01 to 2027-12-31, -368000"]
-
-    _ = office.decide(rise, "approve")
-    expect office.bill(contract).int_at("invoice.total_cents") == 460_000
-    expect office.ends_on(contract) == "null"
-
-    other = office.sign_and_bill(contract_from("2027-01-01", minimum: 0))
-    to_none = office.approve(other, users_from("2027-10-01", 0))
-    july = office.draft(other, cancel_from("2027-07-01"))
-    office.expect_not_to_cancel(july, to_none, "2027-10-01")
-  })
-}
-
-test "a cancellation is refused for the latest return, even if the customer leaves after that" {
-  with_server(() => {
-    office = open_office_in_january()
-    contract = office.sign_and_bill(contract_from("2027-01-01", minimum: 0))
-    _ = office.approve(contract, users_from("2027-10-01", 300))
-    october = office.approve(contract, users_from("2027-10-01", 30))
-    august = office.approve(contract, users_from("2027-08-01", 25))
-    _ = office.approve(contract, cancel_from("2027-12-01"))
-
-    july = office.draft(contract, cancel_from("2027-07-01"))
-    office.expect_not_to_cancel(july, october, "2027-10-01")
-    _ = office.approve(contract, cancel_from("2027-10-01"))
-    office.expect_not_to_cancel(july, august, "2027-08-01")
-  })
-}
-
-test "a cancellation and later users that are approved at once end up as if one came first" {
-  with_server(() => {
-    office = open_office_in_january()
-    contract = office.sign_and_bill(contract_from("2027-01-01", minimum: 0))
-    drafts = [cancel_from("2027-07-01"), users_from("2027-10-01", 25)].map(
-      body => office.draft(contract, body)
-    )
-    statuses = tasks.map(drafts, draft => office.decide(draft, "approve").status())
-    outcome =
-      (statuses, office.status(drafts[0]), office.bill(contract).int_at("invoice.total_cents"))
-    expect outcome == ([200, 200], "billed", -138_000) or outcome == ([409, 200], "draft", 46_000)
   })
 }
