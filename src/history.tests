@@ -1,6 +1,5 @@
+import ./model { date }
 import ./prices { Agreed }
-
-fn date(text: Str) -> Date { Date.read(text) else panic("that's a date") }
 
 const basic = Plan { id: 1, price: 10_000 }
 const pro = Plan { id: 2, price: 25_000 }

@@ -1,4 +1,4 @@
-fn date(text: Str) -> Date { Date.read(text) else panic("that's a date") }
+import ./model { date }
 
 test "a term has a leap day if one falls in it" {
   expect Term.of(date("2027-03-01"), 0).length() == 366

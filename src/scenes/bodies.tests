@@ -74,6 +74,16 @@ pub fn earlier_start(
   change_from(on, plan_id, users, prices, earlier_start: true)
 }
 
+// A rise, a switch, a reduction and an earlier start, for a contract that starts on 2027-03-01.
+pub fn four_changes() -> List<Text> {
+  [
+    users_from("2027-05-01", 30),
+    plan_from("2027-08-01", pro),
+    users_from("2027-11-01", 11),
+    earlier_start("2027-02-01", 20),
+  ]
+}
+
 // Adds a field that the functions above can't write. `path` is as in "prices.0.extra".
 pub fn with_field(body: Str, path: Str, value: json.Tree) -> Text {
   var tree = json.Tree.read_json(body) else panic("a body is JSON")
