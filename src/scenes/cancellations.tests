@@ -135,6 +135,28 @@ test "a cancellation is credited down to the minimum, and ends the contract at i
   })
 }
 
+test "a customer who comes back after a renewal with no users has no minimum" {
+  with_server(() => {
+    office = open_office_in_january()
+    contract = office.sign_and_bill(contract_from("2026-01-01"))
+    expect invoiced(office.apply(contract, cancel_from("2026-07-01"))) == [
+      "credit 1: 10 of 1, 2026-07-01 to 2026-12-31, -184000",
+      "credit 2: 20 of 1, 2027-01-01 to 2027-12-31, -730000",
+    ]
+    expect office.ends_on(contract) == "2027-01-01"
+
+    _ = office.approve(contract, users_from("2027-03-01", 12))
+    to_two = office.approve(contract, users_from("2027-06-01", 2))
+    expect invoiced(office.bill(contract)) == [
+      "charge: 12 of 1, 2027-03-01 to 2027-05-31, 110400",
+      "charge: 2 of 1, 2027-06-01 to 2027-12-31, 42800",
+    ]
+    expect office.ends_on(contract) == "null"
+    expect office.acme.get("/contracts/{contract}/history").int_at("terms.1.minimum_users") == 0
+    expect office.status(to_two) == "billed" and office.report("unbilled-changes").is_empty()
+  })
+}
+
 // ## Approving a cancellation
 
 test "a cancellation isn't approved until the users that are dated after it are cancelled too" {

@@ -1,8 +1,8 @@
 // Billing a contract.
 import tasks
 import ../main { with_server }
-import ./bodies { contract_from, earlier_start, four_changes, plan_from, pro, users_from }
-import ./steps { invoiced, open_office, skip_days }
+import ./bodies { basic, contract_from, earlier_start, four_changes, plan_from, pro, users_from }
+import ./steps { invoiced, open_office, open_office_in_january, skip_days }
 
 with main
 
@@ -31,6 +31,22 @@ test "a renewal is billed from its first day" {
     skip_days(1)
     expect invoiced(office.bill(contract)) == ["charge: 20 of 1, 2028-03-01 to 2029-02-28, 732000"]
     expect office.acme.get("/contracts/{contract}").text_at("billed_until") == "2029-03-01"
+  })
+}
+
+test "a contract that started on February 29 is billed for each term that has begun" {
+  with_server(() => {
+    office = open_office_in_january()
+    contract = office.sign(contract_from("2024-02-29"))
+    expect invoiced(office.bill(contract)) == [
+      "charge: 20 of 1, 2024-02-29 to 2025-02-27, 730000",
+      "charge: 20 of 1, 2025-02-28 to 2026-02-27, 730000",
+      "charge: 20 of 1, 2026-02-28 to 2027-02-27, 730000",
+    ]
+    expect office.acme.get("/contracts/{contract}").text_at("billed_until") == "2027-02-28"
+
+    shown = office.acme.get("/contracts/{contract}/history")
+    expect shown.int_at("terms.size") == 4 and shown.text_at("terms.3.renews_on") == "2028-02-29"
   })
 }
 
@@ -86,6 +102,23 @@ test "an earlier start is charged for its days, and can be undone" {
       == ["charge: 20 of 1, 2027-02-01 to 2027-02-28, 56160"]
     expect invoiced(office.apply(contract, earlier_start("2027-02-01", 0)))
       == ["credit 2: 20 of 1, 2027-02-01 to 2027-02-28, -56160"]
+  })
+}
+
+test "an earlier start that's undone leaves its plan for the next one" {
+  with_server(() => {
+    office = open_office_in_january()
+    contract = office.sign_and_bill(contract_from("2027-01-01"))
+    expect invoiced(office.apply(contract, earlier_start("2026-10-01", 20, pro)))
+      == ["charge: 20 of 2, 2026-10-01 to 2026-12-31, 368000"]
+    expect invoiced(office.apply(contract, earlier_start("2026-10-01", 0)))
+      == ["credit 2: 20 of 2, 2026-10-01 to 2026-12-31, -368000"]
+    expect invoiced(office.apply(contract, earlier_start("2026-12-01", 20)))
+      == ["charge: 20 of 2, 2026-12-01 to 2026-12-31, 124000"]
+    expect invoiced(office.apply(contract, earlier_start("2026-12-01", 20, basic))) == [
+      "credit 4: 20 of 2, 2026-12-01 to 2026-12-31, -124000",
+      "charge: 20 of 1, 2026-12-01 to 2026-12-31, 62000",
+    ]
   })
 }
 

@@ -1,7 +1,7 @@
 // Reductions below a term's minimum.
 import ../main { with_server }
-import ./bodies { change_from, contract_from, earlier_start, pro, users_from }
-import ./steps { invoiced, move_to_2028, open_office, open_office_in_january, skip_days }
+import ./bodies { change_from, contract_from, earlier_start, plan_from, pro, users_from }
+import ./steps { add_plan, invoiced, move_to_2028, open_office, open_office_in_january, skip_days }
 
 with main
 
@@ -156,5 +156,18 @@ test "an earlier start isn't raised to the minimum" {
     body = earlier_start("2026-12-01", 3)
     expect invoiced(office.apply(office.sign_and_bill(contract_from("2027-01-01")), body))
       == ["charge: 3 of 1, 2026-12-01 to 2026-12-31, 9300"]
+  })
+}
+
+test "a switch to a free plan credits the whole year, whatever the minimum" {
+  with_server(() => {
+    office = open_office_in_january()
+    free = add_plan("Free", 0).int_at("id")
+    contract = office.sign_and_bill(contract_from("2027-01-01", minimum: 20))
+    expect invoiced(office.apply(contract, plan_from("2027-01-01", free))) == [
+      "credit 1: 20 of 1, 2027-01-01 to 2027-12-31, -730000",
+      "charge: 20 of {free}, 2027-01-01 to 2027-12-31, 0",
+    ]
+    expect office.status(1) == "billed"
   })
 }

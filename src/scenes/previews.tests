@@ -1,8 +1,8 @@
 // Previews of a proposed change, and of a draft.
 import server/test_db
 import ../main { with_server }
-import ./bodies { change_from, contract_from, four_changes, plan_from, pro, users_from }
-import ./steps { invoiced, lines_at, open_office }
+import ./bodies { change_from, contract_from, four_changes, plan_from, pro, quote, users_from }
+import ./steps { invoiced, lines_at, open_office, open_office_in_january }
 
 with main
 
@@ -73,5 +73,27 @@ test "the preview of a draft that a later one has corrected costs nothing" {
     mistake = office.draft(contract, users_from("2027-06-01", 300))
     _ = office.apply(contract, users_from("2027-06-01", 30))
     expect office.billing.get("/changes/{mistake}/preview").int_at("change_cents") == 0
+  })
+}
+
+test "a draft's preview has its plan, its users and its agreed price, and billing then matches it" {
+  with_server(() => {
+    office = open_office_in_january()
+    contract = office.sign_and_bill(contract_from("2027-01-01"))
+    draft = office.draft(contract, change_from("2027-10-01", plan_id: pro, users: 4, prices: [
+      quote(pro, 58_400, 500),
+    ]))
+    preview = office.acme.get("/changes/{draft}/preview")
+    expect lines_at(preview, "lines") == [
+      "credit 1: 20 of 1, 2027-10-01 to 2027-12-31, -184000",
+      "charge: 10 of 2, 2027-10-01 to 2027-12-31, 147200",
+    ]
+    expect preview.int_at("change_cents") == -36_800
+    expect preview.text_at("waits_until") == "2028-01-01"
+    expect preview.int_at("terms.1.cost_cents") == 245_280
+
+    _ = office.decide(draft, "approve")
+    expect invoiced(office.bill(contract)) == lines_at(preview, "lines")
+    expect office.status(draft) == "approved"
   })
 }

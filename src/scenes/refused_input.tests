@@ -10,7 +10,7 @@ import ./bodies {
   Quote, basic, cancel_from, change_from, contract_from, prices_from, pro, quote, users_from,
   with_field,
 }
-import ./steps { Office, admin, open_office, open_office_in_january }
+import ./steps { Office, add_staff, admin, open_office, open_office_in_january }
 
 with main
 
@@ -18,6 +18,18 @@ with main
 fn refused_field(reply: Reply) -> Text {
   expect reply.status() == 400
   reply.text_at("field")
+}
+
+// ## Names
+
+test "a name has 1 to 100 characters, however many bytes those take" {
+  with_server(() => {
+    manager = add_staff("account_manager")
+    for (length, status) in [(100, 201), (101, 400), (0, 400)] {
+      body = json.object().text("name", "é".repeat(length)).finish()
+      expect manager.post("/customers", body).status() == status
+    }
+  })
 }
 
 // ## Contracts and changes
@@ -197,6 +209,23 @@ test "billing refuses a dry run, and issues no invoice" {
     expect refused_field(office.billing.post("{path}?dry_run=1", "")) == "dry_run"
     expect office.finance.get("/contracts/1/invoices").json_at("items") == "[]"
     expect office.billing.post(path, `{}`).int_at("invoice.total_cents") == 730_000
+  })
+}
+
+test "a token and a role are checked before a parameter, and a record after it" {
+  with_server(() => {
+    office = open_office()
+    for (client, status) in [(anonymous(), 401), (office.finance, 403), (office.billing, 400)] {
+      expect client.post("/contracts/999/bill?dry_run=1", "").status() == status
+    }
+
+    expect office.bill(999).status() == 404
+  })
+}
+
+test "a GET's body is ignored" {
+  with_server(() => {
+    expect admin().call("GET", "/plans", "not json").status() == 200
   })
 }
 

@@ -2,7 +2,7 @@
 import server/scenarios { day, move_clock }
 import ../main { with_server }
 import ./bodies {
-  cancel_from, change_from, contract_from, plan_from, prices_from, pro, quote, users_from,
+  basic, cancel_from, change_from, contract_from, plan_from, prices_from, pro, quote, users_from,
 }
 import ./direct_sql { store }
 import ./steps { Office, invoiced, move_to_2028, open_office, open_office_in_january, skip_days }
@@ -230,5 +230,20 @@ test "only an approved cancellation that stands takes a contract off the renewal
 
     // Those that are left out don't use up a page.
     expect office.report("unbilled-terms?limit=2") == [(4, 182_500), (5, 73_000)]
+  })
+}
+
+test "a contract that's cancelled before its first billing is listed until then, even with 0 due" {
+  with_server(() => {
+    office = open_office_in_january()
+    contract = office.sign(contract_from("2027-01-01"))
+    _ = office.approve(contract, cancel_from("2027-01-01"))
+    expect office.report("unbilled-terms") == [(contract, 365_000)]
+    _ = office.approve(contract, prices_from("2027-01-01", [quote(basic, 0)]))
+    expect office.report("unbilled-terms") == [(contract, 0)]
+
+    expect invoiced(office.bill(contract)) == ["charge: 10 of 1, 2027-01-01 to 2027-12-31, 0"]
+    expect office.ends_on(contract) == "2028-01-01"
+    expect office.report("unbilled-terms").is_empty()
   })
 }

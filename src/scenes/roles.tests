@@ -39,6 +39,17 @@ test "whoever's token is replaced, just one of the old and the new then signs in
   })
 }
 
+test "a request for a token makes a new one, even with the same idempotency key" {
+  with_server(() => {
+    _ = add_staff("billing")
+    keyed = admin().with_header("idempotency-key", "k")
+    first = keyed.post("/accounts/2/token", "").text_at("token")
+    second = keyed.post("/accounts/2/token", "").text_at("token")
+    expect with_token("first", first).get("/plans").status() == 401
+    expect with_token("second", second).get("/plans").status() == 200
+  })
+}
+
 test "the first admin isn't given a token, since that couldn't end ADMIN_TOKEN" {
   with_server(() => {
     expect admin().post("/accounts/1/token", "").status() == 409
