@@ -11,9 +11,9 @@ import ./access { AccountManager, Biller, Viewer }
 import ./contracts { Contract }
 import ./history { Change, History }
 import ./inputs { NoBody, NoQuery, Only, Paging }
-import ./plans
+import ./plans { PlansById }
 import ./prices { Agreed, AgreedList }
-import ./proration { Plan, Price, Users }
+import ./proration { Users }
 import ./terms { Day, Term }
 
 pub fn add_routes(edit router: http.Router<Text>) {
@@ -48,6 +48,12 @@ pub data SavedChange {
 
 pub SavedChange is Json { writes_null = true }
 pub SavedChange is Row
+
+pub fn SavedChange.change(self, stored: PlansById) -> Change {
+  if @cancel { return Change.cancellation(@effective_on) }
+  plan = @plan_id.map(id => stored[id])
+  Change { on: @effective_on, plan, users: @users, prices: @prices.value }
+}
 
 // A date before the contract's start needs `earlier_start`, so that a mistyped year isn't billed.
 pub data Proposal is Json {
@@ -100,11 +106,14 @@ fn draft(
   _: NoQuery,
 ) -> Created<SavedChange> {
   change = new.checked(edit tx, contracts.find(manager.viewer(), edit tx, id))
+
+  // A history counts a cancellation as 0 users, but it's stored and shown with null.
+  users: Users? = if change.is_cancellation { none } else { change.users }
   Created(row.required(tx.execute_one<SavedChange>("""
     insert into {manager.drafts()} (
       contract_id, effective_on, plan_id, users, prices, cancel, status, drafted_by)
     values (
-      {id}, {change.on}, {change.plan?.id}, {new.users}, {json.AsText(change.prices)},
+      {id}, {change.on}, {change.plan?.id}, {users}, {json.AsText(change.prices)},
       {change.is_cancellation}, {Status.draft}, {manager.id})
     returning *
     """)))
@@ -220,35 +229,17 @@ pub fn Approved.listed(self, billed_until: Date?) -> List<Unbilled> {
   all.sorted_by(each => each.id)
 }
 
-data PricedChange is Row {
-  id: Int,
-  status: Status,
-  effective_on: Date,
-  plan_id: Int?,
-  price_cents: Price?,
-  users: Users?,
-  prices: json.AsText<AgreedList>,
-  cancel: Bool,
-}
-
-fn PricedChange.change(self) -> Change {
-  if @cancel { return Change.cancellation(@effective_on) }
-  plan = @plan_id.map(id => Plan { id, price: @price_cents else panic("a change's plan exists") })
-  Change { on: @effective_on, plan, users: @users, prices: @prices.value }
-}
-
 // A contract's history with every change that's been approved.
 pub fn approved(viewer: Viewer, edit tx: Tx, contract: Contract) -> Approved {
-  rows = tx.all<PricedChange>("""
-    select change.id, status, effective_on, plan_id, price_cents, users, prices, cancel
-    from {viewer.changes()} change left join {access.plans()} on plan.id = change.plan_id
-    where contract_id = {contract.id} and status in ('approved', 'billed')
-    order by change.id
+  rows = tx.all<SavedChange>("""
+    select * from {viewer.changes()}
+    where contract_id = {contract.id} and status in ('approved', 'billed') order by id
     """)
-  history = contract.history(edit tx, rows.map(each => each.change()))
+  stored = plans.stored(edit tx, rows.map(each => each.plan_id) + [some(contract.plan_id)])
+  history = contract.history(stored, rows.map(each => each.change(stored)))
   unbilled = rows
     .filter(each => each.status == :approved)
-    .map(each => Unbilled.of(each.id, each.change(), history))
+    .map(each => Unbilled.of(each.id, each.change(stored), history))
 
   Approved { history, ids: rows.map(each => each.id), unbilled }
 }

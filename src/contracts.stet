@@ -10,7 +10,7 @@ import server/verbs { Verbs }
 import ./access { AccountManager, Viewer }
 import ./history { Change, History }
 import ./inputs { NoQuery, Only, Paging }
-import ./plans
+import ./plans { PlansById }
 import ./prices { Agreed, AgreedList }
 import ./proration { Seats, Users }
 import ./terms { Day, Term }
@@ -97,10 +97,10 @@ pub fn find(viewer: Viewer, edit tx: Tx, id: Int) -> Contract {
   error.found(tx.find<Contract>(viewer.contracts(), id))
 }
 
-pub fn Contract.history(self, edit tx: Tx, take changes: List<Change>) -> History {
+pub fn Contract.history(self, stored: PlansById, take changes: List<Change>) -> History {
   History {
     starts_on: @starts_on,
-    signed: Seats { plan: plans.requested(edit tx, @plan_id), users: @users },
+    signed: Seats { plan: stored[@plan_id], users: @users },
     signed_prices: @prices.value,
     minimum: @minimum_users,
     changes,

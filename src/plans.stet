@@ -38,6 +38,17 @@ pub fn page(edit tx: Tx, wanted: db.PageRequest) -> Page<Plan> {
   tx.page<Plan>(rows, "id", wanted)
 }
 
+pub type PlansById = Map<Int, Plan>
+
+// Loads the plans that some stored rows name. A row that has no plan gives none for its id.
+pub fn stored(edit tx: Tx, ids: [Int?]) -> PlansById {
+  named = Set.of(ids.filter_map(id => id))
+  if named.is_empty() { return Map() }
+  found =
+    tx.all<Plan>("select id, price_cents as price from {access.plans()} where id = any({named})")
+  Map.of(found, plan => (plan.id, plan))
+}
+
 // Finds the plan that a request's `plan_id` names, or fails with 400.
 pub fn requested(edit tx: Tx, id: Int) -> Plan {
   plan = tx.one<Plan>("select id, price_cents as price from {access.plans()} where id = {id}")

@@ -133,17 +133,7 @@ fn preview_draft(viewer: Viewer, edit tx: Tx, id: Int, _: NoQuery) -> Preview {
   draft = changes.find(viewer, edit tx, id)
   if draft.status != :draft { fail changes.already_decided() }
   contract = contracts.find(viewer, edit tx, draft.contract_id)
-  change = if draft.cancel {
-    Change.cancellation(draft.effective_on)
-  } else {
-    Change {
-      on: draft.effective_on,
-      plan: plans.requested_if_any(edit tx, draft.plan_id),
-      users: draft.users,
-      prices: draft.prices.value,
-    }
-  }
-
+  change = draft.change(plans.stored(edit tx, [draft.plan_id]))
   approved = changes.approved(viewer, edit tx, contract)
   preview(
     viewer,
