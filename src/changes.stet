@@ -122,7 +122,7 @@ fn draft(
 fn approve(biller: Biller, edit tx: Tx, id: Int, _: NoQuery, _: NoBody) -> SavedChange {
   // A cancellation is only approved if it stands.
   claim if succeeds and result.cancel {
-    last History.find_return(_, on) returned none and on == result.effective_on
+    last History.find_comeback(_, on) returned none and on == result.effective_on
   }
 
   change = decide(biller, edit tx, id, :approved)
@@ -133,8 +133,8 @@ fn approve(biller: Biller, edit tx: Tx, id: Int, _: NoQuery, _: NoBody) -> Saved
 // It's already among the approved changes here, and failing takes that back.
 fn refuse_unless_it_stands(viewer: Viewer, edit tx: Tx, cancellation: SavedChange) {
   all = approved(viewer, edit tx, contracts.find(viewer, edit tx, cancellation.contract_id))
-  at = all.history.find_return(cancellation.effective_on) else return
-  (id, on) = (all.ids[at], spelled(all.history.changes[at].on))
+  comeback = all.history.find_comeback(cancellation.effective_on) else return
+  (id, on) = (all.id_of(comeback), spelled(comeback.on))
   fail error.conflict(
     "change {id} sets the users from {on}, so cancel from that day first",
     code: "would_not_cancel",
@@ -214,32 +214,59 @@ pub fn Unbilled.is_billed_through(self, last: Term) -> Bool {
   (@waits_until else @effective_on) < last.renews_on
 }
 
-// The ids are those of the history's changes, in the same order.
-pub data Approved { history: History, ids: List<Int>, unbilled: List<Unbilled> }
+// Its status is `approved` or `billed`.
+pub data ApprovedChange { id: Int, status: Status, change: Change }
+
+// A contract's approved changes, in the order that they were drafted, and the history that they
+// make.
+pub data Approved { changes: List<ApprovedChange>, history: History }
+
+// If the same change was approved more than once, it's the last draft that stands.
+fn Approved.id_of(self, change: Change) -> Int {
+  @changes.last_where(each => each.change == change)?.id else panic("it's one of the changes")
+}
+
+// The history if one more change were approved. It comes last, unless it's already been drafted.
+pub fn Approved.history_with(self, take change: Change, draft_id: Int?) -> History {
+  var all = @changes.map(each => each.change)
+  drafted_before = if draft_id is some(id) {
+    @changes.count(each => each.id < id)
+  } else {
+    all.size
+  }
+
+  all.insert(drafted_before, change)
+  History { ..@history, changes: all }
+}
+
+pub fn Approved.unbilled(self) -> List<Unbilled> {
+  @changes
+    .filter(each => each.status == :approved)
+    .map(each => Unbilled.of(each.id, each.change, @history))
+}
 
 // The changes on finance's list, in order. One that's `billed` can come to wait for the renewal
 // after the last billed term, if a later change raises that term's minimum or undoes its drop.
 pub fn Approved.listed(self, billed_until: Date?) -> List<Unbilled> {
-  renewal = billed_until else return @unbilled
-  var all = copy @unbilled
-  for at in @history.find_waiting(@history.term_on(renewal).index - 1) {
-    all.push_unique(Unbilled.of(@ids[at], @history.changes[at], @history))
-  }
-
-  all.sorted_by(each => each.id)
+  renewal = billed_until else return @unbilled()
+  waiting = @history.waiting_in(@history.term_on(renewal).index - 1)
+  @changes
+    .filter(each => each.status == :approved or waiting.includes(each.change))
+    .map(each => Unbilled.of(each.id, each.change, @history))
 }
 
-// A contract's history with every change that's been approved.
 pub fn approved(viewer: Viewer, edit tx: Tx, contract: Contract) -> Approved {
   rows = tx.all<SavedChange>("""
     select * from {viewer.changes()}
     where contract_id = {contract.id} and status in ('approved', 'billed') order by id
     """)
   stored = plans.stored(edit tx, rows.map(each => each.plan_id) + [some(contract.plan_id)])
-  history = contract.history(stored, rows.map(each => each.change(stored)))
-  unbilled = rows
-    .filter(each => each.status == :approved)
-    .map(each => Unbilled.of(each.id, each.change(stored), history))
+  all = rows.map(each => ApprovedChange {
+    id: each.id,
+    status: each.status,
+    change: each.change(stored),
+  })
 
-  Approved { history, ids: rows.map(each => each.id), unbilled }
+  history = contract.history(stored, all.map(each => each.change))
+  Approved { changes: all, history }
 }

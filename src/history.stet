@@ -99,23 +99,25 @@ pub fn History.waits_until(self, change: Change) -> Date? {
   if users == @users_asked_on(renewed, renewed.starts_on) { renewed.starts_on } else { none }
 }
 
-// Returns the positions of the changes that wait for the end of the term with this index. They ask
-// for what the minimum then falls to, so there's no need to search the history for each.
-pub fn History.find_waiting(self, index: Int) -> List<Int> {
-  claim every at, change in @changes {
-    result.has(at)
+// The reductions that wait for the end of one term. They all ask for the users that the minimum
+// then falls to, so there's no need to search the history for each.
+pub type Waiting { term: Term, minimum_falls_to: Users? }
+
+pub fn Waiting.includes(self, change: Change) -> Bool {
+  @minimum_falls_to is some(users)
+    and change.users == users
+    and @term.starts_on <= change.on < @term.renews_on
+}
+
+pub fn History.waiting_in(self, index: Int) -> Waiting {
+  claim every change: Change {
+    result.includes(change)
       == (is_in_term(@starts_on, index, epoch_day(change.on)) and @is_waiting(change, index))
   }
 
   term = Term.of(@starts_on, index)
-  renewed = @minimum_in(Term.of(@starts_on, index + 1))
-  var waiting = List<Int>()
-  if renewed >= @minimum_in(term) { return waiting }
-  for at, change in @changes {
-    if change.users == renewed and term.starts_on <= change.on < term.renews_on { waiting.push(at) }
-  }
-
-  waiting
+  next = @minimum_in(Term.of(@starts_on, index + 1))
+  Waiting { term, minimum_falls_to: if next < @minimum_in(term) { next } else { none } }
 }
 
 // The day on which the customer's cancellation takes effect. Like any reduction, it waits for the
@@ -145,28 +147,32 @@ pub fn History.ends_on(self) -> Date? {
   if @minimum_in(term) == 0 { cancelled } else { term.renews_on }
 }
 
-// For one of the history's cancellations, which is dated `on`, returns the position of the
-// latest-dated change that undoes it or brings the customer back. It's none if that stands.
-pub fn History.find_return(self, on: Date) -> Int? {
+// For one of the history's cancellations, which is dated `on`, returns the latest-dated change that
+// undoes it or brings the customer back. It's none if that cancellation stands.
+pub fn History.find_comeback(self, on: Date) -> Change? {
   require on >= @starts_on and @changes.any(each => each.is_cancellation and each.on == on)
   claim (result is none) == @is_cancelled_from(epoch_day(on))
 
-  // Nothing has corrected that change, and only cancellations stand after it.
-  claim if result is some(at) { @is_return(at, on) }
-  claim every other in 0..@changes.size {
-    if result is some(at) and @is_return(other, on) { @changes[other].on <= @changes[at].on }
+  // Nothing has corrected that change, or the last copy of it if it was drafted more than once.
+  claim if result is some(found) {
+    @changes.find_last_where(each => each == found) is some(at) and @is_comeback(at, on)
+  }
+
+  // Only cancellations stand after it.
+  claim every other, change in @changes {
+    if result is some(found) and @is_comeback(other, on) { change.on <= found.on }
   }
 
   cancelled = @cancelled_from()
   if cancelled is some(first) and first <= on { return none }
   last = @last_users_change(cancelled) else panic("the cancellation is a change of users")
   prove every other, change in @changes {
-    if @is_return(other, on) { change.on <= last.on }
+    if @is_comeback(other, on) { change.on <= last.on }
   } by {
-    a_return_is_not_cancelled(self, other, on)
+    a_comeback_is_not_cancelled(self, other, on)
   }
 
-  @changes.find_last_where(each => each == last)
+  last
 }
 
 // Goes back from the last change of users, for as long as each day's last word is a cancellation.
@@ -571,7 +577,7 @@ spec fn History.is_cancelled_on(self, day: Int) -> Bool {
 
 // Whether the change at `at` is the last word on the users for its own day, isn't a cancellation,
 // and isn't dated before `since`.
-spec fn History.is_return(self, at: Int, since: Date) -> Bool {
+spec fn History.is_comeback(self, at: Int, since: Date) -> Bool {
   @changes.get(at) is some(change)
     and not change.is_cancellation
     and change.on >= since

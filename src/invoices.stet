@@ -43,12 +43,13 @@ fn bill(biller: Biller, edit tx: Tx, id: Int, _: NoQuery, _: NoBody) -> Billed {
   invoice: Invoice? = if lines.is_empty() { none } else { issue(biller, edit tx, contract, lines) }
 
   billed_change_ids =
-    approved.unbilled.filter(each => each.is_billed_through(last)).map(each => each.id)
+    approved.unbilled().filter(each => each.is_billed_through(last)).map(each => each.id)
   tx.execute("""
     update {biller.changes()} set status = 'billed', invoice_id = {invoice?.summary.value.id}
     where id = any({billed_change_ids})
     """)
-  is_waiting = not approved.history.find_waiting(last.index).is_empty()
+  waiting = approved.history.waiting_in(last.index)
+  is_waiting = approved.changes.any(each => waiting.includes(each.change))
   tx.must_change("""
     update {biller.contracts()}
     set billed_until = {last.renews_on}, has_waiting_reduction = {is_waiting} where id = {id}

@@ -125,8 +125,7 @@ fn preview_proposal(
 ) -> Preview {
   contract = contracts.find(viewer, edit tx, id)
   change = proposal.checked(edit tx, contract)
-  approved = changes.approved(viewer, edit tx, contract)
-  preview(viewer, edit tx, contract, approved.history, change, approved.ids.size)
+  preview(viewer, edit tx, contract, change, draft_id: none)
 }
 
 fn preview_draft(viewer: Viewer, edit tx: Tx, id: Int, _: NoQuery) -> Preview {
@@ -134,36 +133,25 @@ fn preview_draft(viewer: Viewer, edit tx: Tx, id: Int, _: NoQuery) -> Preview {
   if draft.status != :draft { fail changes.already_decided() }
   contract = contracts.find(viewer, edit tx, draft.contract_id)
   change = draft.change(plans.stored(edit tx, [draft.plan_id]))
-  approved = changes.approved(viewer, edit tx, contract)
-  preview(
-    viewer,
-    edit tx,
-    contract,
-    approved.history,
-    change,
-    approved.ids.count(other => other < id),
-  )
+  preview(viewer, edit tx, contract, change, draft_id: id)
 }
 
-// `position` is how many of the history's changes were drafted before this one.
 fn preview(
   viewer: Viewer,
   edit tx: Tx,
   contract: Contract,
-  before: History,
   change: Change,
-  position: Int,
+  draft_id: Int?,
 ) -> Preview {
-  var after = copy before
-  after.changes.insert(position, change)
-
+  approved = changes.approved(viewer, edit tx, contract)
+  after = approved.history_with(change, draft_id)
   last = contract.last_billable_term(contracts.today())
   issued = invoices.issued_lines(viewer, edit tx, contract)
   lines = billing.lines_due(after, issued, last)
   total_cents = billing.total(lines)
   waits_until = after.waits_until(change)
   Preview {
-    change_cents: total_cents - billing.total(billing.lines_due(before, issued, last)),
+    change_cents: total_cents - billing.total(billing.lines_due(approved.history, issued, last)),
     waits_until,
     ends_on: after.ends_on(),
     total_cents,

@@ -123,8 +123,8 @@ proof fn no_minimum_after_cancelling(history: History, cancelled: Date, day: Dat
   }
 }
 
-proof fn a_return_is_not_cancelled(history: History, at: Int, since: Date) {
-  require history.is_return(at, since)
+proof fn a_comeback_is_not_cancelled(history: History, at: Int, since: Date) {
+  require history.is_comeback(at, since)
 
   spec day = epoch_day(history.changes[at].on)
   claim not history.is_cancelled_from(day)

@@ -217,7 +217,7 @@ test "a later plan or a draft of users doesn't hold up a cancellation, but a cha
   })
 }
 
-test "a cancellation is refused for the latest return, even if the customer leaves after that" {
+test "a cancellation is refused for the latest comeback, even if the customer leaves after that" {
   with_server(() => {
     office = open_office_in_january()
     contract = office.sign_and_bill(contract_from("2027-01-01", minimum: 0))
@@ -230,6 +230,16 @@ test "a cancellation is refused for the latest return, even if the customer leav
     office.expect_not_to_cancel(july, october, "2027-10-01")
     _ = office.approve(contract, cancel_from("2027-10-01"))
     office.expect_not_to_cancel(july, august, "2027-08-01")
+  })
+}
+
+test "if the same users were approved twice, a refused cancellation names the later draft" {
+  with_server(() => {
+    office = open_office_in_january()
+    contract = office.sign_and_bill(contract_from("2027-01-01", minimum: 0))
+    rises = [25, 30, 25].map(users => office.approve(contract, users_from("2027-10-01", users)))
+    july = office.draft(contract, cancel_from("2027-07-01"))
+    office.expect_not_to_cancel(july, rises[2], "2027-10-01")
   })
 }
 
