@@ -9,7 +9,7 @@ import server/row
 import server/verbs { Verbs }
 import ./access { Biller, Viewer }
 import ./billing { Issued, Line }
-import ./changes
+import ./books
 import ./contracts { Contract }
 import ./inputs { NoBody, NoQuery, Only, Paging }
 
@@ -36,23 +36,22 @@ fn bill(biller: Biller, edit tx: Tx, id: Int, _: NoQuery, _: NoBody) -> Billed {
   }
 
   contract = error.found(tx.find_for_update<Contract>(biller.contracts(), id))
-  last = contract.last_billable_term(contracts.today())
-  approved = changes.approved(biller.viewer(), edit tx, contract)
-  issued = issued_lines(biller.viewer(), edit tx, contract)
-  lines = billing.lines_due(approved.history, issued, last)
+  current = books.load(biller.viewer(), edit tx, contract)
+  lines = current.due()
   invoice: Invoice? = if lines.is_empty() { none } else { issue(biller, edit tx, contract, lines) }
 
-  billed_change_ids =
-    approved.unbilled().filter(each => each.is_billed_through(last)).map(each => each.id)
+  billed_change_ids = current.approved.unbilled()
+    .filter(each => each.is_billed_through(current.last))
+    .map(each => each.id)
   tx.execute("""
     update {biller.changes()} set status = 'billed', invoice_id = {invoice?.summary.value.id}
     where id = any({billed_change_ids})
     """)
-  waiting = approved.history.waiting_in(last.index)
-  is_waiting = approved.changes.any(each => waiting.includes(each.change))
+  waiting = current.approved.history.waiting_in(current.last.index)
+  is_waiting = current.approved.changes.any(each => waiting.includes(each.change))
   tx.must_change("""
     update {biller.contracts()}
-    set billed_until = {last.renews_on}, has_waiting_reduction = {is_waiting} where id = {id}
+    set billed_until = {current.last.renews_on}, has_waiting_reduction = {is_waiting} where id = {id}
     """)
   Billed { invoice, billed_change_ids }
 }
@@ -67,11 +66,6 @@ fn issue(biller: Biller, edit tx: Tx, contract: Contract, lines: [Line]) -> Invo
   rows = lines.map(line => NewLine { contract_id: contract.id, invoice_id, line })
   _ = tx.insert_all(biller.lines(), rows)
   find(biller.viewer(), edit tx, invoice_id)
-}
-
-// Every line of a contract's invoices, oldest first.
-pub fn issued_lines(viewer: Viewer, edit tx: Tx, contract: Contract) -> List<Issued> {
-  tx.all<Issued>("select * from {viewer.lines()} where contract_id = {contract.id} order by id")
 }
 
 fn list_invoices(

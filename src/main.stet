@@ -11,6 +11,7 @@ import server/http
 import ./access { Role }
 import ./accounts
 import ./billing
+import ./books
 import ./changes
 import ./contracts
 import ./customers
@@ -25,7 +26,7 @@ import ./reports
 claim before invoices.issue(_, _, contract, lines) inside db.change {
   last changes.approved(_, _, changed) returned approved
     and changed == contract
-    and last invoices.issued_lines(_, _, billed) returned issued
+    and last books.issued_lines(_, _, billed) returned issued
     and billed == contract
     and last contracts.Contract.last_billable_term(dated, _) returned term
     and dated == contract

@@ -6,11 +6,11 @@ import server/http
 import server/verbs { Verbs }
 import ./access { Viewer }
 import ./billing { Line }
+import ./books
 import ./changes { Proposal }
 import ./contracts { Contract }
 import ./history { Change, History }
 import ./inputs { NoQuery, Only, Paging }
-import ./invoices
 import ./plans
 import ./proration { Price, Users }
 import ./terms { Day, Term }
@@ -143,19 +143,17 @@ fn preview(
   change: Change,
   draft_id: Int?,
 ) -> Preview {
-  approved = changes.approved(viewer, edit tx, contract)
-  after = approved.history_with(change, draft_id)
-  last = contract.last_billable_term(contracts.today())
-  issued = invoices.issued_lines(viewer, edit tx, contract)
-  lines = billing.lines_due(after, issued, last)
+  current = books.load(viewer, edit tx, contract)
+  after = current.approved.history_with(change, draft_id)
+  lines = current.due_with(after)
   total_cents = billing.total(lines)
   waits_until = after.waits_until(change)
   Preview {
-    change_cents: total_cents - billing.total(billing.lines_due(approved.history, issued, last)),
+    change_cents: total_cents - billing.total(current.due()),
     waits_until,
     ends_on: after.ends_on(),
     total_cents,
     lines,
-    terms: terms_of(after, last, [change.on, waits_until else change.on]),
+    terms: terms_of(after, current.last, [change.on, waits_until else change.on]),
   }
 }

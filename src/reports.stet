@@ -7,10 +7,10 @@ import server/http
 import server/verbs { Verbs }
 import ./access { Contracts, ReportReader, Viewer }
 import ./billing
+import ./books
 import ./changes { Unbilled }
 import ./contracts { Contract }
 import ./inputs { Only, Paging }
-import ./invoices
 
 pub fn add_routes(edit router: http.Router<Text>) {
   router.query("GET /reports/unbilled-changes", list_unbilled_changes)
@@ -83,14 +83,12 @@ fn report(viewer: Viewer, edit tx: Tx, rows: sql.Rows<Contracts>, paging: Paging
 }
 
 fn entry(viewer: Viewer, edit tx: Tx, contract: Contract) -> Entry {
-  approved = changes.approved(viewer, edit tx, contract)
-  issued = invoices.issued_lines(viewer, edit tx, contract)
-  last = contract.last_billable_term(contracts.today())
+  current = books.load(viewer, edit tx, contract)
   Entry {
     contract_id: contract.id,
     customer_id: contract.customer_id,
     billed_until: contract.billed_until,
-    due_cents: billing.total(billing.lines_due(approved.history, issued, last)),
-    changes: approved.listed(contract.billed_until),
+    due_cents: billing.total(current.due()),
+    changes: current.approved.listed(contract.billed_until),
   }
 }
