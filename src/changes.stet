@@ -14,7 +14,7 @@ import ./inputs { NoBody, NoQuery, Only, Paging }
 import ./plans { PlansById }
 import ./prices { Agreed, AgreedList }
 import ./proration { Users }
-import ./terms { Day, Term }
+import ./terms { Day }
 
 pub fn add_routes(edit router: http.Router<Text>) {
   router.change("POST /contracts/:id/changes", draft)
@@ -188,32 +188,6 @@ pub fn find(viewer: Viewer, edit tx: Tx, id: Int) -> SavedChange {
 
 // ## The changes that count
 
-pub data Unbilled { id: Int, effective_on: Date, waits_until: Date? }
-pub Unbilled is Json { writes_null = true }
-
-fn Unbilled.of(id: Int, change: Change, history: History) -> Unbilled {
-  claim result.id == id
-
-  // It leaves finance's list once the term in which it takes effect has been billed, and no sooner.
-  spec own_term = terms.term_index(history.starts_on, change.on)
-  spec takes_effect = if history.is_waiting(change, own_term) { own_term + 1 } else { own_term }
-
-  claim every last: Term {
-    if last.is_of(history.starts_on) {
-      result.is_billed_through(last) == (takes_effect <= last.index)
-    }
-  } by {
-    terms.a_day_has_one_term(history.starts_on, last.index + 1, change.on)
-  }
-
-  Unbilled { id, effective_on: change.on, waits_until: history.waits_until(change) }
-}
-
-// A change that takes effect in a later term, even in part, stays unbilled until that has begun.
-pub fn Unbilled.is_billed_through(self, last: Term) -> Bool {
-  (@waits_until else @effective_on) < last.renews_on
-}
-
 // Its status is `approved` or `billed`.
 pub data ApprovedChange { id: Int, status: Status, change: Change }
 
@@ -237,22 +211,6 @@ pub fn Approved.history_with(self, take change: Change, draft_id: Int?) -> Histo
 
   all.insert(drafted_before, change)
   History { ..@history, changes: all }
-}
-
-pub fn Approved.unbilled(self) -> List<Unbilled> {
-  @changes
-    .filter(each => each.status == :approved)
-    .map(each => Unbilled.of(each.id, each.change, @history))
-}
-
-// The changes on finance's list, in order. One that's `billed` can come to wait for the renewal
-// after the last billed term, if a later change raises that term's minimum or undoes its drop.
-pub fn Approved.listed(self, billed_until: Date?) -> List<Unbilled> {
-  renewal = billed_until else return @unbilled()
-  waiting = @history.waiting_in(@history.term_on(renewal).index - 1)
-  @changes
-    .filter(each => each.status == :approved or waiting.includes(each.change))
-    .map(each => Unbilled.of(each.id, each.change, @history))
 }
 
 pub fn approved(viewer: Viewer, edit tx: Tx, contract: Contract) -> Approved {

@@ -107,6 +107,10 @@ pub fn Contract.history(self, stored: PlansById, take changes: List<Change>) -> 
   }
 }
 
+pub fn Contract.last_billed_term(self) -> Term? {
+  Term.containing(@starts_on, terms.day_before(try @billed_until))
+}
+
 // An invoice covers each term that has begun, and the first even if it hasn't. It also covers any
 // that's been billed already, in case this server's clock is behind another's.
 pub fn Contract.last_billable_term(self, today: Date) -> Term {

@@ -11,6 +11,7 @@ import ./access { Biller, Viewer }
 import ./billing { Issued, Line }
 import ./books
 import ./contracts { Contract }
+import ./finance_list
 import ./inputs { NoBody, NoQuery, Only, Paging }
 
 pub fn add_routes(edit router: http.Router<Text>) {
@@ -39,20 +40,15 @@ fn bill(biller: Biller, edit tx: Tx, id: Int, _: NoQuery, _: NoBody) -> Billed {
   current = books.load(biller.viewer(), edit tx, contract)
   lines = current.due()
   invoice: Invoice? = if lines.is_empty() { none } else { issue(biller, edit tx, contract, lines) }
-
-  billed_change_ids = current.approved.unbilled()
-    .filter(each => each.is_billed_through(current.last))
-    .map(each => each.id)
-  tx.execute("""
-    update {biller.changes()} set status = 'billed', invoice_id = {invoice?.summary.value.id}
-    where id = any({billed_change_ids})
-    """)
-  waiting = current.approved.history.waiting_in(current.last.index)
-  is_waiting = current.approved.changes.any(each => waiting.includes(each.change))
-  tx.must_change("""
-    update {biller.contracts()}
-    set billed_until = {current.last.renews_on}, has_waiting_reduction = {is_waiting} where id = {id}
-    """)
+  invoice_id = invoice?.summary.value.id
+  billed_change_ids = finance_list.record_billing(
+    biller,
+    edit tx,
+    contract,
+    current.approved,
+    current.last,
+    invoice_id,
+  )
   Billed { invoice, billed_change_ids }
 }
 

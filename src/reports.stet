@@ -8,8 +8,8 @@ import server/verbs { Verbs }
 import ./access { Contracts, ReportReader, Viewer }
 import ./billing
 import ./books
-import ./changes { Unbilled }
 import ./contracts { Contract }
+import ./finance_list { Pending }
 import ./inputs { Only, Paging }
 
 pub fn add_routes(edit router: http.Router<Text>) {
@@ -23,13 +23,11 @@ data Entry {
   customer_id: Int,
   billed_until: Date?,
   due_cents: Int,
-  changes: List<Unbilled>,
+  changes: List<Pending>,
 }
 
 Entry is Json { writes_null = true }
 
-// Billing records whether a reduction still waits. Only an approved change can alter that, and such
-// a change keeps its contract on the list until the next billing.
 fn list_unbilled_changes(
   reader: ReportReader,
   edit tx: Tx,
@@ -37,13 +35,7 @@ fn list_unbilled_changes(
   _: Only<Paging>,
 ) -> Page<Entry> {
   viewer = reader.viewer()
-  rows = viewer.contracts().where("""
-    id in (
-      select change.contract_id from {viewer.changes()} change where change.status = 'approved'
-      union all
-      select waiting.id from {viewer.contracts()} waiting where waiting.has_waiting_reduction)
-    """)
-  report(viewer, edit tx, rows, paging)
+  report(viewer, edit tx, finance_list.listed_contracts(viewer), paging)
 }
 
 // New contracts, and renewals, which are due even if nothing has changed.
@@ -89,6 +81,6 @@ fn entry(viewer: Viewer, edit tx: Tx, contract: Contract) -> Entry {
     customer_id: contract.customer_id,
     billed_until: contract.billed_until,
     due_cents: billing.total(current.due()),
-    changes: current.approved.listed(contract.billed_until),
+    changes: finance_list.pending(contract, current.approved),
   }
 }

@@ -5,6 +5,7 @@ import server/scenarios { Reply, TestClient, day, move_clock }
 import server/test_db
 import ../billing
 import ../changes
+import ../finance_list { Pending }
 import ../history { Change }
 import ../main { with_server }
 import ../model { Place, Request, Signed, TermIndex }
@@ -222,7 +223,7 @@ fn Known.bill(edit self, office: Office, today: Date) {
 }
 
 data Listed is json.Json { id: Int, status: changes.Status }
-data Reported is json.Json { contract_id: Int, due_cents: Int, changes: List<changes.Unbilled> }
+data Reported is json.Json { contract_id: Int, due_cents: Int, changes: List<Pending> }
 
 fn Known.is_listed(self, known: KnownChange) -> Bool {
   if known.status != :billed { return known.status == :approved }
@@ -234,7 +235,7 @@ fn Known.entry(self, today: Date) -> Reported {
   Reported {
     contract_id: @id,
     due_cents: @due(@agreed(), today),
-    changes: @changes.filter(each => @is_listed(each)).map(each => changes.Unbilled {
+    changes: @changes.filter(each => @is_listed(each)).map(each => Pending {
       id: each.id,
       effective_on: each.change.on,
       waits_until: @waits_until(@agreed(), each.change),
