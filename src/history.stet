@@ -1,11 +1,14 @@
 // Which plan, price and number of users a contract has on each day. That follows from the dates of
 // its changes, and not from when they were approved or billed.
+//
+// All of this file runs, apart from its claims. None of its parts do: specs/ says what the claims
+// mean, theorems/ has those that are about a whole history, and proofs/ has their steps.
 import time { Date, epoch_day }
 import ./prices { AgreedList, agreed_for }
 import ./proration { Plan, Price, Seats, Users }
 import ./terms { Term, is_in_term, term_index, term_length, term_start }
 
-part proofs/history
+part specs/history, theorems/history, proofs/history
 
 // A cancellation is a change to no users, which also says that the customer has gone.
 pub data Change {
@@ -295,355 +298,4 @@ fn latest(changes: [Change], applies: pure fn(Change) -> Bool) -> read Change? {
   }
 
   found
-}
-
-// ## What a customer can count on
-
-// A change is in force from its date until another replaces it. Only a number of users that's below
-// its term's minimum is raised, to that minimum, and then only until the next renewal.
-pub proof fn a_change_takes_effect(history: History, at: Int, index: Int, day: Int) {
-  require 0 <= at < history.changes.size, is_in_term(history.starts_on, index, day)
-
-  spec change = history.changes[at]
-  spec seats = history.seats_owed(index, day)
-  spec has_renewed = index > 0 and epoch_day(change.on) <= term_start(history.starts_on, index)
-  claim if is_last_word(history.changes, at, history.question(:plan, index, day)) {
-    change.plan is some(plan)
-      and seats.plan == Plan { id: plan.id, price: history.price_owed(plan, index, day) }
-  }
-
-  claim if is_last_word(history.changes, at, history.question(:users, index, day)) {
-    change.users is some(users)
-      and seats.users == max(users, history.minimum_owed(index))
-      and (seats.users == users or users < history.minimum and index >= 0 and not has_renewed)
-  }
-}
-
-// Until its term is over, a reduction below the minimum has the effect of one to the minimum.
-pub proof fn only_the_part_below_the_minimum_waits(
-  history: History,
-  to_minimum: History,
-  at: Int,
-  index: Int,
-  day: Int,
-) {
-  require to_minimum.is_same_but_asks_for(history, at, history.minimum_owed(index))
-  require is_in_term(history.starts_on, index, epoch_day(history.changes[at].on))
-  require history.is_below_minimum(history.changes[at], index)
-  claim history.seats_owed(index, day) == to_minimum.seats_owed(index, day)
-
-  same_minimum_before(history, to_minimum, at, index, index)
-  only_its_own_days_differ(history, to_minimum, at, history.minimum_owed(index), index, day)
-}
-
-// That's through any term, so it counts the lower minimums that later renewals may have.
-pub proof fn asking_for_fewer_users_never_costs_more(
-  history: History,
-  fewer: History,
-  at: Int,
-  users: Users,
-  index: Int,
-) {
-  require fewer.is_same_but_asks_for(history, at, users)
-  require history.changes[at].users is some(asked) and users <= asked
-  claim fewer.cost_through(index) <= history.cost_through(index)
-
-  decreases history.starts_on.year + index + 1
-
-  if history.starts_on.year + index >= 0 {
-    asking_for_fewer_users_never_costs_more(history, fewer, at, users, index - 1)
-    no_higher_minimum(history, fewer, at, users, index)
-    spec length = term_length(history.starts_on, index)
-    prove every offset in 0..length {
-      fewer.days_owed(index)[offset].plan == history.days_owed(index)[offset].plan
-        and fewer.days_owed(index)[offset].users <= history.days_owed(index)[offset].users
-    } by {
-      only_its_own_days_differ(
-        history,
-        fewer,
-        at,
-        users,
-        index,
-        term_start(history.starts_on, index) + offset,
-      )
-    }
-
-    proration.fewer_users_cost_less(
-      fewer.days_owed(index),
-      history.days_owed(index),
-      length,
-      length,
-    )
-  }
-}
-
-// A renewal never raises the minimum, and only lowers it to the users that the new term begins
-// with.
-pub proof fn the_minimum_falls_only_with_the_users(history: History, index: Int) {
-  require index > 0
-
-  spec first_day = history.seats_owed(index, term_start(history.starts_on, index))
-  claim history.minimum_owed(index) == min(history.minimum_owed(index - 1), first_day.users)
-}
-
-// A contract that has ended by a renewal has nothing to charge for that term, or for a later one.
-pub proof fn no_term_after_the_end_costs_anything(history: History, term: Term) {
-  require term.is_of(history.starts_on), history.ends_on() is some(end) and end <= term.starts_on
-  claim history.term_cost(term.index) == 0
-
-  spec length = term_length(history.starts_on, term.index)
-  prove history.is_cancelled_from(epoch_day(term.starts_on))
-    and history.minimum_owed(term.index) == 0
-  prove every offset in 0..length { history.days_owed(term.index)[offset].users == 0 } by {
-    prove history.is_cancelled_on(epoch_day(term.starts_on) + offset)
-  }
-
-  // None of its days has any users, whatever their plan and price.
-  no_users_cost_nothing(history.days_owed(term.index), length, length)
-}
-
-// ## The order of the changes
-
-// Changes can be entered in any order, as long as a correction still follows what it corrects.
-pub proof fn the_order_of_changes_is_ignored(a: History, b: History, index: Int, day: Int) {
-  require a.is_same_but_for_order(b)
-  claim a.seats_owed(index, day) == b.seats_owed(index, day)
-
-  same_minimum(a, b, index)
-  same_answer(a, b, a.question(:plan, index, day))
-  same_answer(a, b, a.question(:users, index, day))
-  same_answer(a, b, a.question(:price(a.plan_owed(index, day).id), index, day))
-}
-
-pub proof fn the_cost_ignores_the_order(a: History, b: History, index: Int) {
-  require a.is_same_but_for_order(b)
-  claim a.cost_through(index) == b.cost_through(index)
-
-  decreases a.starts_on.year + index + 1
-
-  if a.starts_on.year + index >= 0 {
-    the_cost_ignores_the_order(a, b, index - 1)
-    prove every offset in 0..term_length(a.starts_on, index) {
-      a.days_owed(index)[offset] == b.days_owed(index)[offset]
-    } by {
-      the_order_of_changes_is_ignored(a, b, index, term_start(a.starts_on, index) + offset)
-    }
-  }
-}
-
-// If no two changes set the same thing on the same day, then any order at all will do.
-pub proof fn any_shuffle_is_the_same_history(a: History, b: History) {
-  require a.is_signed_like(b), is_permutation(a.changes, b.changes)
-  require every day: Date {
-    plans_set_on(a.changes, day).size <= 1 and users_set_on(a.changes, day).size <= 1
-  }
-
-  require every day: Date {
-    every plan_id: Int { prices_set_on(a.changes, plan_id, day).size <= 1 }
-  }
-
-  claim a.is_same_but_for_order(b)
-
-  prove every day: Date {
-    every plan_id: Int {
-      prices_set_on(a.changes, plan_id, day) == prices_set_on(b.changes, plan_id, day)
-    }
-  } by {
-    prove is_permutation(
-      prices_set_on(a.changes, plan_id, day),
-      prices_set_on(b.changes, plan_id, day),
-    )
-  }
-
-  prove every day: Date {
-    plans_set_on(a.changes, day) == plans_set_on(b.changes, day)
-      and users_set_on(a.changes, day) == users_set_on(b.changes, day)
-  } by {
-    prove is_permutation(plans_set_on(a.changes, day), plans_set_on(b.changes, day))
-    prove is_permutation(users_set_on(a.changes, day), users_set_on(b.changes, day))
-  }
-}
-
-pub spec fn History.is_same_but_for_order(self, other: History) -> Bool {
-  @is_signed_like(other) and every day: Date {
-    plans_set_on(@changes, day) == plans_set_on(other.changes, day)
-      and users_set_on(@changes, day) == users_set_on(other.changes, day)
-      and every plan_id: Int {
-        prices_set_on(@changes, plan_id, day) == prices_set_on(other.changes, plan_id, day)
-      }
-  }
-}
-
-pub spec fn History.is_signed_like(self, other: History) -> Bool {
-  @starts_on == other.starts_on
-    and @signed == other.signed
-    and @signed_prices == other.signed_prices
-    and @minimum == other.minimum
-}
-
-spec fn plans_set_on(changes: [Change], day: Date) -> [Change] {
-  changes.filter(change => change.on == day and change.plan is not none)
-}
-
-spec fn users_set_on(changes: [Change], day: Date) -> [Change] {
-  changes.filter(change => change.on == day and change.users is not none)
-}
-
-spec fn prices_set_on(changes: [Change], plan_id: Int, day: Date) -> [Change] {
-  changes.filter(change => change.on == day and agreed_for(change.prices, plan_id) is not none)
-}
-
-// ## What the claims mean by a history
-// These are the rules in NOTES.md. An `index` is a term's, and a numbered day is an `epoch_day`.
-
-// What all of a history's days cost, from the year 0 to the end of this term.
-pub spec fn History.cost_through(self, index: Int) -> Int {
-  decreases @starts_on.year + index + 1
-
-  if @starts_on.year + index < 0 { 0 } else { @cost_through(index - 1) + @term_cost(index) }
-}
-
-pub spec fn History.term_cost(self, index: Int) -> Int {
-  proration.cost(@days_owed(index), term_length(@starts_on, index))
-}
-
-pub spec fn History.days_owed(self, index: Int) -> [Seats] {
-  first_day = term_start(@starts_on, index)
-  range_list(0, term_length(@starts_on, index))
-    .map(offset => @seats_owed(index, first_day + offset))
-}
-
-pub spec fn History.seats_on(self, day: Date) -> Seats {
-  @seats_owed(term_index(@starts_on, day), epoch_day(day))
-}
-
-pub spec fn History.seats_owed(self, index: Int, day: Int) -> Seats {
-  plan = @plan_owed(index, day)
-  Seats {
-    plan: Plan { id: plan.id, price: @price_owed(plan, index, day) },
-    users: max(@users_asked(index, day), @minimum_owed(index)),
-  }
-}
-
-// The last price that's been agreed by this day, after the renewals since, or else the list price.
-pub spec fn History.price_owed(self, plan: Plan, index: Int, day: Int) -> Price {
-  if last_word(@changes, @question(:price(plan.id), index, day)) is some(change)
-      and agreed_for(change.prices, plan.id) is some(agreed) {
-    return if index < 0 {
-      agreed.price_cents
-    } else {
-      agreed.risen(index - term_index(@starts_on, change.on))
-    }
-  }
-
-  if agreed_for(@signed_prices, plan.id) is some(signed) { signed.risen(index) } else { plan.price }
-}
-
-spec fn History.plan_owed(self, index: Int, day: Int) -> Plan {
-  last_word(@changes, @question(:plan, index, day))?.plan else @signed.plan
-}
-
-// The last number of users that's been asked for by this day.
-spec fn History.users_asked(self, index: Int, day: Int) -> Users {
-  last_word(@changes, @question(:users, index, day))?.users
-    else if index < 0 { 0 } else { @signed.users }
-}
-
-pub spec fn History.minimum_owed(self, index: Int) -> Users {
-  claim result <= @minimum
-
-  if index < 0 { return 0 }
-  if index == 0 { return @minimum }
-  min(@minimum_owed(index - 1), @users_asked(index, term_start(@starts_on, index)))
-}
-
-pub spec fn History.is_below_minimum(self, change: Change, index: Int) -> Bool {
-  change.users is some(users) and users < @minimum_owed(index)
-}
-
-pub spec fn History.is_waiting(self, change: Change, index: Int) -> Bool {
-  at_renewal = @seats_owed(index + 1, term_start(@starts_on, index + 1))
-  @is_below_minimum(change, index) and change.users == some(at_renewal.users)
-}
-
-// Whether a cancellation is the last word on the users, on this day and on every later one.
-pub spec fn History.is_cancelled_from(self, day: Int) -> Bool {
-  every later: Int { later < day or @is_cancelled_on(later) }
-}
-
-spec fn History.is_cancelled_on(self, day: Int) -> Bool {
-  last_word(@changes, @question(:users, 0, day)) is some(change) and change.is_cancellation
-}
-
-// Whether the change at `at` is the last word on the users for its own day, isn't a cancellation,
-// and isn't dated before `since`.
-spec fn History.is_comeback(self, at: Int, since: Date) -> Bool {
-  @changes.get(at) is some(change)
-    and not change.is_cancellation
-    and change.on >= since
-    and is_last_word(@changes, at, @question(:users, 0, epoch_day(change.on)))
-}
-
-// Whether this is the other history, except that the change at `at` asks for these users. Either's
-// may be a cancellation.
-pub spec fn History.is_same_but_asks_for(self, other: History, at: Int, users: Users) -> Bool {
-  @is_signed_like(other)
-    and @changes.size == other.changes.size
-    and 0 <= at < other.changes.size
-    and every place, change in other.changes {
-      ours = @changes[place]
-      if place == at {
-        (ours.on, ours.plan, ours.users, ours.prices)
-          == (change.on, change.plan, some(users), change.prices)
-      } else {
-        ours == change
-      }
-    }
-}
-
-type Topic = plan | users | price(plan_id: Int)
-spec data Question { topic: Topic, since: Date?, day: Int }
-
-spec fn History.question(self, topic: Topic, index: Int, day: Int) -> Question {
-  Question { topic, since: if index < 0 { none } else { @starts_on }, day }
-}
-
-spec fn answers(change: Change, question: Question) -> Bool {
-  is_on_topic = match question.topic {
-    :plan => change.plan is not none
-    :users => change.users is not none
-    :price(plan_id) => agreed_for(change.prices, plan_id) is not none
-  }
-
-  is_too_early = question.since is some(since) and change.on < since
-  is_on_topic and not is_too_early and epoch_day(change.on) <= question.day
-}
-
-// Whether no other change that answers the question has a later date, or corrects this one.
-spec fn is_last_word(changes: [Change], at: Int, question: Question) -> Bool {
-  0 <= at < changes.size and answers(changes[at], question) and every other, change in changes {
-    if answers(change, question) {
-      change.on < changes[at].on or change.on == changes[at].on and other <= at
-    }
-  }
-}
-
-spec fn last_word(changes: [Change], question: Question) -> Change? {
-  changes.get(last_word_at(changes, question))
-}
-
-spec fn last_word_at(changes: [Change], question: Question) -> Int {
-  claim if changes.any(change => answers(change, question)) {
-    is_last_word(changes, result, question)
-  } else {
-    result == -1
-  }
-
-  last = changes.last() else return -1
-  best = last_word_at(changes[..changes.size - 1], question)
-  if answers(last, question) and (best < 0 or changes[best].on <= last.on) {
-    changes.size - 1
-  } else {
-    best
-  }
 }

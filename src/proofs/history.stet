@@ -1,4 +1,4 @@
-// Steps of the proofs in history.stet.
+// Steps of the proofs in history.stet and theorems/history.stet.
 part of history
 
 proof fn same_minimum(a: History, b: History, index: Int) {
