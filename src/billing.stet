@@ -31,7 +31,7 @@ pub data Issued is Row { id: Int, line: Line }
 pub fn lines_due(history: History, issued: [Issued], last: Term) -> List<Line> {
   // The old lines and the new ones add up to the cost of the history, whatever was invoiced before.
   claim issued.sum(each => each.line.amount_cents) + result.sum(line => line.amount_cents)
-    == history.cost_through(last.index)
+    == history.cost_owed_through(last.index)
 
   // On every day through `last` they charge for the history's plan and users, and for nothing else.
   claim every plan: Plan {
@@ -80,7 +80,7 @@ pub fn lines_due(history: History, issued: [Issued], last: Term) -> List<Line> {
   for at, term in covered {
     invariant cents_before(issued, term_start(start, first + at))
         + lines.sum(line => line.amount_cents)
-      == history.cost_through(first + at - 1)
+      == history.cost_owed_through(first + at - 1)
     invariant every plan: Plan {
       every day: Date {
         users_billed_before(issued, term_start(start, first + at), plan, epoch_day(day))
@@ -165,7 +165,7 @@ pub proof fn nothing_stays_invoiced_from_the_end(
 fn lines_due_in(term: Term, history: History, issued: [Issued]) -> List<Line> {
   proved require term.is_of(history.starts_on)
   claim issued.sum(each => cents_in(term, each)) + result.sum(line => line.amount_cents)
-    == history.term_cost(term.index)
+    == history.cost_owed_in(term.index)
   claim every id: Int {
     issued.sum(each => cents_of_charge_in(term, id, each)) + result.sum(line => line.credit_to(id))
       >= 0
@@ -176,7 +176,7 @@ fn lines_due_in(term: Term, history: History, issued: [Issued]) -> List<Line> {
       issued.sum(each => users_billed_in(term, each, plan, epoch_day(day)))
           + result.sum(line => line.users_billed(plan, epoch_day(day)))
         == if term.starts_on <= day < term.renews_on {
-          users_of(history.seats_on(day), plan)
+          users_of(history.seats_owed_on(day), plan)
         } else {
           0
         }
@@ -211,7 +211,7 @@ fn lines_due_in(term: Term, history: History, issued: [Issued]) -> List<Line> {
       issued.sum(each => users_billed_in(term, each, plan, epoch_day(day)))
           + lines.sum(line => line.users_billed(plan, epoch_day(day)))
         == if term.starts_on <= day < term.renews_on {
-          users_of(history.seats_on(day), plan)
+          users_of(history.seats_owed_on(day), plan)
         } else {
           0
         }
@@ -351,7 +351,11 @@ spec fn Issued.cents_of_charge(self, id: Int) -> Int {
 }
 
 spec fn users_owed(history: History, last: Int, plan: Plan, day: Date) -> Int {
-  if term_index(history.starts_on, day) <= last { users_of(history.seats_on(day), plan) } else { 0 }
+  if term_index(history.starts_on, day) <= last {
+    users_of(history.seats_owed_on(day), plan)
+  } else {
+    0
+  }
 }
 
 spec fn Line.credit_to(self, id: Int) -> Int {

@@ -41,16 +41,16 @@ pub fn History.terms_through(self, last: Term) -> List<Term> {
   }
 
   // Those that are left out have nothing to bill.
-  claim @cost_through(last.index - result.size) == 0
+  claim @cost_owed_through(last.index - result.size) == 0
   claim every day: Date {
-    term_index(@starts_on, day) > last.index - result.size or @seats_on(day).users == 0
+    term_index(@starts_on, day) > last.index - result.size or @seats_owed_on(day).users == 0
   }
 
   earliest = @changes.map(change => change.on).min() else @starts_on
   first = min(@term_on(earliest).index, 0)
   proof empty_terms_cost_nothing(self, first, first - 1)
   prove every day: Date {
-    term_index(@starts_on, day) >= first or @seats_on(day).users == 0
+    term_index(@starts_on, day) >= first or @seats_owed_on(day).users == 0
   } by {
     terms.a_day_has_one_term(@starts_on, first, day)
   }
@@ -64,12 +64,7 @@ pub fn History.daily(self, term: Term) -> List<Seats> {
   claim result.size == term.length()
   claim result == @days_owed(term.index)
 
-  // Until its first renewal, a contract never has fewer users than its minimum.
-  claim if term.index == 0 {
-    every seats in result { seats.users >= @minimum }
-  }
-
-  // After that, it never has fewer than the minimum that the term renewed with.
+  // No day has fewer users than its term's minimum.
   claim every seats in result { seats.users >= @minimum_owed(term.index) }
 
   minimum = @minimum_in(term)
@@ -92,7 +87,7 @@ pub fn History.waits_until(self, change: Change) -> Date? {
   claim if result is some(renewal) { epoch_day(renewal) == term_start(@starts_on, index + 1) }
 
   // Nobody is told to wait for a renewal that won't bring the users that they asked for.
-  claim if result is some(renewal) { change.users == some(@seats_on(renewal).users) }
+  claim if result is some(renewal) { change.users == some(@seats_owed_on(renewal).users) }
 
   users = try change.users
   if users >= @minimum { return none }
@@ -133,10 +128,10 @@ pub fn History.ends_on(self) -> Date? {
 
   // Nobody is told that a contract has ended while it still has users to pay for.
   claim every day: Date {
-    if result is some(end) and end <= day { @seats_on(day).users == 0 }
+    if result is some(end) and end <= day { @seats_owed_on(day).users == 0 }
   }
 
-  cancelled = try @cancelled_from()
+  cancelled = try @earliest_standing_cancellation()
   term = @term_on(cancelled)
   prove every day: Date {
     if cancelled <= day {
@@ -166,7 +161,7 @@ pub fn History.find_comeback(self, on: Date) -> Change? {
     if result is some(found) and @is_comeback(other, on) { change.on <= found.on }
   }
 
-  cancelled = @cancelled_from()
+  cancelled = @earliest_standing_cancellation()
   if cancelled is some(first) and first <= on { return none }
   last = @last_users_change(cancelled) else panic("the cancellation is a change of users")
   prove every other, change in @changes {
@@ -179,7 +174,7 @@ pub fn History.find_comeback(self, on: Date) -> Change? {
 }
 
 // Goes back from the last change of users, for as long as each day's last word is a cancellation.
-fn History.cancelled_from(self) -> Date? {
+fn History.earliest_standing_cancellation(self) -> Date? {
   claim every day: Int {
     @is_cancelled_from(day) == (result is some(first) and epoch_day(first) <= day)
   }
@@ -263,7 +258,7 @@ fn History.plan_on(self, term: Term, day: Date) -> Plan {
 }
 
 fn History.users_asked_on(self, term: Term, day: Date) -> Users {
-  claim result == @users_asked(term.index, epoch_day(day))
+  claim result == @users_owed_without_minimum(term.index, epoch_day(day))
 
   change = latest(@changes, each => each.users is not none and @reaches(each, term, day))
   change?.users else if term.index < 0 { 0 } else { @signed.users }

@@ -86,8 +86,8 @@ proof fn only_its_own_days_differ(
   require other.is_same_but_asks_for(history, at, users), history.changes[at].users is not none
 
   spec is_own = last_word_at(history.changes, history.question(:users, index, day)) == at
-  claim other.users_asked(index, day)
-    == if is_own { users } else { history.users_asked(index, day) }
+  claim other.users_owed_without_minimum(index, day)
+    == if is_own { users } else { history.users_owed_without_minimum(index, day) }
   claim other.plan_owed(index, day) == history.plan_owed(index, day)
 
   spec plan = history.plan_owed(index, day)
@@ -138,7 +138,7 @@ proof fn empty_terms_cost_nothing(history: History, first: Int, index: Int) {
     term_start(history.starts_on, first) <= epoch_day(change.on)
   }
 
-  claim history.cost_through(index) == 0
+  claim history.cost_owed_through(index) == 0
 
   decreases history.starts_on.year + index + 1
 

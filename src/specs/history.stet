@@ -1,17 +1,19 @@
 // What the claims mean by a history. These are the rules in NOTES.md and README.md, and none of
 // this runs. An `index` is a term's, and a numbered day is an `epoch_day`.
+//
+// Each rule here has `owed` in its name, or begins with `is_`. No method of History that runs does.
 part of history
 
 // ## What's owed
 
 // What all of a history's days cost, from the year 0 to the end of this term.
-pub spec fn History.cost_through(self, index: Int) -> Int {
+pub spec fn History.cost_owed_through(self, index: Int) -> Int {
   decreases @starts_on.year + index + 1
 
-  if @starts_on.year + index < 0 { 0 } else { @cost_through(index - 1) + @term_cost(index) }
+  if @starts_on.year + index < 0 { 0 } else { @cost_owed_through(index - 1) + @cost_owed_in(index) }
 }
 
-pub spec fn History.term_cost(self, index: Int) -> Int {
+pub spec fn History.cost_owed_in(self, index: Int) -> Int {
   proration.cost(@days_owed(index), term_length(@starts_on, index))
 }
 
@@ -21,7 +23,7 @@ pub spec fn History.days_owed(self, index: Int) -> [Seats] {
     .map(offset => @seats_owed(index, first_day + offset))
 }
 
-pub spec fn History.seats_on(self, day: Date) -> Seats {
+pub spec fn History.seats_owed_on(self, day: Date) -> Seats {
   @seats_owed(term_index(@starts_on, day), epoch_day(day))
 }
 
@@ -29,7 +31,7 @@ pub spec fn History.seats_owed(self, index: Int, day: Int) -> Seats {
   plan = @plan_owed(index, day)
   Seats {
     plan: Plan { id: plan.id, price: @price_owed(plan, index, day) },
-    users: max(@users_asked(index, day), @minimum_owed(index)),
+    users: max(@users_owed_without_minimum(index, day), @minimum_owed(index)),
   }
 }
 
@@ -52,7 +54,7 @@ spec fn History.plan_owed(self, index: Int, day: Int) -> Plan {
 }
 
 // The last number of users that's been asked for by this day.
-spec fn History.users_asked(self, index: Int, day: Int) -> Users {
+spec fn History.users_owed_without_minimum(self, index: Int, day: Int) -> Users {
   last_word(@changes, @question(:users, index, day))?.users
     else if index < 0 { 0 } else { @signed.users }
 }
@@ -62,7 +64,7 @@ pub spec fn History.minimum_owed(self, index: Int) -> Users {
 
   if index < 0 { return 0 }
   if index == 0 { return @minimum }
-  min(@minimum_owed(index - 1), @users_asked(index, term_start(@starts_on, index)))
+  min(@minimum_owed(index - 1), @users_owed_without_minimum(index, term_start(@starts_on, index)))
 }
 
 // ## Reductions and cancellations

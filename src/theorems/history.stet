@@ -50,7 +50,7 @@ pub proof fn asking_for_fewer_users_never_costs_more(
 ) {
   require fewer.is_same_but_asks_for(history, at, users)
   require history.changes[at].users is some(asked) and users <= asked
-  claim fewer.cost_through(index) <= history.cost_through(index)
+  claim fewer.cost_owed_through(index) <= history.cost_owed_through(index)
 
   decreases history.starts_on.year + index + 1
 
@@ -93,7 +93,7 @@ pub proof fn the_minimum_falls_only_with_the_users(history: History, index: Int)
 // A contract that has ended by a renewal has nothing to charge for that term, or for a later one.
 pub proof fn no_term_after_the_end_costs_anything(history: History, term: Term) {
   require term.is_of(history.starts_on), history.ends_on() is some(end) and end <= term.starts_on
-  claim history.term_cost(term.index) == 0
+  claim history.cost_owed_in(term.index) == 0
 
   spec length = term_length(history.starts_on, term.index)
   prove history.is_cancelled_from(epoch_day(term.starts_on))
@@ -121,7 +121,7 @@ pub proof fn the_order_of_changes_is_ignored(a: History, b: History, index: Int,
 
 pub proof fn the_cost_ignores_the_order(a: History, b: History, index: Int) {
   require a.is_same_but_for_order(b)
-  claim a.cost_through(index) == b.cost_through(index)
+  claim a.cost_owed_through(index) == b.cost_owed_through(index)
 
   decreases a.starts_on.year + index + 1
 
