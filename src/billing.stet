@@ -197,7 +197,7 @@ fn lines_due_in(term: Term, history: History, issued: [Issued]) -> List<Line> {
 
   charges = charges_in(term, issued)
   due = ledger.difference(charges, history.daily(term), term.length())
-  lines = due.map(line => Line.of(line, term))
+  lines = due.map(entry => Line.of(entry, term))
   spec length = length_of(term)
   prove length == term_length(history.starts_on, term.index)
   prove every at, line in lines {
@@ -221,7 +221,7 @@ fn lines_due_in(term: Term, history: History, issued: [Issued]) -> List<Line> {
     terms.a_day_has_one_term(history.starts_on, term.index, day)
     if 0 <= offset < length {
       prove lines.sum(line => line.users_billed(plan, epoch_day(day)))
-        == due.sum(line => ledger.users_added(line, plan, offset))
+        == due.sum(entry => ledger.users_added(entry, plan, offset))
     }
   }
 
@@ -293,7 +293,7 @@ fn charges_in(term: Term, issued: [Issued]) -> List<Charge> {
   charges.values()
 }
 
-fn Line.of(due: ledger.Line, term: Term) -> Line {
+fn Line.of(due: ledger.Entry, term: Term) -> Line {
   claim result.cites_line_id == due.cites and result.has_span(due.span, term)
   claim result.amount_cents == ledger.amount(due, length_of(term))
 
@@ -320,7 +320,7 @@ fn Line.span_in(self, term: Term) -> Span {
     until: term.offset_of(@last_day) + 1,
   }
 
-  if (ledger.Line { span, cites: @cites_line_id }).cents(term.length()) != @amount_cents {
+  if (ledger.Entry { span, cites: @cites_line_id }).cents(term.length()) != @amount_cents {
     panic("an issued line's amount is the cost of its days")
   }
 

@@ -7,34 +7,35 @@ import ./proration {
 // An invoice line that charged, and what later lines have credited against it.
 pub data Charge { line_id: Int, span: Span, credited: List<Span> = [] }
 
-// A line for a new invoice. It's a credit if it cites an earlier line, and otherwise a charge.
-pub data Line { span: Span, cites: Int? }
+// Part of a term's difference, which billing.stet turns into a dated invoice line. It's a credit if
+// it cites an earlier line, and otherwise a charge.
+pub data Entry { span: Span, cites: Int? }
 
-pub fn Line.cents(self, length: TermLength) -> Int {
+pub fn Entry.cents(self, length: TermLength) -> Int {
   claim result == amount(self, length)
 
   if @cites is none { @span.cents(length) } else { -@span.cents(length) }
 }
 
-// Returns the lines that bring a term from `charges`, which are oldest first, to `wanted`, which
+// Returns the entries that bring a term from `charges`, which are oldest first, to `wanted`, which
 // has the seats for each of its days.
-pub fn difference(charges: [Charge], wanted: [Seats], length: TermLength) -> List<Line> {
+pub fn difference(charges: [Charge], wanted: [Seats], length: TermLength) -> List<Entry> {
   require wanted.size == length
 
   // The total is then the cost of the history, whatever was invoiced on the way there.
-  claim charges.sum(charge => balance(charge, length)) + result.sum(line => amount(line, length))
+  claim charges.sum(charge => balance(charge, length)) + result.sum(entry => amount(entry, length))
     == cost(wanted, length)
 
   // So are the users that have been charged for, on each day and plan.
   claim every plan: Plan {
     every day in 0..length {
       charges.sum(charge => users_left(charge, plan, day))
-          + result.sum(line => users_added(line, plan, day))
+          + result.sum(entry => users_added(entry, plan, day))
         == users_of(wanted[day], plan)
     }
   }
 
-  claim every line in result { line.span.seats.users > 0 and line.span.until <= length }
+  claim every entry in result { entry.span.seats.users > 0 and entry.span.until <= length }
 
   // No line is credited for more than is left of what it charged.
   claim every id: Int {
@@ -42,8 +43,8 @@ pub fn difference(charges: [Charge], wanted: [Seats], length: TermLength) -> Lis
   }
 
   // A credit cites a line that charged for its plan on all of its days.
-  claim every line in result {
-    line.cites is none or any charge in charges { is_against(line, charge) }
+  claim every entry in result {
+    entry.cites is none or any charge in charges { is_against(entry, charge) }
   }
 
   // It's only the difference: a plan is never both credited and charged for a day.
@@ -53,65 +54,68 @@ pub fn difference(charges: [Charge], wanted: [Seats], length: TermLength) -> Lis
     }
   }
 
-  var uncovered = copy wanted, lines = List<Line>()
+  var uncovered = copy wanted, entries = List<Entry>()
 
   // The newest charges cover what they can first, so a surplus is left on those that came first.
   for at, charge in reverse charges {
     invariant uncovered.size == length
     invariant charges[at..].sum(each => balance(each, length))
-        + lines.sum(line => amount(line, length))
+        + entries.sum(entry => amount(entry, length))
         + cost(uncovered, length)
       == cost(wanted, length)
     invariant every plan: Plan {
       every day in 0..length {
         charges[at..].sum(each => users_left(each, plan, day))
-            + lines.sum(line => users_added(line, plan, day))
+            + entries.sum(entry => users_added(entry, plan, day))
             + users_of(uncovered[day], plan)
           == users_of(wanted[day], plan)
       }
     }
 
     invariant every id: Int {
-      credited_to(id, lines, length) <= balance_of(id, charges[at..], length)
+      credited_to(id, entries, length) <= balance_of(id, charges[at..], length)
     }
 
-    invariant every line in lines {
-      any each in charges { is_against(line, each) }
+    invariant every entry in entries {
+      any each in charges { is_against(entry, each) }
     }
 
-    invariant every line in lines { is_covered(line.span, uncovered) }
+    invariant every entry in entries { is_covered(entry.span, uncovered) }
 
-    lines.append(charge.cover(edit uncovered, length))
+    entries.append(charge.cover(edit uncovered, length))
   }
 
   missing = spans_of(uncovered, length)
-  prove every credit in lines {
+  prove every credit in entries {
     every span in missing { not overlap(credit.span, span) }
   } by {
     covered_days_are_not_charged(credit.span, span, uncovered)
   }
 
-  lines + missing.map(span => Line { span, cites: none })
+  entries + missing.map(span => Entry { span, cites: none })
 }
 
 // Takes the users that this charge still pays for out of `uncovered`, and returns credits for any
 // that it pays for beyond those.
-fn Charge.cover(self, edit uncovered: List<Seats>, length: TermLength) -> List<Line> {
+fn Charge.cover(self, edit uncovered: List<Seats>, length: TermLength) -> List<Entry> {
   require uncovered.size == length
   claim uncovered.size == length
-  claim balance(self, length) + result.sum(line => amount(line, length)) + cost(uncovered, length)
+  claim balance(self, length) + result.sum(entry => amount(entry, length)) + cost(uncovered, length)
     == cost(old uncovered, length)
   claim every id: Int {
     credited_to(id, result, length) <= if id == @line_id { balance(self, length) } else { 0 }
   }
 
-  claim every line in result { is_against(line, self) and is_covered(line.span, uncovered) }
+  claim every entry in result {
+    is_against(entry, self) and is_covered(entry.span, uncovered)
+  }
+
   claim is_within(uncovered, old uncovered)
-  claim every line in result { line.span.seats.users > 0 }
+  claim every entry in result { entry.span.seats.users > 0 }
   claim every plan: Plan {
     every day in 0..length {
       users_left(self, plan, day)
-          + result.sum(line => users_added(line, plan, day))
+          + result.sum(entry => users_added(entry, plan, day))
           + users_of(uncovered[day], plan)
         == users_of((old uncovered)[day], plan)
     }
@@ -119,7 +123,7 @@ fn Charge.cover(self, edit uncovered: List<Seats>, length: TermLength) -> List<L
 
   var surplus = @standing(length)
   spec standing = surplus
-  cancel(edit surplus, edit uncovered, length)
+  remove_common_users(edit surplus, edit uncovered, length)
   proof proration.fewer_users_cost_less(surplus, standing, length, length)
   spans = spans_of(surplus, length)
 
@@ -128,12 +132,12 @@ fn Charge.cover(self, edit uncovered: List<Seats>, length: TermLength) -> List<L
     surplus[span.from] == span.seats and surplus[span.until - 1] == span.seats
   }
 
-  prove every span in spans { is_against(Line { span, cites: @line_id }, self) }
-  spans.map(span => Line { span, cites: @line_id })
+  prove every span in spans { is_against(Entry { span, cites: @line_id }, self) }
+  spans.map(span => Entry { span, cites: @line_id })
 }
 
 // Takes out of both lists the users that they have in common.
-fn cancel(edit paid: List<Seats>, edit wanted: List<Seats>, length: TermLength) {
+fn remove_common_users(edit paid: List<Seats>, edit wanted: List<Seats>, length: TermLength) {
   require paid.size == length and wanted.size == length
   claim is_within(paid, old paid) and is_within(wanted, old wanted)
   claim cost(old paid, length) - cost(paid, length)
@@ -195,8 +199,8 @@ fn add_users(edit daily: List<Seats>, span: Span, sign: Int, length: TermLength)
 
 // ## What the claims mean
 
-pub spec fn amount(line: Line, length: TermLength) -> Int {
-  if line.cites is none { span_cost(line.span, length) } else { -span_cost(line.span, length) }
+pub spec fn amount(entry: Entry, length: TermLength) -> Int {
+  if entry.cites is none { span_cost(entry.span, length) } else { -span_cost(entry.span, length) }
 }
 
 // What a line charged, less its credits.
@@ -209,19 +213,23 @@ pub spec fn users_left(charge: Charge, plan: Plan, day: Int) -> Int {
   users_in(charge.span, plan, day) - charge.credited.sum(span => users_in(span, plan, day))
 }
 
-pub spec fn users_added(line: Line, plan: Plan, day: Int) -> Int {
-  if line.cites is none { users_in(line.span, plan, day) } else { -users_in(line.span, plan, day) }
+pub spec fn users_added(entry: Entry, plan: Plan, day: Int) -> Int {
+  if entry.cites is none {
+    users_in(entry.span, plan, day)
+  } else {
+    -users_in(entry.span, plan, day)
+  }
 }
 
 pub spec fn balance_of(id: Int, charges: [Charge], length: TermLength) -> Int {
   charges.sum(charge => if charge.line_id == id { balance(charge, length) } else { 0 })
 }
 
-pub spec fn credited_to(id: Int, lines: [Line], length: TermLength) -> Int {
-  lines.sum(line => if line.cites == some(id) { span_cost(line.span, length) } else { 0 })
+pub spec fn credited_to(id: Int, entries: [Entry], length: TermLength) -> Int {
+  entries.sum(entry => if entry.cites == some(id) { span_cost(entry.span, length) } else { 0 })
 }
 
-pub spec fn is_against(credit: Line, charge: Charge) -> Bool {
+pub spec fn is_against(credit: Entry, charge: Charge) -> Bool {
   credit.cites == some(charge.line_id)
     and credit.span.seats.plan == charge.span.seats.plan
     and charge.span.from <= credit.span.from

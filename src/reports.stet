@@ -18,7 +18,7 @@ pub fn add_routes(edit router: http.Router<Text>) {
 }
 
 // `due_cents` is the total of the invoice that billing would issue today.
-data Entry {
+data ReportItem {
   contract_id: Int,
   customer_id: Int,
   billed_until: Date?,
@@ -26,14 +26,14 @@ data Entry {
   changes: List<Pending>,
 }
 
-Entry is Json { writes_null = true }
+ReportItem is Json { writes_null = true }
 
 fn list_unbilled_changes(
   reader: ReportReader,
   edit tx: Tx,
   paging: Paging,
   _: Only<Paging>,
-) -> Page<Entry> {
+) -> Page<ReportItem> {
   viewer = reader.viewer()
   report(viewer, edit tx, finance_list.listed_contracts(viewer), paging)
 }
@@ -44,7 +44,7 @@ fn list_unbilled_terms(
   edit tx: Tx,
   paging: Paging,
   _: Only<Paging>,
-) -> Page<Entry> {
+) -> Page<ReportItem> {
   viewer = reader.viewer()
   rows = viewer.contracts().where("billed_until is null or billed_until <= {contracts.today()}")
   report(viewer, edit tx, without_ended(viewer, rows), paging)
@@ -69,14 +69,19 @@ fn without_ended(viewer: Viewer, rows: sql.Rows<Contracts>) -> sql.Rows<Contract
     """)
 }
 
-fn report(viewer: Viewer, edit tx: Tx, rows: sql.Rows<Contracts>, paging: Paging) -> Page<Entry> {
+fn report(
+  viewer: Viewer,
+  edit tx: Tx,
+  rows: sql.Rows<Contracts>,
+  paging: Paging,
+) -> Page<ReportItem> {
   page = tx.page<Contract>(rows, "id", paging.page())
-  Page { items: page.items.map(contract => entry(viewer, edit tx, contract)), next: page.next }
+  Page { items: page.items.map(contract => item_for(viewer, edit tx, contract)), next: page.next }
 }
 
-fn entry(viewer: Viewer, edit tx: Tx, contract: Contract) -> Entry {
+fn item_for(viewer: Viewer, edit tx: Tx, contract: Contract) -> ReportItem {
   current = books.load(viewer, edit tx, contract)
-  Entry {
+  ReportItem {
     contract_id: contract.id,
     customer_id: contract.customer_id,
     billed_until: contract.billed_until,
