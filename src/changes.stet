@@ -18,13 +18,14 @@ import ./terms { Day }
 
 pub fn add_routes(edit router: http.Router<Text>) {
   router.change("POST /contracts/:id/changes", draft)
-
-  // For a cancellation, this goes through all of the contract's changes.
-  router.with(http.Options { cpu: 5s }, group => group.change("POST /changes/:id/approve", approve))
-
   router.change("POST /changes/:id/reject", reject)
   router.query("GET /changes", list_changes)
   router.query("GET /changes/:id", show_change)
+}
+
+// It's added by itself, so that main can give it more time than the others.
+pub fn add_approval_route(edit router: http.Router<Text>) {
+  router.change("POST /changes/:id/approve", approve)
 }
 
 pub type Status = draft | rejected | approved | billed

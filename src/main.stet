@@ -49,8 +49,10 @@ fn add_routes(edit router: http.Router<Text>) {
   contracts.add_routes(edit router)
   changes.add_routes(edit router)
 
-  // These go through all of a contract's invoice lines. The usual limit ran out at 100,000 of them.
+  // These go through all of a contract's changes or invoice lines. The usual limit ran out at
+  // 100,000 lines.
   router.with(http.Options { cpu: 5s }, group => {
+    changes.add_approval_route(edit group)
     invoices.add_routes(edit group)
     previews.add_routes(edit group)
     reports.add_routes(edit group)

@@ -60,12 +60,13 @@ pub fn requested_if_any(edit tx: Tx, id: Int?) -> Plan? { requested(edit tx, try
 // Returns a request's `prices` in order of plan, or fails with 400.
 pub fn requested_prices(edit tx: Tx, given: [Agreed]) -> AgreedList {
   if given.is_empty() { return [] }
-  ids = given.map(each => each.plan_id)
-  if Set.of(ids).size < ids.size { fail error.bad_request("prices names a plan twice") }
+  agreed = AgreedList.of(given.sorted_by(each => each.plan_id))
+    else fail error.bad_request("prices names a plan twice")
+  ids = agreed.map(each => each.plan_id)
   known = tx.all<Int>("select id from {access.plans()} where id = any({ids})")
   if known.size < ids.size {
     fail error.bad_request("prices has a plan_id that isn't a plan")
   }
 
-  given.sorted_by(each => each.plan_id)
+  agreed
 }

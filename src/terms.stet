@@ -22,11 +22,7 @@ pub fn Term.containing(contract_start: Date, day: Date) -> Term {
   claim result.is_of(contract_start) and result.starts_on <= day < result.renews_on
 
   years = day.year - contract_start.year
-  term = Term.of(
-    contract_start,
-    if day < anniversary(contract_start, years) { years - 1 } else { years },
-  )
-  term
+  Term.of(contract_start, if day < anniversary(contract_start, years) { years - 1 } else { years })
 }
 
 fn anniversary(start: Date, years: Int) -> Date {
