@@ -6,7 +6,7 @@ import ./model { Request, Signed, date, plans, seats_invoiced }
 
 // 6 users with a minimum of 4. The first term has a leap day.
 fn signed() -> History {
-  History { starts_on: date("2027-03-01"), signed: Seats { plan: plans[0], users: 6 }, minimum: 4 }
+  History { starts_on: date("2027-03-01"), signed_plan: plans[0], signed_users: 6, minimum: 4 }
 }
 
 fn bill(history: History, edit issued: List<Issued>, last_term: Int) -> List<Line> {
@@ -89,7 +89,8 @@ type Step = approve(Request) | invoice | renew
 fn run(contract: Signed, steps: [Step]) -> (History, List<Issued>) {
   var history = History {
     starts_on: contract.term_start(0),
-    signed: Seats { plan: plans[contract.plan], users: contract.users },
+    signed_plan: plans[contract.plan],
+    signed_users: contract.users,
     signed_prices: model.agreed(contract.offers),
     minimum: contract.minimum(),
   }

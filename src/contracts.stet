@@ -12,7 +12,7 @@ import ./history { Change, History }
 import ./inputs { NoQuery, Only, Paging }
 import ./plans { PlansById }
 import ./prices { Agreed, AgreedList }
-import ./proration { Seats, Users }
+import ./proration { Users }
 import ./terms { Day, Term }
 
 pub fn add_routes(edit router: http.Router<Text>) {
@@ -100,7 +100,8 @@ pub fn find(viewer: Viewer, edit tx: Tx, id: Int) -> Contract {
 pub fn Contract.history(self, stored: PlansById, take changes: List<Change>) -> History {
   History {
     starts_on: @starts_on,
-    signed: Seats { plan: stored[@plan_id], users: @users },
+    signed_plan: stored[@plan_id],
+    signed_users: @users,
     signed_prices: @prices.value,
     minimum: @minimum_users,
     changes,

@@ -4,7 +4,7 @@
 // All of this file runs, apart from its claims. None of its parts do: specs/ says what the claims
 // mean, theorems/ has those that are about a whole history, and proofs/ has their steps.
 import time { Date, epoch_day }
-import ./prices { AgreedList, agreed_for }
+import ./prices { AgreedList, ListedPlan, agreed_for }
 import ./proration { Plan, Price, Seats, Users }
 import ./terms { Term, is_in_term, term_index, term_length, term_start }
 
@@ -13,7 +13,7 @@ part specs/history, theorems/history, proofs/history
 // A cancellation is a change to no users, which also says that the customer has gone.
 pub data Change {
   on: Date,
-  plan: Plan? = none,
+  plan: ListedPlan? = none,
   users: Users? = none,
   prices: AgreedList = [],
   is_cancellation: Bool = false,
@@ -22,15 +22,14 @@ pub data Change {
 pub fn Change.cancellation(on: Date) -> Change { Change { on, users: 0, is_cancellation: true } }
 
 // The changes are in the order that they were drafted, which only matters between two for one day.
-// Their plans and the signed one have their list prices. A day's seats have the price that's
-// charged.
 pub data History {
   starts_on: Date,
-  signed: Seats,
+  signed_plan: ListedPlan,
+  signed_users: Users,
   signed_prices: AgreedList = [],
   minimum: Users,
   changes: List<Change> = [],
-} where minimum <= signed.users
+} where minimum <= signed_users
 
 pub fn History.term_on(self, day: Date) -> Term { Term.containing(@starts_on, day) }
 
@@ -225,8 +224,8 @@ pub fn History.minimum_in(self, term: Term) -> Users {
   minimum
 }
 
-// What the contract pays for a plan of the price list on a day of `term`, if it uses that plan.
-pub fn History.price_on(self, plan: Plan, term: Term, day: Date) -> Price {
+// What the contract pays for a plan on a day of `term`, if it uses that plan.
+pub fn History.price_on(self, plan: ListedPlan, term: Term, day: Date) -> Price {
   claim result == @price_owed(plan, term.index, epoch_day(day))
 
   change = latest(
@@ -240,8 +239,8 @@ pub fn History.price_on(self, plan: Plan, term: Term, day: Date) -> Price {
   @signed_price(plan, term)
 }
 
-fn History.signed_price(self, plan: Plan, term: Term) -> Price {
-  signed = agreed_for(@signed_prices, plan.id) else return plan.price
+fn History.signed_price(self, plan: ListedPlan, term: Term) -> Price {
+  signed = agreed_for(@signed_prices, plan.id) else return plan.list_price
   signed.price_after(renewals_between(0, term.index))
 }
 
@@ -250,18 +249,18 @@ fn renewals_between(earlier_term: Int, later_term: Int) -> Int {
   max(later_term, 0) - max(earlier_term, 0)
 }
 
-fn History.plan_on(self, term: Term, day: Date) -> Plan {
+fn History.plan_on(self, term: Term, day: Date) -> ListedPlan {
   claim result == @plan_owed(term.index, epoch_day(day))
 
   change = latest(@changes, each => each.plan is not none and @reaches(each, term, day))
-  change?.plan else @signed.plan
+  change?.plan else @signed_plan
 }
 
 fn History.users_asked_on(self, term: Term, day: Date) -> Users {
   claim result == @users_owed_without_minimum(term.index, epoch_day(day))
 
   change = latest(@changes, each => each.users is not none and @reaches(each, term, day))
-  change?.users else if term.index < 0 { 0 } else { @signed.users }
+  change?.users else if term.index < 0 { 0 } else { @signed_users }
 }
 
 // An earlier start ends where the signed contract begins.

@@ -1,14 +1,17 @@
 import ./model { date }
 import ./prices { Agreed }
 
-const basic = Plan { id: 1, price: 10_000 }
-const pro = Plan { id: 2, price: 25_000 }
+const basic = ListedPlan { id: 1, list_price: 10_000 }
+const pro = ListedPlan { id: 2, list_price: 25_000 }
+
+fn at_list_price(plan: ListedPlan) -> Plan { Plan { id: plan.id, price: plan.list_price } }
 
 // 20 users of the basic plan from the start of 2027, with a minimum of 10.
 fn history(changes: List<Change>) -> History {
   History {
     starts_on: date("2027-01-01"),
-    signed: Seats { plan: basic, users: 20 },
+    signed_plan: basic,
+    signed_users: 20,
     minimum: 10,
     changes,
   }
@@ -33,8 +36,8 @@ test "a backdated change holds until the next one, whichever was entered first" 
 
 test "the plan and the users change apart from each other" {
   contract = history([users_from("2027-06-01", 30), Change { on: date("2027-03-01"), plan: pro }])
-  expect contract.on("2027-03-01") == Seats { plan: pro, users: 20 }
-  expect contract.on("2027-06-01") == Seats { plan: pro, users: 30 }
+  expect contract.on("2027-03-01") == Seats { plan: at_list_price(pro), users: 20 }
+  expect contract.on("2027-06-01") == Seats { plan: at_list_price(pro), users: 30 }
 }
 
 test "the later of two changes for one day corrects the other" {
@@ -54,7 +57,7 @@ test "a reduction to the minimum doesn't wait, and of one below it only the rest
 
 test "a plan switches even though part of the reduction beside it waits" {
   contract = history([Change { on: date("2027-06-01"), plan: pro, users: 5 }])
-  expect contract.on("2027-06-01") == Seats { plan: pro, users: 10 }
+  expect contract.on("2027-06-01") == Seats { plan: at_list_price(pro), users: 10 }
 }
 
 test "a later change drops a reduction that's waiting" {
@@ -83,8 +86,8 @@ test "an earlier start adds a term, and holds until the signed contract begins" 
   expect contract.terms_through(contract.term_on(date("2027-01-01"))).map(term => term.index)
     == [-1, 0]
   expect contract.on("2026-11-30").users == 0
-  expect contract.on("2026-12-31") == Seats { plan: pro, users: 3 }
-  expect contract.on("2027-01-01") == Seats { plan: basic, users: 20 }
+  expect contract.on("2026-12-31") == Seats { plan: at_list_price(pro), users: 3 }
+  expect contract.on("2027-01-01") == Seats { plan: at_list_price(basic), users: 20 }
 }
 
 test "a change in the far future leaves the terms before it alone" {
@@ -95,7 +98,7 @@ test "a change in the far future leaves the terms before it alone" {
 
 // ## Agreed prices
 
-fn agreed(plan: Plan, price_cents: Price, rise_bp: prices.Rise = 0) -> Agreed {
+fn agreed(plan: ListedPlan, price_cents: Price, rise_bp: prices.Rise = 0) -> Agreed {
   Agreed { plan_id: plan.id, price_cents, rise_bp }
 }
 
@@ -119,7 +122,7 @@ test "a price doesn't switch the plan, and rises while its plan isn't in use" {
     prices_from("2027-03-01", [agreed(pro, 20_000, 1_000)]),
     Change { on: date("2029-06-01"), plan: pro },
   ])
-  expect contract.on("2029-05-31").plan == basic
+  expect contract.on("2029-05-31").plan == at_list_price(basic)
   expect contract.on("2029-06-01").plan == Plan { id: pro.id, price: 24_200 }
 }
 

@@ -1,20 +1,20 @@
-// A plain model of a contract, for generated tests. It's written from NOTES.md, and calls none of
-// the program's own code.
+// A plain model of a contract, for generated tests. It's written from NOTES.md and README.md, and
+// calls none of the program's own code.
 import time { Date }
 import ./billing { Issued, Line }
 import ./history { Change }
-import ./prices { Agreed, Rise }
-import ./proration { Plan, Price, Users }
+import ./prices { Agreed, ListedPlan, Rise }
+import ./proration { Price, Users }
 
 pub fn date(text: Str) -> Date { Date.read(text) else panic("that's a date") }
 
 pub fn days_after(day: Date, days: Int) -> Date { day.plus_days(days) else panic("that's near") }
 
 // None of these divides evenly into days, and the last is less than a cent a day.
-pub const plans: List<Plan> = [
-  Plan { id: 1, price: 9_999 },
-  Plan { id: 2, price: 25_001 },
-  Plan { id: 3, price: 101 },
+pub const plans: List<ListedPlan> = [
+  ListedPlan { id: 1, list_price: 9_999 },
+  ListedPlan { id: 2, list_price: 25_001 },
+  ListedPlan { id: 3, list_price: 101 },
 ]
 
 // The first day of each term, from two before the contract's start.
@@ -170,7 +170,7 @@ pub fn Signed.ends_on(self, changes: [Change]) -> Date? { @owed(changes, 3).ende
 
 // Every plan's price, in order.
 fn Signed.signed_prices(self) -> List<Agreed> {
-  var all = plans.map(plan => Agreed { plan_id: plan.id, price_cents: plan.price, rise_bp: 0 })
+  var all = plans.map(plan => Agreed { plan_id: plan.id, price_cents: plan.list_price, rise_bp: 0 })
   for each in agreed(@offers) { all[each.plan_id - 1] = each }
   all
 }

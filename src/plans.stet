@@ -9,8 +9,8 @@ import server/verbs { Verbs }
 import ./access { Plans }
 import ./accounts { Name }
 import ./inputs { NoQuery, Only, Paging }
-import ./prices { Agreed, AgreedList }
-import ./proration { Plan, Price }
+import ./prices { Agreed, AgreedList, ListedPlan }
+import ./proration { Price }
 
 pub fn add_routes(edit router: http.Router<Text>) {
   router.change("POST /plans", add_plan)
@@ -33,29 +33,31 @@ fn list_plans(_: SignedIn<Text>, paging: Paging, _: Only<Paging>) -> Page<Listin
   db.page<Listing>(access.plans(), "id", paging.page())
 }
 
-pub fn page(edit tx: Tx, wanted: db.PageRequest) -> Page<Plan> {
-  rows: sql.Rows<Plan> = "select id, price_cents as price from {access.plans()}"
-  tx.page<Plan>(rows, "id", wanted)
+pub fn page(edit tx: Tx, wanted: db.PageRequest) -> Page<ListedPlan> {
+  rows: sql.Rows<ListedPlan> = "select id, price_cents as list_price from {access.plans()}"
+  tx.page<ListedPlan>(rows, "id", wanted)
 }
 
-pub type PlansById = Map<Int, Plan>
+pub type PlansById = Map<Int, ListedPlan>
 
 // Loads the plans that some stored rows name. A row that has no plan gives none for its id.
 pub fn stored(edit tx: Tx, ids: [Int?]) -> PlansById {
   named = Set.of(ids.filter_map(id => id))
   if named.is_empty() { return Map() }
-  found =
-    tx.all<Plan>("select id, price_cents as price from {access.plans()} where id = any({named})")
+  found = tx.all<ListedPlan>(
+    "select id, price_cents as list_price from {access.plans()} where id = any({named})"
+  )
   Map.of(found, plan => (plan.id, plan))
 }
 
 // Finds the plan that a request's `plan_id` names, or fails with 400.
-pub fn requested(edit tx: Tx, id: Int) -> Plan {
-  plan = tx.one<Plan>("select id, price_cents as price from {access.plans()} where id = {id}")
+pub fn requested(edit tx: Tx, id: Int) -> ListedPlan {
+  plan =
+    tx.one<ListedPlan>("select id, price_cents as list_price from {access.plans()} where id = {id}")
   error.check_field("plan_id", plan, "isn't a plan")
 }
 
-pub fn requested_if_any(edit tx: Tx, id: Int?) -> Plan? { requested(edit tx, try id) }
+pub fn requested_if_any(edit tx: Tx, id: Int?) -> ListedPlan? { requested(edit tx, try id) }
 
 // Returns a request's `prices` in order of plan, or fails with 400.
 pub fn requested_prices(edit tx: Tx, given: [Agreed]) -> AgreedList {

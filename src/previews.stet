@@ -96,7 +96,7 @@ fn list_prices(
   page = plans.page(edit tx, paging.page())
   items = page.items.map(plan => PlanPrice {
     plan_id: plan.id,
-    list_cents: plan.price,
+    list_cents: plan.list_price,
     price_cents: history.price_on(plan, term, day),
   })
 

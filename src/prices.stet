@@ -1,6 +1,10 @@
-// A price that's agreed for one contract, and how it rises.
+// A plan's list price, a price that's agreed for one contract, and how that rises.
 import json { Json }
+import sql { Row }
 import ./proration { Price, max_price }
+
+// A plan as the price list has it. Contracts and changes name these.
+pub data ListedPlan is Row { id: Int, list_price: Price }
 
 // Hundredths of a percent.
 pub type Rise = Int where 0 <= it <= 10_000

@@ -4,8 +4,6 @@
 // so on the order of the changes. Instead each day of a term has its own price in whole cents, and
 // a line costs exactly the sum of its days.
 
-import sql { Row }
-
 pub const max_price = 100_000_000
 
 // Cents for one user for a year. These limits keep a line's amount exact in any JSON reader.
@@ -17,7 +15,8 @@ pub type TermLength = Int where 365 <= it <= 366
 // A number of days since a term began.
 pub type Offset = Int where 0 <= it <= 366
 
-pub data Plan is Row { id: Int, price: Price }
+// A plan at the price that a contract is charged for it, which needn't be its list price.
+pub data Plan { id: Int, price: Price }
 pub data Seats { plan: Plan, users: Users }
 
 // The same seats for some of a term's days, which don't include `until`.

@@ -282,7 +282,7 @@ fn Office.expect_to_agree(self, all: [Known], today: Date) {
 
 fn expect_model_to_agree(signed: [Signed], actions: [(Which, Action)]) {
   with_server(() => {
-    for plan in model.plans { _ = add_plan("Plan {plan.id}", plan.price) }
+    for plan in model.plans { _ = add_plan("Plan {plan.id}", plan.list_price) }
     office = add_people()
     var all = signed.map(each => office.sign_as(each, 1))
     var today = model.date("2027-03-01")

@@ -36,7 +36,7 @@ pub spec fn History.seats_owed(self, index: Int, day: Int) -> Seats {
 }
 
 // The last price that's been agreed by this day, after the renewals since, or else the list price.
-pub spec fn History.price_owed(self, plan: Plan, index: Int, day: Int) -> Price {
+pub spec fn History.price_owed(self, plan: ListedPlan, index: Int, day: Int) -> Price {
   if last_word(@changes, @question(:price(plan.id), index, day)) is some(change)
       and agreed_for(change.prices, plan.id) is some(agreed) {
     return if index < 0 {
@@ -46,17 +46,21 @@ pub spec fn History.price_owed(self, plan: Plan, index: Int, day: Int) -> Price 
     }
   }
 
-  if agreed_for(@signed_prices, plan.id) is some(signed) { signed.risen(index) } else { plan.price }
+  if agreed_for(@signed_prices, plan.id) is some(signed) {
+    signed.risen(index)
+  } else {
+    plan.list_price
+  }
 }
 
-spec fn History.plan_owed(self, index: Int, day: Int) -> Plan {
-  last_word(@changes, @question(:plan, index, day))?.plan else @signed.plan
+spec fn History.plan_owed(self, index: Int, day: Int) -> ListedPlan {
+  last_word(@changes, @question(:plan, index, day))?.plan else @signed_plan
 }
 
 // The last number of users that's been asked for by this day.
 spec fn History.users_owed_without_minimum(self, index: Int, day: Int) -> Users {
   last_word(@changes, @question(:users, index, day))?.users
-    else if index < 0 { 0 } else { @signed.users }
+    else if index < 0 { 0 } else { @signed_users }
 }
 
 pub spec fn History.minimum_owed(self, index: Int) -> Users {
@@ -127,7 +131,8 @@ pub spec fn History.is_same_but_for_order(self, other: History) -> Bool {
 
 pub spec fn History.is_signed_like(self, other: History) -> Bool {
   @starts_on == other.starts_on
-    and @signed == other.signed
+    and @signed_plan == other.signed_plan
+    and @signed_users == other.signed_users
     and @signed_prices == other.signed_prices
     and @minimum == other.minimum
 }
