@@ -1,5 +1,6 @@
 // Account managers draft changes to a contract, and billing staff approve or reject them.
 import error
+import format { Flat }
 import json { Json }
 import sql { Row }
 import time { Date }
@@ -32,14 +33,28 @@ pub type Status = draft | rejected | approved | billed
 pub Status is Json
 pub Status is Row
 
-pub data SavedChange {
-  id: Int,
-  contract_id: Int,
+// What a change asks for, as it's stored and shown.
+pub data Content {
   effective_on: Date,
   plan_id: Int?,
   users: Users?,
   prices: json.AsText<AgreedList>,
   cancel: Bool,
+}
+
+pub Content is Json { writes_null = true }
+pub Content is Row
+
+pub fn Content.change(self, stored: PlansById) -> Change {
+  if @cancel { return Change.cancellation(@effective_on) }
+  plan = @plan_id.map(id => stored[id])
+  Change { on: @effective_on, plan, users: @users, prices: @prices.value }
+}
+
+pub data SavedChange {
+  id: Int,
+  contract_id: Int,
+  content: Flat<Content>,
   status: Status,
   drafted_by: Int,
   decided_by: Int?,
@@ -49,12 +64,6 @@ pub data SavedChange {
 
 pub SavedChange is Json { writes_null = true }
 pub SavedChange is Row
-
-pub fn SavedChange.change(self, stored: PlansById) -> Change {
-  if @cancel { return Change.cancellation(@effective_on) }
-  plan = @plan_id.map(id => stored[id])
-  Change { on: @effective_on, plan, users: @users, prices: @prices.value }
-}
 
 // A date before the contract's start needs `earlier_start`, so that a mistyped year isn't billed.
 pub data Proposal is Json {
@@ -122,19 +131,19 @@ fn draft(
 
 fn approve(biller: Biller, edit tx: Tx, id: Int, _: NoQuery, _: NoBody) -> SavedChange {
   // A cancellation is only approved if it stands.
-  claim if succeeds and result.cancel {
-    last History.find_comeback(_, on) returned none and on == result.effective_on
+  claim if succeeds and result.content.value.cancel {
+    last History.find_comeback(_, on) returned none and on == result.content.value.effective_on
   }
 
   change = decide(biller, edit tx, id, :approved)
-  if change.cancel { refuse_unless_it_stands(biller.viewer(), edit tx, change) }
+  if change.content.value.cancel { refuse_unless_it_stands(biller.viewer(), edit tx, change) }
   change
 }
 
 // It's already among the approved changes here, and failing takes that back.
 fn refuse_unless_it_stands(viewer: Viewer, edit tx: Tx, cancellation: SavedChange) {
   all = approved(viewer, edit tx, contracts.find(viewer, edit tx, cancellation.contract_id))
-  comeback = all.history.find_comeback(cancellation.effective_on) else return
+  comeback = all.history.find_comeback(cancellation.content.value.effective_on) else return
   (id, on) = (all.id_of(comeback), spelled(comeback.on))
   fail error.conflict(
     "change {id} sets the users from {on}, so cancel from that day first",
@@ -214,16 +223,19 @@ pub fn Approved.history_with(self, take change: Change, draft_id: Int?) -> Histo
   History { ..@history, changes: all }
 }
 
+// A history can have thousands of changes, so it doesn't read their other columns.
+data ApprovedRow is Row { id: Int, status: Status, content: Content }
+
 pub fn approved(viewer: Viewer, edit tx: Tx, contract: Contract) -> Approved {
-  rows = tx.all<SavedChange>("""
-    select * from {viewer.changes()}
+  rows = tx.all<ApprovedRow>("""
+    select id, status, effective_on, plan_id, users, prices, cancel from {viewer.changes()}
     where contract_id = {contract.id} and status in ('approved', 'billed') order by id
     """)
-  stored = plans.stored(edit tx, rows.map(each => each.plan_id) + [some(contract.plan_id)])
+  stored = plans.stored(edit tx, rows.map(each => each.content.plan_id) + [some(contract.plan_id)])
   all = rows.map(each => ApprovedChange {
     id: each.id,
     status: each.status,
-    change: each.change(stored),
+    change: each.content.change(stored),
   })
 
   history = contract.history(stored, all.map(each => each.change))

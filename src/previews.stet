@@ -132,7 +132,8 @@ fn preview_draft(viewer: Viewer, edit tx: Tx, id: Int, _: NoQuery) -> Preview {
   draft = changes.find(viewer, edit tx, id)
   if draft.status != :draft { fail changes.already_decided() }
   contract = contracts.find(viewer, edit tx, draft.contract_id)
-  change = draft.change(plans.stored(edit tx, [draft.plan_id]))
+  content = draft.content.value
+  change = content.change(plans.stored(edit tx, [content.plan_id]))
   preview(viewer, edit tx, contract, change, draft_id: id)
 }
 
